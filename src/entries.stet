@@ -1,0 +1,99 @@
+// What's known about one record. Changes may arrive late or twice, so each part of an entry keeps
+// the version that set it, and only gives way to a newer one.
+import json
+import ./records { Action, Fields, Version, VersionOrZero }
+
+// A field that was unset is kept too, so that an older value can't fill it in again.
+data Field { version: Version, value: Text? }
+
+pub type Entry {
+  pub readonly put_at: VersionOrZero = 0,
+  pub readonly deleted_at: VersionOrZero = 0,
+  fields: Map<Text, Field> = Map(),
+}
+  // No field is left over from before the record was replaced or deleted.
+  claim every _, field in @fields { field.version >= @put_at and field.version > @deleted_at }
+
+pub fn Entry.new() -> Entry { Entry {} }
+
+// Until this is true, updates are only held.
+pub fn Entry.exists(self) -> Bool { @put_at > @deleted_at }
+
+// The last time that the whole record was replaced or deleted.
+fn Entry.reset_at(self) -> VersionOrZero { max(@put_at, @deleted_at) }
+
+pub spec fn Entry.value(self, name: Text) -> Text? { (try @fields.get(name)).value }
+
+// The version of the newest change that set this field or took it away.
+pub spec fn Entry.version_of(self, name: Text) -> Int {
+  if @fields.get(name) is some(field) { field.version } else { max(@put_at, @deleted_at) }
+}
+
+// What an action makes of a field, or none if it leaves that field alone.
+spec fn written_by(action: Action, name: Text) -> Text?? {
+  match action {
+    :put(_, fields) => some(fields.get(name) else none)
+    :update(fields) => fields.get(name)
+    :move(_) => none
+    :delete => some(none)
+  }
+}
+
+pub fn Entry.apply(edit self, version: Version, action: Action) {
+  // A change that's older than a field, or that isn't about it, leaves it alone.
+  claim every name: Text {
+    if version < (old self).version_of(name) or written_by(action, name) is none {
+      @value(name) == (old self).value(name) and @version_of(name) == (old self).version_of(name)
+    }
+  }
+
+  // A newer one always takes effect.
+  claim every name: Text {
+    if version > (old self).version_of(name) and written_by(action, name) is some(value) {
+      @value(name) == value and @version_of(name) == version
+    }
+  }
+
+  // A deletion is never forgotten, and only a newer whole record undoes it.
+  claim @deleted_at
+    == if action is :delete { max(old @deleted_at, version) } else { old @deleted_at }
+  claim @exists() == match action {
+    :put(_, _) => (old self).exists() or version > old @deleted_at
+    :delete => (old self).exists() and version < old @put_at
+    :update(_) | :move(_) => (old self).exists()
+  }
+
+  match action {
+    :put(_, fields) => if version > @reset_at() {
+      @fields.retain((_, field) => field.version > version)
+      @put_at = version
+      @set_fields(version, fields)
+    }
+    :update(fields) => if version > @reset_at() { @set_fields(version, fields) }
+    :move(_) => {}
+    :delete => if version > @deleted_at {
+      @fields.retain((_, field) => field.version > version)
+      @deleted_at = version
+    }
+  }
+}
+
+fn Entry.set_fields(edit self, version: Version, fields: Fields) {
+  require version >= @put_at and version > @deleted_at
+
+  for name, value in fields {
+    if @fields.get(name) is some(field) and field.version >= version { continue }
+    @fields[name] = Field { version, value }
+  }
+}
+
+// The fields that are set, as a JSON object. They're sorted by name, so that the text doesn't
+// depend on the order in which they arrived.
+pub fn Entry.fields_json(self) -> Text {
+  var members = List<Text>()
+  for name in @fields.keys().sorted() {
+    if @fields[name].value is some(value) { members.push("{json.quote(name)}:{value}") }
+  }
+
+  "\{{members.join(",")}\}"
+}
