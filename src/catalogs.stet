@@ -23,7 +23,9 @@ pub fn Catalog.new() -> Catalog { Catalog {} }
 
 // Makes a catalog of the candidates whose parents, all the way up, are candidates too. Its order
 // doesn't depend on theirs.
-pub fn Catalog.of(take candidates: Map<Key, Record>) -> Catalog {
+pub fn Catalog.of(candidates: Map<Key, Record>) -> Catalog {
+  claim every key, record in result.records { candidates.get(key) == record }
+
   var catalog = Catalog.new()
   for kind in Kind.all {
     var waiting = candidates.keys().filter(key => key.kind == kind).sorted_by(key => key.id[..])

@@ -1,18 +1,28 @@
 // What's known about one record. Changes may arrive late or twice, so each part of an entry keeps
 // the version that set it, and only gives way to a newer one.
 import json
-import ./records { Action, Fields, Version, VersionOrZero }
+import ./records { Action, Fields, Id, Version, VersionOrZero }
 
 // A field that was unset is kept too, so that an older value can't fill it in again.
 data Field { version: Version, value: Text? }
 
+// Where a change put the record. A parent of none is the top level.
+pub data Place { version: Version, parent: Id? }
+
+// A move is held until `take_move` picks it, and meanwhile the record stays at `place`. That's none
+// until its first move has been taken.
 pub type Entry {
   pub readonly put_at: VersionOrZero = 0,
   pub readonly deleted_at: VersionOrZero = 0,
   fields: Map<Text, Field> = Map(),
+  pub readonly place: Place? = none,
+  pub readonly held_moves: List<Place> = [],
 }
   // No field is left over from before the record was replaced or deleted.
   claim every _, field in @fields { field.version >= @put_at and field.version > @deleted_at }
+  // Nor is its place, and no move is held that would take it back to an older one.
+  claim if @place is some(place) { place.version > @deleted_at }
+  claim every held in @held_moves { held.version > (@place?.version else @deleted_at) }
 
 pub fn Entry.new() -> Entry { Entry {} }
 
@@ -21,6 +31,9 @@ pub fn Entry.exists(self) -> Bool { @put_at > @deleted_at }
 
 // The last time that the whole record was replaced or deleted.
 fn Entry.reset_at(self) -> VersionOrZero { max(@put_at, @deleted_at) }
+
+// A move has to be newer than this to matter.
+fn Entry.placed_at(self) -> VersionOrZero { @place?.version else @deleted_at }
 
 pub spec fn Entry.value(self, name: Text) -> Text? { (try @fields.get(name)).value }
 
@@ -63,19 +76,28 @@ pub fn Entry.apply(edit self, version: Version, action: Action) {
     :update(_) | :move(_) => (old self).exists()
   }
 
+  // Only a deletion changes the place at once. A newer move is held, and so isn't lost.
+  claim @place == old @place or (action is :delete and @place is none)
+  claim if action is :put(parent, _) | :move(parent) and version > (old self).placed_at() {
+    @held_moves.has(Place { version, parent })
+  }
+
   match action {
-    :put(_, fields) => if version > @reset_at() {
-      @fields.retain((_, field) => field.version > version)
-      @put_at = version
-      @set_fields(version, fields)
+    :put(parent, fields) => {
+      @replace_fields(version, fields)
+      @hold_move(Place { version, parent })
     }
     :update(fields) => if version > @reset_at() { @set_fields(version, fields) }
-    :move(_) => {}
-    :delete => if version > @deleted_at {
-      @fields.retain((_, field) => field.version > version)
-      @deleted_at = version
-    }
+    :move(parent) => @hold_move(Place { version, parent })
+    :delete => @delete(version)
   }
+}
+
+fn Entry.replace_fields(edit self, version: Version, fields: Fields) {
+  if version <= @reset_at() { return }
+  @fields.retain((_, field) => field.version > version)
+  @put_at = version
+  @set_fields(version, fields)
 }
 
 fn Entry.set_fields(edit self, version: Version, fields: Fields) {
@@ -85,6 +107,35 @@ fn Entry.set_fields(edit self, version: Version, fields: Fields) {
     if @fields.get(name) is some(field) and field.version >= version { continue }
     @fields[name] = Field { version, value }
   }
+}
+
+fn Entry.delete(edit self, version: Version) {
+  if version <= @deleted_at { return }
+  @fields.retain((_, field) => field.version > version)
+  @held_moves.retain(held => held.version > version)
+  if @place is some(place) and place.version <= version { @place = none }
+  @deleted_at = version
+}
+
+fn Entry.hold_move(edit self, place: Place) {
+  if place.version > @placed_at() { @held_moves.push(place) }
+}
+
+// Makes a held move take effect. Newer ones go on waiting.
+pub fn Entry.take_move(edit self, place: Place) {
+  require @held_moves.has(place)
+  claim @place == place and @placed_at() > (old self).placed_at()
+  claim every held in old @held_moves { held.version <= place.version or @held_moves.has(held) }
+  claim identical(@fields, old @fields)
+    and @put_at == old @put_at
+    and @deleted_at == old @deleted_at
+
+  @held_moves.retain(held => held.version > place.version)
+  @place = place
+}
+
+pub fn Entry.has_held_changes(self) -> Bool {
+  not @held_moves.is_empty() or (not @exists() and not @fields.is_empty())
 }
 
 // The fields that are set, as a JSON object. They're sorted by name, so that the text doesn't
