@@ -1,0 +1,71 @@
+fn example() -> Supplier {
+  Supplier { api: web.Client { site: web.site("https://supplier.example") } }
+}
+
+fn feed_page_from(status: u16, body: Str) -> FeedPage {
+  with Http = web.FakeHttp { replies: [web.reply(status, body)] } { example().feed_page("1") }
+}
+
+fn start_from(status: u16, body: Str) -> SnapshotStart {
+  with Http = web.FakeHttp { replies: [web.reply(status, body)] } { example().start_snapshot() }
+}
+
+// Reads a change to the variant v1 that has these other members.
+fn action_from(members: Str) -> Action {
+  change = `{"kind":"variant","id":"v1","version":2,` + members + `}`
+  page = feed_page_from(200, `{"position":"2","has_more":false,"changes":[` + change + `]}`)
+  page.changes[0].action
+}
+
+test "each kind of change is read" {
+  expect action_from(`"op":"put","parent":"p1","fields":{}`) == :put("p1", Map())
+  expect action_from(`"op":"update","fields":{"a":null}`) == :update(Map.of_pairs([("a", none)]))
+  expect action_from(`"op":"move","parent":"p2"`) == :move("p2")
+  expect action_from(`"op":"delete","reason":"an unknown member is ignored"`) == :delete
+}
+
+test "a value keeps its digits, but not its layout" {
+  action =
+    action_from(`"op":"update","fields":{"a":{"z": 19.90, "y": [90071992547409931, "\u0041"]}}`)
+  expect action is :update(fields) and fields["a"] == `{"y":[90071992547409931,"A"],"z":19.90}`
+}
+
+test "a change that can't be understood is refused" {
+  members = each(
+    `"op":"archive"`,
+    `"op":"put","parent":"p1"`,
+    `"op":"put","fields":{}`,
+    `"op":"update"`,
+    `"op":"update","parent":"p1","fields":{}`,
+    `"op":"move"`,
+    `"op":"move","parent":null`,
+    `"op":"move","parent":""`,
+    `"op":"move","parent":"p1","fields":{}`,
+  )
+  expect action_from(members) fails _
+}
+
+test "a snapshot's first page says where the feed begins" {
+  body = `{"version":7,"position":"a","next":"b","records":[`
+    + `{"kind":"product","id":"p1","version":3,"fields":{}}]}`
+  record = Change { key: Key { kind: :product, id: "p1" }, version: 3, action: :put(none, Map()) }
+  page = SnapshotPage { records: [record], next: "b" }
+  expect start_from(200, body) == SnapshotStart { version: 7, position: "a", page }
+}
+
+test "a page that lacks a member isn't taken for an empty catalog" {
+  body = each(
+    `{"version":7,"position":"a","records":[]}`,
+    `{"version":7,"position":"a","next":null}`,
+    `{"version":7,"records":[],"next":null}`,
+    `{"position":"a","records":[],"next":null}`,
+    `{"version":7,"position":"a","records":[`,
+  )
+  expect start_from(200, body) fails _
+}
+
+test "only a 410 in reply to a token means that it has expired" {
+  expect feed_page_from(410, "") fails Expired {}
+  expect feed_page_from(404, "") fails error.Error { .. }
+  expect start_from(410, "") fails error.Error { .. }
+}
