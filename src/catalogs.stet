@@ -72,13 +72,17 @@ spec fn is_true_of(change: NetChange, before: Catalog, after: Catalog) -> Bool {
   }
 }
 
+// Each change is a real difference between the two catalogs, and no difference is left out.
+pub spec fn are_net_changes(changes: [NetChange], before: Catalog, after: Catalog) -> Bool {
+  changes.all(change => is_true_of(change, before, after)) and every key: Key {
+    before.records.get(key) == after.records.get(key) or changes.any(change => change.key == key)
+  }
+}
+
 // The changes are in an order that keeps a copy consistent while they're applied to it: parents are
 // added before their children, and removed after them.
 pub fn net_changes(before: Catalog, after: Catalog) -> List<NetChange> {
-  claim every change in result { is_true_of(change, before, after) }
-  claim every key: Key {
-    if before.records.get(key) != after.records.get(key) { result.any(change => change.key == key) }
-  }
+  claim are_net_changes(result, before, after)
 
   arrivals = after.records.filter_map((key, record) => match before.records.get(key) {
     none => some(NetChange { outcome: :added, key, record })

@@ -1,0 +1,79 @@
+// What one run publishes, and how that's written.
+import json
+import ./catalogs { Catalog, NetChange, Outcome, Record }
+import ./records { Key, Kind }
+import ./replicas { Replica }
+
+// Edition 0 is the empty catalog before the first run, and is never published.
+pub type Edition {
+  pub readonly number: Size = 0,
+  pub readonly catalog: Catalog = Catalog.new(),
+  pub readonly changes: List<NetChange> = [],
+  held_back: List<Key> = [],
+}
+
+pub fn Edition.new() -> Edition { Edition {} }
+
+pub fn Edition.next(self, replica: Replica) -> Edition {
+  claim result.number == @number + 1
+  claim catalogs.are_net_changes(result.changes, @catalog, result.catalog)
+
+  catalog = replica.catalog()
+  changes = catalogs.net_changes(@catalog, catalog)
+  Edition { number: @number + 1, catalog, changes, held_back: replica.held_back() }
+}
+
+pub fn Edition.summary(self) -> Text {
+  counts = Outcome.all.map(outcome => {
+    "{@changes.count(change => change.outcome == outcome)} {outcome.name}"
+  })
+
+  records = @catalog.records.size.with_noun("record", "records")
+  "Edition {@number} has {records}: {counts.join(", ")}, {@held_back.size} held back."
+}
+
+// Each record has a line of its own, here and in the list of changes, so that grep and diff work.
+pub fn Edition.write_catalog<E>(self, add: fn([u8]) fails E) {
+  add("\{\"edition\":{@number}")
+  for kind in Kind.all {
+    lines = @catalog.records.filter_map((key, record) => {
+      if key.kind == kind {
+        "\{\"id\":{json.quote(key.id)},{record_members(record)}\}"
+      } else {
+        none
+      }
+    })
+
+    write_list(kind.plural, lines, add)
+  }
+
+  add("\}\n")
+}
+
+pub fn Edition.write_changes<E>(self, add: fn([u8]) fails E) {
+  add("\{\"edition\":{@number}")
+  write_list("changes", @changes.map(change => change_json(change)), add)
+  write_list("held_back", @held_back.map(key => "\{{key_members(key)}\}"), add)
+  add("\}\n")
+}
+
+fn write_list<E>(name: Str, items: [Text], add: fn([u8]) fails E) {
+  add(",\n\"{name}\":[")
+  for index, item in items {
+    add(if index == 0 { "\n" } else { ",\n" })
+    add(item)
+  }
+
+  add(if items.is_empty() { "]" } else { "\n]" })
+}
+
+fn change_json(change: NetChange) -> Text {
+  "\{\"change\":\"{change.outcome.name}\",{key_members(change.key)},{record_members(change.record)}\}"
+}
+
+fn key_members(key: Key) -> Text { "\"kind\":\"{key.kind.name}\",\"id\":{json.quote(key.id)}" }
+
+fn record_members(record: Record) -> Text {
+  parent = if record.parent is some(id) { json.quote(id) } else { "null" }
+  "\"parent\":{parent},\"fields\":{record.fields}"
+}
