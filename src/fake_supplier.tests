@@ -1,0 +1,132 @@
+// A supplier for the tests, which uses none of the program's code. Its rows are the truth that a
+// catalog is compared with. The first letter of an id gives its kind.
+import server/scenarios { FakeResponse, PeerRequest, Peers }
+
+pub type Event =
+  | put(id: Text, parent: Text?, price: Int)
+  | update(id: Text, field: Text, value: Int?)
+  | move(id: Text, parent: Text?)
+  | delete(id: Text)
+
+data Row { version: Int, parent: Text?, fields: Map<Text, Int> }
+
+const page_size = 2
+
+pub shared type FakeSupplier {
+  rows: Map<Text, Row> = Map(),
+  version: Int = 0,
+  feed: List<Text> = [],
+  upcoming: List<Event> = [],
+}
+
+pub fn FakeSupplier.new() -> FakeSupplier { FakeSupplier {} }
+
+// One of these events happens after each of the next replies.
+pub fn FakeSupplier.schedule(edit self, events: [Event]) { @upcoming = events.reversed() }
+
+// An edit that makes no sense, such as a move to a missing parent, is ignored.
+pub fn FakeSupplier.play(edit self, events: [Event]) {
+  for event in events {
+    match event {
+      :put(id, parent, price) => if @can_hold(parent, id) {
+        @announce("put", id, `,"parent":` + quoted(parent) + `,"fields":{"price":` + "{price}\}")
+        @rows[id] = Row { version: @version, parent, fields: Map.of_pairs([("price", price)]) }
+      }
+      :update(id, field, value) => if @rows.has(id) {
+        sent = if value is some(number) { "{number}" } else { "null" }
+        @announce("update", id, ",\"fields\":\{\"{field}\":{sent}\}")
+        edit row = @rows[id]
+        row.version = @version
+        if value is some(number) {
+          row.fields[field] = number
+        } else {
+          _ = row.fields.swap_remove(field)
+        }
+      }
+      :move(id, parent) => if @rows.has(id) and @can_hold(parent, id) {
+        @announce("move", id, `,"parent":` + quoted(parent))
+        @rows[id] = Row { ..@rows[id], version: @version, parent }
+      }
+      :delete(id) => if @rows.has(id) { @delete(id) }
+    }
+  }
+}
+
+fn FakeSupplier.can_hold(self, parent: Text?, id: Str) -> Bool {
+  above = parent else return kind_of(id) != "variant"
+  row = @rows.get(above) else return false
+  above != id and (row.parent is none or @can_hold(row.parent, id))
+}
+
+// A category is emptied first, but a product's variants go without a word.
+fn FakeSupplier.delete(edit self, id: Str) {
+  for child in @rows.keys().filter(other => @rows[other].parent == id) {
+    if kind_of(child) == "variant" { _ = @rows.swap_remove(child) } else { @delete(child) }
+  }
+
+  @announce("delete", id, "")
+  _ = @rows.swap_remove(id)
+}
+
+fn FakeSupplier.announce(edit self, op: Str, id: Str, members: Str) {
+  @version += 1
+  @feed.push("\{\"op\":\"{op}\",{header(id, @version)}{members}\}")
+}
+
+// The true catalog, as in `p1 in c1 {"price":5}`, sorted.
+pub fn FakeSupplier.lines(self) -> List<Text> {
+  @rows.map((id, row) => "{id} in {row.parent else "top"} {row.fields_json()}").sorted()
+}
+
+pub FakeSupplier is Peers {
+  fn respond(edit self, request: PeerRequest) -> FakeResponse {
+    response = match request.route {
+      ["GET", "snapshot"] => @snapshot_page(request.query.get("cursor") else "z")
+      ["GET", "changes"] => @feed_page(request.query["after"])
+      else => FakeResponse { status: 404 }
+    }
+
+    if @upcoming.pop() is some(event) { @play([event]) }
+    response
+  }
+}
+
+// The ids go down, so children come before their parents.
+fn FakeSupplier.snapshot_page(self, cursor: Str) -> FakeResponse {
+  left = @rows.keys().filter(id => id < cursor).sorted().reversed()
+  records = left.first_items(page_size).map(id => {
+    row = @rows[id]
+    "\{{header(id, row.version)},\"parent\":{quoted(row.parent)},\"fields\":{row.fields_json()}\}"
+  })
+
+  next = if left.size > page_size { quoted(left[page_size - 1]) } else { "null" }
+  start = "\"version\":{@version},\"position\":\"{@feed.size}\""
+  FakeResponse { body: "\{{start},\"next\":{next},\"records\":[{records.join(",")}]\}" }
+}
+
+fn FakeSupplier.feed_page(self, position: Str) -> FakeResponse {
+  start = position.to_int() else panic("the program made up a position")
+  end = min(start + page_size, @feed.size)
+  progress = "\"position\":\"{end}\",\"has_more\":{end < @feed.size}"
+  FakeResponse { body: "\{{progress},\"changes\":[{@feed[start..end].join(",")}]\}" }
+}
+
+fn Row.fields_json(self) -> Text {
+  "\{{@fields.map((name, value) => "\"{name}\":{value}").sorted().join(",")}\}"
+}
+
+fn header(id: Str, version: Int) -> Text {
+  "\"kind\":\"{kind_of(id)}\",\"id\":\"{id}\",\"version\":{version}"
+}
+
+fn quoted(id: Text?) -> Text {
+  if id is some(text) { "\"{text}\"" } else { "null" }
+}
+
+table kind_of_letter(letter: u8) -> Str {
+  'c'  => "category"
+  'p'  => "product"
+  else => "variant"
+}
+
+fn kind_of(id: Str) -> Text { kind_of_letter(id[0]) }

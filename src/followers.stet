@@ -1,0 +1,64 @@
+// How far the supplier has been followed, and which page comes next.
+import error
+import ./editions { Edition }
+import ./replicas { Replica }
+import ./supplier { SnapshotPage, Supplier, Token }
+
+type Progress =
+  | unstarted
+  | in_snapshot(cursor: Token, feed_position: Token)
+  | in_feed(position: Token)
+
+type Standing = caught_up | behind
+
+// A page's changes and the step past it are taken together, with no wait between them.
+pub type Follower {
+  progress: Progress = :unstarted,
+  replica: Replica = Replica.new(0),
+  pub readonly edition: Edition = Edition.new(),
+}
+
+pub fn Follower.new() -> Follower { Follower {} }
+
+// Reads pages until the feed has no more.
+pub fn Follower.catch_up(edit self, source: Supplier) {
+  var visited = Set<Progress>()
+  loop {
+    if not visited.add(@progress) { fail error.other("its pages go around in a circle") }
+    if @read_page(source) is :caught_up { return }
+  }
+}
+
+fn Follower.read_page(edit self, source: Supplier) -> Standing {
+  match @progress {
+    :unstarted => {
+      start = source.start_snapshot()
+      @replica = Replica.new(start.version)
+      @take_snapshot_page(start.page, start.position)
+    }
+    :in_snapshot(cursor, position) => @take_snapshot_page(source.snapshot_page(cursor), position)
+    :in_feed(position) => {
+      page = source.feed_page(position)
+      for change in page.changes { @replica.apply_from_feed(change) }
+      @progress = :in_feed(page.position)
+      if not page.has_more { return :caught_up }
+    }
+  }
+
+  :behind
+}
+
+fn Follower.take_snapshot_page(edit self, page: SnapshotPage, position: Token) {
+  for record in page.records { @replica.apply_from_snapshot(record) }
+  @progress = if page.next is some(cursor) {
+    :in_snapshot(cursor, position)
+  } else {
+    :in_feed(position)
+  }
+}
+
+// Moves are released only here, so that where a run was stopped can't affect which ones are made.
+pub fn Follower.make_edition(edit self) {
+  @replica.release_moves()
+  @edition = @edition.next(@replica)
+}
