@@ -1,4 +1,5 @@
 // A consistent catalog, as it's published, and the net changes between two of them.
+import bytes { Bytes }
 import ./records { Id, Key, Kind }
 
 // `fields` is a JSON object, written so that the same fields always give the same text.
@@ -18,6 +19,8 @@ pub type Catalog { pub readonly records: Map<Key, Record> = Map() }
       @records.has(Key { kind: :category, id })
     }
   }
+
+pub Catalog is Bytes
 
 pub fn Catalog.new() -> Catalog { Catalog {} }
 

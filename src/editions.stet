@@ -1,4 +1,5 @@
 // What one run publishes, and how that's written.
+import bytes { Bytes }
 import json
 import ./catalogs { Catalog, NetChange, Outcome, Record }
 import ./records { Key, Kind }
@@ -11,6 +12,8 @@ pub type Edition {
   pub readonly changes: List<NetChange> = [],
   held_back: List<Key> = [],
 }
+
+pub Edition is Bytes
 
 pub fn Edition.new() -> Edition { Edition {} }
 

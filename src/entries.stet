@@ -1,5 +1,6 @@
 // What's known about one record. Changes may arrive late or twice, so each part of an entry keeps
 // the version that set it, and only gives way to a newer one.
+import bytes { Bytes }
 import json
 import ./records { Action, Fields, Id, Version, VersionOrZero }
 
@@ -23,6 +24,8 @@ pub type Entry {
   // Nor is its place, and no move is held that would take it back to an older one.
   claim if @place is some(place) { place.version > @deleted_at }
   claim every held in @held_moves { held.version > (@place?.version else @deleted_at) }
+
+pub Entry is Bytes
 
 pub fn Entry.new() -> Entry { Entry {} }
 

@@ -1,17 +1,52 @@
-// The folder that holds the published files.
+// The folder that holds the saved state and the published files. The state is the only source of
+// truth, and an edition is written from it.
+import bytes
 import io
+import json { Json }
+import ./editions { Edition }
 import ./followers { Follower }
 
-pub type Folder { path: Path }
+// No other run can use the folder until this is dropped.
+pub type Folder { path: Path, lock: io.Lock }
+
+pub table Refusal | message: Str {
+  busy            | "another run is using the folder"
+  damaged_state   | "the file named state is damaged, or is from a newer release"
+  foreign_catalog | "catalog.json wasn't published from the state that's in this folder"
+}
 
 pub fn open(path: Path) -> Folder {
   io.make_folders("{path}/changes")
-  Folder { path }
+  lock = io.lock("{path}/", wait: 0s) catch io.Error { reason: :busy, .. } { fail Refusal.busy }
+  Folder { path, lock }
 }
 
-// The catalog comes last, so that a reader who sees an edition can also read its changes.
+pub fn Folder.load(self) -> Follower {
+  saved = io.read("{@path}/state") catch io.Error { reason: :missing, .. } { return Follower.new() }
+  bytes.try_decode<Follower>(saved) else fail Refusal.damaged_state
+}
+
+pub fn Folder.save(self, follower: Follower) { io.save("{@path}/state", bytes.encode(follower)) }
+
+data CatalogHeader is Json { edition: Size }
+
+// Says whether the edition has yet to be published in full. A catalog that's ahead of it means that
+// the state was lost or restored, and going on would replace lists that readers have used.
+pub fn Folder.is_behind(self, edition: Edition) -> Bool {
+  contents = io.read("{@path}/catalog.json") catch io.Error { reason: :missing, .. } {
+    return edition.number > 0
+  }
+
+  header = json.decode<CatalogHeader>(contents) catch _ { fail Refusal.foreign_catalog }
+  if header.edition > edition.number { fail Refusal.foreign_catalog }
+  header.edition < edition.number
+}
+
+// The state comes first, so that a run that's stopped here is finished with the same edition. The
+// catalog comes last, so that a reader who sees an edition can also read its changes.
 pub fn Folder.publish(self, follower: Follower) {
   edition = follower.edition
+  @save(follower)
   io.save_with("{@path}/changes/{edition.number}.json", add => edition.write_changes(add))
   io.save_with("{@path}/catalog.json", add => edition.write_catalog(add))
 }

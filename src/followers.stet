@@ -1,4 +1,5 @@
 // How far the supplier has been followed, and which page comes next.
+import bytes { Bytes }
 import error
 import ./editions { Edition }
 import ./replicas { Replica }
@@ -11,21 +12,25 @@ type Progress =
 
 type Standing = caught_up | behind
 
-// A page's changes and the step past it are taken together, with no wait between them.
+// This is all that one run leaves for the next. A page's changes and the step past it are taken
+// together, so it can be saved whenever a call ends, even one that failed.
 pub type Follower {
   progress: Progress = :unstarted,
   replica: Replica = Replica.new(0),
   pub readonly edition: Edition = Edition.new(),
 }
 
+pub Follower is Bytes { is_saved = true }
+
 pub fn Follower.new() -> Follower { Follower {} }
 
-// Reads pages until the feed has no more.
-pub fn Follower.catch_up(edit self, source: Supplier) {
+// Reads pages until the feed has no more. Between pages it calls `on_progress`.
+pub fn Follower.catch_up<E>(edit self, source: Supplier, on_progress: fn(Follower) fails E) {
   var visited = Set<Progress>()
   loop {
     if not visited.add(@progress) { fail error.other("its pages go around in a circle") }
     if @read_page(source) is :caught_up { return }
+    on_progress(self)
   }
 }
 

@@ -5,7 +5,7 @@
 import cli
 import io
 import system
-import ./folders
+import ./folders { Folder }
 import ./followers { Follower }
 import ./supplier { Supplier }
 
@@ -23,13 +23,32 @@ table Problem | exit_code: u8 {
   folder      | 3
 }
 
+// A save writes the whole state, so one after every page would make a large catalog very slow.
+const save_interval = 10s
+
 fn follow(source: Supplier, path: Path) {
   folder = folders.open(path)
-  var follower = Follower.new()
-  follower.catch_up(source)
+  var follower = folder.load()
+
+  // Readers may have seen part of the last edition, so it's finished just as it was.
+  if folder.is_behind(follower.edition) { folder.publish(follower) }
+
+  catch_up(edit follower, source, folder)
   follower.make_edition()
   folder.publish(follower)
   Console.print(follower.edition.summary())
+}
+
+// Saves the progress from time to time, and if the supplier fails.
+fn catch_up(edit follower: Follower, source: Supplier, folder: Folder) {
+  var saved_at = Clock.monotonic()
+  follower.catch_up(source, so_far => if Clock.monotonic() - saved_at >= save_interval {
+    folder.save(so_far)
+    saved_at = Clock.monotonic()
+  }) catch e {
+    if e is not io.Error(_) { folder.save(follower) }
+    fail e
+  }
 }
 
 fn report(problem: Problem, message: Str) -> u8 {
@@ -42,6 +61,7 @@ fn main() -> u8 {
   follow(source, options.folder.path()) catch e {
     return match e {
       io.Error(failure) => report(:folder, "{failure}")
+      folders.Refusal(refusal) => report(:folder, refusal.message)
       else => report(:supplier, "can't follow the supplier: {e}")
     }
   }

@@ -2,7 +2,7 @@
 import json
 import server/scenarios {
   Behavior, CommandResult, Peers, checkpoint, peer_address, read_file, run_command, set_peer,
-  set_peer_behavior,
+  set_peer_behavior, remove_file, start_command, wait, write_file,
 }
 import ./fake_supplier { Event, FakeSupplier }
 
@@ -44,6 +44,16 @@ fn published(folder: Str = "shop") -> List<Text> {
   lines.sorted()
 }
 
+fn changes_in(edition: Int) -> List<Text> {
+  list = read_json("shop/changes/{edition}.json")
+  var lines = List<Text>()
+  for change in list.at("changes").items() {
+    lines.push("{change.at("change").text()} {line_of(change)}")
+  }
+
+  lines
+}
+
 // ## The first run
 
 test "the first run publishes the supplier's catalog" {
@@ -65,6 +75,100 @@ test "edits that are made while the snapshot is being read are caught up with" {
       `p3 in c2 {"price":30}`,
       `v2 in p2 {"price":25}`,
     ]
+  })
+}
+
+// ## Later runs
+
+test "a later run reads only the feed, and lists only the net changes" {
+  with_supplier(() => {
+    run_to_end()
+    Peers.play([
+      :update("p1", "price", 12),
+      :update("p1", "price", 10),
+      :put("p9", "c1", 90),
+      :delete("p9"),
+      :put("p3", "c1", 30),
+      :move("v1", "p3"),
+      :delete("p2"),
+    ])
+    since = checkpoint()
+    run_to_end()
+    expect since.outgoing_calls("GET /snapshot").is_empty() and published() == Peers.lines()
+    expect changes_in(2) == [
+      `added p3 in c1 {"price":30}`,
+      `updated v1 in p3 {"price":11}`,
+      `removed v2 in p2 {"price":21}`,
+      `removed p2 in c2 {"price":20}`,
+    ]
+
+    run_to_end()
+    expect changes_in(3).is_empty()
+  })
+}
+
+test "a run that the supplier cuts off is resumed after its last page" {
+  with_supplier(() => {
+    set_peer_behavior("supplier", Behavior { path: "/changes", body: "<html>" })
+    expect run_command("shop").exit_code == 1 and read_file("shop/catalog.json") is none
+
+    set_peer("supplier", :ok)
+    since = checkpoint()
+    run_to_end()
+    expect since.outgoing_calls("GET /snapshot").is_empty() and published() == Peers.lines()
+  })
+}
+
+test "a long run that's killed is resumed in the middle of the snapshot" {
+  with_supplier(() => {
+    set_peer("supplier", :slow(6s))
+    process = start_command("shop")
+    wait(15s)
+    process.signal(:kill)
+    wait(1m)
+
+    since = checkpoint()
+    run_to_end()
+    expect since.outgoing_calls("GET /snapshot").size == 1 and published() == Peers.lines()
+  })
+}
+
+// ## The folder
+
+test "a second run gives way to one that's under way" {
+  with_supplier(() => {
+    set_peer("supplier", :slow(1s))
+    first = start_command("shop")
+    wait(1s)
+    expect run_command("shop")
+      == CommandResult { exit_code: 3, stderr: "follow-catalog: another run is using the folder\n" }
+    expect first.wait_for_exit(1m) == 0 and published() == Peers.lines()
+  })
+}
+
+test "a catalog that was removed is put back, even if the supplier is down" {
+  with_supplier(() => {
+    run_to_end()
+    catalog = read_file("shop/catalog.json")
+    remove_file("shop/catalog.json")
+    set_peer("supplier", :down)
+    expect run_command("shop").exit_code == 1 and read_file("shop/catalog.json") == catalog
+  })
+}
+
+test "nothing is replaced if the state is lost or damaged, or the catalog is someone else's" {
+  with_supplier(() => {
+    run_to_end()
+    match each(0..3) {
+      0 => remove_file("shop/state")
+      1 => write_file("shop/state", "damaged")
+      else => write_file("shop/catalog.json", "[]")
+    }
+
+    Peers.play([:delete("p1")])
+    before = (read_file("shop/catalog.json"), changes_in(1))
+    expect run_command("shop").exit_code == 3
+    expect (read_file("shop/catalog.json"), changes_in(1)) == before
   })
 }
 

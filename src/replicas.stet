@@ -1,5 +1,6 @@
 // Everything that has been received from the supplier since a snapshot began, and the rules for
 // which of it can be published.
+import bytes { Bytes }
 import ./catalogs { Catalog, Record }
 import ./entries { Entry, Place }
 import ./records { Change, Key, Kind, VersionOrZero }
@@ -10,6 +11,8 @@ pub type Replica {
   // A deleted record keeps its entry, so that a late change can't bring it back.
   entries: Map<Key, Entry> = Map(),
 }
+
+pub Replica is Bytes
 
 pub fn Replica.new(snapshot_version: VersionOrZero) -> Replica { Replica { snapshot_version } }
 
