@@ -2,7 +2,7 @@
 import bytes { Bytes }
 import json
 import ./catalogs { Catalog, NetChange, Outcome, Record }
-import ./records { Key, Kind }
+import ./records { Key, Kind, VersionOrZero }
 import ./replicas { Replica }
 
 // Edition 0 is the empty catalog before the first run, and is never published.
@@ -11,6 +11,8 @@ pub type Edition {
   pub readonly catalog: Catalog = Catalog.new(),
   pub readonly changes: List<NetChange> = [],
   held_back: List<Key> = [],
+  // The newest version that had been received. A rebuild mustn't start from anything older.
+  pub readonly newest_version: VersionOrZero = 0,
 }
 
 pub Edition is Bytes
@@ -23,7 +25,13 @@ pub fn Edition.next(self, replica: Replica) -> Edition {
 
   catalog = replica.catalog()
   changes = catalogs.net_changes(@catalog, catalog)
-  Edition { number: @number + 1, catalog, changes, held_back: replica.held_back() }
+  Edition {
+    number: @number + 1,
+    catalog,
+    changes,
+    held_back: replica.held_back(),
+    newest_version: replica.newest_version,
+  }
 }
 
 pub fn Edition.summary(self) -> Text {

@@ -7,6 +7,7 @@ pub type Event =
   | update(id: Text, field: Text, value: Int?)
   | move(id: Text, parent: Text?)
   | delete(id: Text)
+  | expire  // every token that has been given out
 
 data Row { version: Int, parent: Text?, fields: Map<Text, Int> }
 
@@ -16,6 +17,8 @@ pub shared type FakeSupplier {
   rows: Map<Text, Row> = Map(),
   version: Int = 0,
   feed: List<Text> = [],
+  // A token is this number, a colon, and an id or an index.
+  generation: Int = 0,
   upcoming: List<Event> = [],
 }
 
@@ -48,6 +51,7 @@ pub fn FakeSupplier.play(edit self, events: [Event]) {
         @rows[id] = Row { ..@rows[id], version: @version, parent }
       }
       :delete(id) => if @rows.has(id) { @delete(id) }
+      :expire => @generation += 1
     }
   }
 }
@@ -80,9 +84,11 @@ pub fn FakeSupplier.lines(self) -> List<Text> {
 
 pub FakeSupplier is Peers {
   fn respond(edit self, request: PeerRequest) -> FakeResponse {
-    response = match request.route {
-      ["GET", "snapshot"] => @snapshot_page(request.query.get("cursor") else "z")
-      ["GET", "changes"] => @feed_page(request.query["after"])
+    token = request.query.get("cursor") else request.query.get("after") else @token("z")
+    response = match (request.route, token.strip_prefix(@token(""))) {
+      (_, none) => FakeResponse { status: 410 }
+      (["GET", "snapshot"], some(cursor)) => @snapshot_page(cursor)
+      (["GET", "changes"], some(position)) => @feed_page(position)
       else => FakeResponse { status: 404 }
     }
 
@@ -90,6 +96,8 @@ pub FakeSupplier is Peers {
     response
   }
 }
+
+fn FakeSupplier.token(self, place: Str) -> Text { "{@generation}:{place}" }
 
 // The ids go down, so children come before their parents.
 fn FakeSupplier.snapshot_page(self, cursor: Str) -> FakeResponse {
@@ -99,15 +107,15 @@ fn FakeSupplier.snapshot_page(self, cursor: Str) -> FakeResponse {
     "\{{header(id, row.version)},\"parent\":{quoted(row.parent)},\"fields\":{row.fields_json()}\}"
   })
 
-  next = if left.size > page_size { quoted(left[page_size - 1]) } else { "null" }
-  start = "\"version\":{@version},\"position\":\"{@feed.size}\""
+  next = if left.size > page_size { quoted(@token(left[page_size - 1])) } else { "null" }
+  start = "\"version\":{@version},\"position\":{quoted(@token("{@feed.size}"))}"
   FakeResponse { body: "\{{start},\"next\":{next},\"records\":[{records.join(",")}]\}" }
 }
 
 fn FakeSupplier.feed_page(self, position: Str) -> FakeResponse {
   start = position.to_int() else panic("the program made up a position")
   end = min(start + page_size, @feed.size)
-  progress = "\"position\":\"{end}\",\"has_more\":{end < @feed.size}"
+  progress = "\"position\":{quoted(@token("{end}"))},\"has_more\":{end < @feed.size}"
   FakeResponse { body: "\{{progress},\"changes\":[{@feed[start..end].join(",")}]\}" }
 }
 

@@ -3,7 +3,7 @@ import bytes { Bytes }
 import error
 import ./editions { Edition }
 import ./replicas { Replica }
-import ./supplier { SnapshotPage, Supplier, Token }
+import ./supplier { Expired, SnapshotPage, Supplier, Token }
 
 type Progress =
   | unstarted
@@ -24,12 +24,26 @@ pub Follower is Bytes { is_saved = true }
 
 pub fn Follower.new() -> Follower { Follower {} }
 
-// Reads pages until the feed has no more. Between pages it calls `on_progress`.
+// Reads pages until the feed has no more, and starts over if the saved position has expired.
+// Between pages it calls `on_progress`.
 pub fn Follower.catch_up<E>(edit self, source: Supplier, on_progress: fn(Follower) fails E) {
   var visited = Set<Progress>()
   loop {
     if not visited.add(@progress) { fail error.other("its pages go around in a circle") }
-    if @read_page(source) is :caught_up { return }
+    standing = @read_page(source) catch Expired(_) {
+      @progress = :unstarted
+
+      // Starting over again could go on forever.
+      if visited.has(:unstarted) {
+        fail error.other("its snapshot expired while it was being read")
+      }
+
+      visited = Set()
+      Log.line("follow-catalog: the saved position has expired, so the catalog is being rebuilt")
+      continue
+    }
+
+    if standing is :caught_up { return }
     on_progress(self)
   }
 }
@@ -38,6 +52,11 @@ fn Follower.read_page(edit self, source: Supplier) -> Standing {
   match @progress {
     :unstarted => {
       start = source.start_snapshot()
+      if start.version < @edition.newest_version {
+        fail error.other("its snapshot is older than the catalog that's already published")
+      }
+
+      // The old entries have to go, since the feed will never report what was deleted in the gap.
       @replica = Replica.new(start.version)
       @take_snapshot_page(start.page, start.position)
     }

@@ -133,6 +133,47 @@ test "a long run that's killed is resumed in the middle of the snapshot" {
   })
 }
 
+// ## Rebuilding
+
+test "after a rebuild, the changes are still those since the previous edition" {
+  with_supplier(() => {
+    run_to_end()
+    Peers.play([:delete("v1"), :update("p2", "price", 22), :expire])
+    run = run_command("shop")
+    expect run.exit_code == 0 and run.stderr.contains("being rebuilt")
+    expect published() == Peers.lines()
+    expect changes_in(2) == [`updated p2 in c2 {"price":22}`, `removed v1 in p1 {"price":11}`]
+  })
+}
+
+test "a run gives up if its own snapshot expires, and the next one starts over" {
+  with_supplier(() => {
+    Peers.schedule([:delete("v2"), :expire])
+    run = run_command("shop")
+    expect run.exit_code == 1 and run.stderr.contains("expired while it was being read")
+    expect read_file("shop/catalog.json") is none
+
+    run_to_end()
+    expect published() == Peers.lines()
+  })
+}
+
+test "a rebuild refuses a snapshot that's older than the published catalog" {
+  with_supplier(() => {
+    run_to_end()
+    Peers.play([:delete("p1")])
+    run_to_end()
+
+    Peers.play([:expire])
+    body = `{"version":6,"position":"1:6","next":null,"records":[`
+      + `{"kind":"product","id":"p1","version":3,"fields":{}}]}`
+    set_peer_behavior("supplier", Behavior { path: "/snapshot", body })
+    run = run_command("shop")
+    expect run.exit_code == 1 and run.stderr.contains("older than the catalog")
+    expect published() == Peers.lines()
+  })
+}
+
 // ## The folder
 
 test "a second run gives way to one that's under way" {
@@ -186,8 +227,8 @@ test "nothing is published if the supplier keeps failing" {
 
 test "pages that never move on end the run" {
   (path, body) = each(
-    ("/snapshot", `{"version":1,"position":"1","next":"again","records":[]}`),
-    ("/changes", `{"position":"1","has_more":true,"changes":[]}`),
+    ("/snapshot", `{"version":1,"position":"0:1","next":"0:again","records":[]}`),
+    ("/changes", `{"position":"0:1","has_more":true,"changes":[]}`),
   )
   with_supplier(() => {
     set_peer_behavior("supplier", Behavior { path, body })

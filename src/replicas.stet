@@ -8,16 +8,20 @@ import ./records { Change, Key, Kind, VersionOrZero }
 pub type Replica {
   // The snapshot includes the effect of every change up to this version.
   snapshot_version: VersionOrZero,
+  pub readonly newest_version: VersionOrZero,
   // A deleted record keeps its entry, so that a late change can't bring it back.
   entries: Map<Key, Entry> = Map(),
 }
 
 pub Replica is Bytes
 
-pub fn Replica.new(snapshot_version: VersionOrZero) -> Replica { Replica { snapshot_version } }
+pub fn Replica.new(snapshot_version: VersionOrZero) -> Replica {
+  Replica { snapshot_version, newest_version: snapshot_version }
+}
 
 pub fn Replica.apply_from_snapshot(edit self, change: Change) {
   @entries.get_or_insert(change.key, Entry.new()).apply(change.version, change.action)
+  @newest_version = max(@newest_version, change.version)
 }
 
 pub fn Replica.apply_from_feed(edit self, change: Change) {
