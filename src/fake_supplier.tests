@@ -7,7 +7,11 @@ pub type Event =
   | update(id: Text, field: Text, value: Int?)
   | move(id: Text, parent: Text?)
   | delete(id: Text)
-  | expire  // every token that has been given out
+  | expire             // every token that has been given out
+  | lag(Bool)          // whether new changes are kept out of the feed until they're delivered
+  | deliver(pick: u8)  // one of the changes that were kept out
+  | repeat(pick: u8)   // one of the changes that are in the feed
+  | refuse             // the next call
 
 data Row { version: Int, parent: Text?, fields: Map<Text, Int> }
 
@@ -17,6 +21,11 @@ pub shared type FakeSupplier {
   rows: Map<Text, Row> = Map(),
   version: Int = 0,
   feed: List<Text> = [],
+  late: List<Text> = [],
+  is_lagging: Bool = false,
+  is_refusing: Bool = false,
+  // For each id that has been deleted and not used again, the change that deleted it.
+  deletions: Map<Text, Text> = Map(),
   // A token is this number, a colon, and an id or an index.
   generation: Int = 0,
   upcoming: List<Event> = [],
@@ -33,6 +42,7 @@ pub fn FakeSupplier.play(edit self, events: [Event]) {
     match event {
       :put(id, parent, price) => if @can_hold(parent, id) {
         @announce("put", id, `,"parent":` + quoted(parent) + `,"fields":{"price":` + "{price}\}")
+        _ = @deletions.swap_remove(id)
         @rows[id] = Row { version: @version, parent, fields: Map.of_pairs([("price", price)]) }
       }
       :update(id, field, value) => if @rows.has(id) {
@@ -52,6 +62,10 @@ pub fn FakeSupplier.play(edit self, events: [Event]) {
       }
       :delete(id) => if @rows.has(id) { @delete(id) }
       :expire => @generation += 1
+      :lag(is_on) => @is_lagging = is_on
+      :deliver(pick) => if not @late.is_empty() { @feed.push(@late.remove(Int(pick) % @late.size)) }
+      :repeat(pick) => if not @feed.is_empty() { @feed.push(@feed[Int(pick) % @feed.size]) }
+      :refuse => @is_refusing = true
     }
   }
 }
@@ -74,7 +88,22 @@ fn FakeSupplier.delete(edit self, id: Str) {
 
 fn FakeSupplier.announce(edit self, op: Str, id: Str, members: Str) {
   @version += 1
-  @feed.push("\{\"op\":\"{op}\",{header(id, @version)}{members}\}")
+  change = "\{\"op\":\"{op}\",{header(id, @version)}{members}\}"
+  if op == "delete" { @deletions[id] = change }
+  if @is_lagging { @late.push(change) } else { @feed.push(change) }
+}
+
+pub fn FakeSupplier.stop_refusing(edit self) { @is_refusing = false }
+
+// Stops editing, and delivers every late change, the newest first.
+pub fn FakeSupplier.calm_down(edit self) {
+  while @late.pop() is some(change) { @feed.push(change) }
+  (@upcoming, @is_lagging) = ([], false)
+}
+
+// The deleted ids that a follower who has caught up must know about.
+pub fn FakeSupplier.announced_deletions(self) -> List<Text> {
+  @deletions.filter_map((id, change) => if @feed.has(change) { id } else { none })
 }
 
 // The true catalog, as in `p1 in c1 {"price":5}`, sorted.
@@ -86,12 +115,14 @@ pub FakeSupplier is Peers {
   fn respond(edit self, request: PeerRequest) -> FakeResponse {
     token = request.query.get("cursor") else request.query.get("after") else @token("z")
     response = match (request.route, token.strip_prefix(@token(""))) {
+      _ if @is_refusing => FakeResponse { status: 403 }
       (_, none) => FakeResponse { status: 410 }
       (["GET", "snapshot"], some(cursor)) => @snapshot_page(cursor)
       (["GET", "changes"], some(position)) => @feed_page(position)
       else => FakeResponse { status: 404 }
     }
 
+    @is_refusing = false
     if @upcoming.pop() is some(event) { @play([event]) }
     response
   }

@@ -3,7 +3,9 @@
 // Brings the catalog in FOLDER up to date with the supplier at SUPPLIER_URL, and publishes it as a
 // new edition.
 import cli
+import error
 import io
+import json
 import system
 import ./folders { Folder }
 import ./followers { Follower }
@@ -62,7 +64,10 @@ fn main() -> u8 {
     return match e {
       io.Error(failure) => report(:folder, "{failure}")
       folders.Refusal(refusal) => report(:folder, refusal.message)
-      else => report(:supplier, "can't follow the supplier: {e}")
+      error.Error(failure) => {
+        report(:supplier, "can't follow the supplier: {failure.operator_message()}")
+      }
+      json.Error(failure) => report(:supplier, "can't read the supplier's reply: {failure}")
     }
   }
 

@@ -1,5 +1,6 @@
 // These tests run the real main against a fake supplier, on a simulated disk and network.
 import json
+import random
 import server/scenarios {
   Behavior, CommandResult, Peers, checkpoint, peer_address, read_file, run_command, set_peer,
   set_peer_behavior, remove_file, start_command, wait, write_file,
@@ -34,8 +35,8 @@ fn line_of(record: json.Node) -> Text {
   "{record.at("id").text()} in {record.at("parent").opt_text() else "top"} {record.at("fields").json()}"
 }
 
-fn published(folder: Str = "shop") -> List<Text> {
-  catalog = read_json("{folder}/catalog.json")
+fn published() -> List<Text> {
+  catalog = read_json("shop/catalog.json")
   var lines = List<Text>()
   for list in ["categories", "products", "variants"] {
     for record in catalog.at(list).items() { lines.push(line_of(record)) }
@@ -234,6 +235,142 @@ test "pages that never move on end the run" {
     set_peer_behavior("supplier", Behavior { path, body })
     run = run_command("shop")
     expect run.exit_code == 1 and run.stderr.contains("go around in a circle")
+  })
+}
+
+// ## Generated histories
+
+const ids: List<Text> = ["c1", "c2", "c3", "c4", "p1", "p2", "p3", "v1", "v2", "v3"]
+
+// Invents events. Each price is higher than all before it, so a fall shows that an older value has
+// replaced a newer one.
+type Storyteller { rng: random.Rng, price: Int = 100 }
+
+fn Storyteller.events(edit self, count: Int) -> List<Event> {
+  var events = List<Event>()
+  for _ in 0..count { events.push(@event()) }
+  events
+}
+
+fn Storyteller.event(edit self) -> Event {
+  id = ids[@rng.below(ids.size)]
+  parents: List<Text?> = if id[0] == 'v' {
+    ["p1", "p2", "p3"]
+  } else {
+    [none, "c1", "c2", "c3", "c4"]
+  }
+
+  parent = parents[@rng.below(parents.size)]
+  @price += 1
+  match @rng.below(20) {
+    0..=4 => :put(id, parent, @price)
+    5..=6 => :update(id, "price", @price)
+    7 => :update(id, "stock", if @price % 2 == 0 { @price } else { none })
+    8..=11 => :move(id, parent)
+    12..=13 => :delete(id)
+    14..=15 => :lag(@price % 3 != 0)
+    16..=18 => :deliver(u8(@rng.below(256)))
+    else => :repeat(u8(@rng.below(256)))
+  }
+}
+
+// A shop's own copy, which is kept up to date from nothing but the lists of changes.
+type Reader {
+  edition: Int = 0,
+  lines: Map<Text, Text> = Map(),
+  parents: Map<Text, Text?> = Map(),
+  highest_prices: Map<Text, Int> = Map(),
+}
+
+fn Reader.catch_up(edit self) {
+  latest = read_json("shop/catalog.json").at("edition").int()
+  while @edition < latest {
+    @edition += 1
+    list = read_json("shop/changes/{@edition}.json")
+    for change in list.at("changes").items() { @apply(change) }
+  }
+
+  expect @lines.values().sorted() == published()
+}
+
+fn Reader.apply(edit self, change: json.Node) {
+  id = change.at("id").text()
+  outcome = change.at("change").text()
+  expect @lines.has(id) == (outcome != "added")
+  expect (@lines.get(id) == line_of(change)) == (outcome == "removed")
+
+  price = change.at("fields").at("price").int()
+  expect price >= (@highest_prices.get(id) else 0)
+  @highest_prices[id] = price
+
+  if outcome == "removed" {
+    _ = @lines.swap_remove(id)
+    _ = @parents.swap_remove(id)
+  } else {
+    @lines[id] = line_of(change)
+    @parents[id] = change.at("parent").opt_text()
+  }
+
+  for child, _ in @parents { expect @reaches_top(child) }
+}
+
+fn Reader.reaches_top(self, id: Str) -> Bool {
+  var ancestor = Text(id)
+  for _ in 0..@parents.size {
+    parent = @parents.get(ancestor) else return false
+    ancestor = parent else return ancestor[0] != 'v'
+  }
+
+  false
+}
+
+test "however late changes come, every edition is sound, and the last is the truth" (seed: u64) {
+  var story = Storyteller { rng: random.new(seed) }
+  with_supplier(() => {
+    var reader = Reader {}
+    for _ in 0..5 {
+      Peers.play(story.events(15))
+      if story.rng.below(4) == 0 { Peers.play([:expire]) }
+      Peers.schedule(story.events(4))
+      run_to_end()
+
+      // This run has the supplier to itself, so it has to see every deletion that's in the feed.
+      Peers.schedule([])
+      run_to_end()
+      reader.catch_up()
+      expect not Peers.announced_deletions().any(id => reader.lines.has(id))
+    }
+
+    Peers.calm_down()
+    run_to_end()
+    reader.catch_up()
+    expect published() == Peers.lines()
+  })
+}
+
+test "a run that's stopped after every page publishes the same bytes as one that isn't" (
+  seed: u64,
+) {
+  var story = Storyteller { rng: random.new(seed) }
+  with_supplier(() => {
+    for edition in 1..=3 {
+      Peers.play(story.events(15))
+      if story.rng.below(4) == 0 { Peers.play([:expire]) }
+      run_to_end()
+
+      // If the first call only finds that the position has expired, that's progress too.
+      loop {
+        Peers.schedule([:refuse])
+        run = run_command("stopped")
+        if run.exit_code == 0 { break }
+        expect run.exit_code == 1 and run.stderr.contains("403")
+      }
+
+      Peers.stop_refusing()
+      for name in ["catalog.json", "changes/{edition}.json"] {
+        expect read_file("stopped/{name}") == read_file("shop/{name}")
+      }
+    }
   })
 }
 
