@@ -2,9 +2,11 @@
 import error
 import json { Json }
 import settings
-import system
 import web
 import ./records { Action, Change, Fields, Id, Key, Kind, Version, VersionOrZero }
+
+// Far more than any real page. It keeps a false content-length from using up the memory.
+const max_page_bytes = 256 << 20
 
 pub type Supplier { api: web.Client }
 
@@ -59,8 +61,7 @@ fn Supplier.get_unless_expired<T: Json + Owned>(self, path: Url) -> T {
 }
 
 fn Supplier.get<T: Json + Owned>(self, path: Url) -> T {
-  // The supplier chooses the size of its pages, and the whole catalog has to fit in memory anyway.
-  response = @api.request(path, web.Request { max_body: system.no_limit, decompress: true })
+  response = @api.request(path, web.Request { max_body: max_page_bytes, decompress: true })
   json.decode<T>(response.full_body())
 }
 
