@@ -1,9 +1,10 @@
 // These tests run the real main against a fake supplier, on a simulated disk and network.
 import json
 import random
+import tasks
 import server/scenarios {
   Behavior, CommandResult, Peers, checkpoint, peer_address, read_file, run_command, set_peer,
-  set_peer_behavior, remove_file, start_command, wait, write_file,
+  set_peer_behavior, remove_file, start_command, wait, write_file, power_loss,
 }
 import ./fake_supplier { Event, FakeSupplier }
 
@@ -371,6 +372,66 @@ test "a run that's stopped after every page publishes the same bytes as one that
         expect read_file("stopped/{name}") == read_file("shop/{name}")
       }
     }
+  })
+}
+
+// ## Kills, power cuts, disk errors and lost replies
+
+// Disturbs one run, and then checks that readers are never misled and that the next run recovers.
+fn check_recovery() {
+  run = simulate(() => run_command("shop"))
+  if run.exit_code == 0 {
+    power_loss()
+    expect published() == Peers.lines()
+  }
+
+  if read_file("shop/catalog.json") is not none {
+    var early_reader = Reader {}
+    early_reader.catch_up()
+  }
+
+  lists = [1, 2].map(edition => read_file("shop/changes/{edition}.json"))
+  power_loss()
+  Peers.play([:put("p4", "c1", 40)])
+  run_to_end()
+
+  var reader = Reader {}
+  reader.catch_up()
+  expect published() == Peers.lines()
+  for index, list in lists {
+    expect list is none or read_file("shop/changes/{index + 1}.json") == list
+  }
+}
+
+test "whatever fails in the first run, the next one recovers" {
+  with_supplier(() => {
+    set_peer("supplier", :slow(6s))  // This makes it save its progress along the way.
+    check_recovery()
+  })
+}
+
+test "whatever fails in a later run or a rebuild, the next one recovers" {
+  with_supplier(() => {
+    run_to_end()
+    Peers.play([:update("p1", "price", 12), :move("v2", "p1"), :delete("c2")])
+    if each(false, true) { Peers.play([:expire]) }
+    set_peer("supplier", :slow(6s))
+    check_recovery()
+  })
+}
+
+test "runs that start together don't spoil each other's editions" {
+  with_supplier(() => {
+    run_to_end()
+    Peers.schedule([:update("p1", "price", 12), :delete("p2"), :put("v3", "p1", 13)])
+    runs = simulate(only: [], () => tasks.map_index(3, _ => run_command("shop")))
+    for run in runs {
+      expect run.exit_code == 0 or run.stderr.contains("another run")
+    }
+
+    var reader = Reader {}
+    reader.catch_up()
+    expect reader.edition == 1 + runs.count(run => run.exit_code == 0) >= 2
   })
 }
 
