@@ -1,0 +1,71 @@
+#!/usr/bin/env python3
+# Has the built program follow a large catalog over a real socket, through edits, a kill and a
+# rebuild. An argument sets the number of products, each of which has three variants.
+import json
+import os
+import subprocess
+import sys
+import time
+
+from supplier import Supplier
+
+KINDS = {"categories": "category", "products": "product", "variants": "variant"}
+
+supplier = Supplier(int(sys.argv[1]) if len(sys.argv) > 1 else 50_000)
+supplier.serve(int(os.environ["PORT"]))
+command = [os.environ["PROGRAM"], "shop"]
+os.environ["SUPPLIER_URL"] = f"http://127.0.0.1:{os.environ['PORT']}"
+mirror = {}  # This is kept up to date from the lists of changes alone.
+
+
+def read(name):
+    with open(f"shop/{name}.json") as file:
+        return json.load(file)
+
+
+def contents(record):
+    return record["parent"], record["fields"]
+
+
+def run_and_check(edition):
+    started = time.monotonic()
+    subprocess.run(command, check=True)
+    print(f"It took {time.monotonic() - started:.1f} s.", flush=True)
+
+    catalog = read("catalog")
+    published = {(kind, row["id"]): contents(row) for name, kind in KINDS.items() for row in catalog[name]}
+    assert catalog["edition"] == edition
+    assert published == {key: contents(row) for key, row in supplier.rows.items()}
+
+    for change in read(f"changes/{edition}")["changes"]:
+        key = change["kind"], change["id"]
+        assert (key in mirror) == (change["change"] != "added"), change
+        if change["change"] == "removed":
+            del mirror[key]
+        else:
+            assert mirror.get(key) != contents(change), change
+            mirror[key] = contents(change)
+    assert mirror == published
+
+
+def after_each_of_next(count, action):
+    replies = iter(range(count))
+    supplier.after_reply = lambda: next(replies, None) is not None and action()
+
+
+# The supplier edits between the snapshot's pages.
+after_each_of_next(len(supplier.keys) // 1000, lambda: supplier.edit(20))
+run_and_check(1)
+
+# A run is killed while it waits for the feed.
+supplier.edit(supplier.product_count)
+with supplier.lock:
+    process = subprocess.Popen(command)
+    after_each_of_next(1, process.kill)
+assert process.wait() == -9 and read("catalog")["edition"] == 1
+run_and_check(2)
+
+# The saved position expires.
+supplier.edit(1000)
+supplier.oldest_position = len(supplier.feed)
+run_and_check(3)
