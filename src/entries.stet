@@ -104,7 +104,7 @@ fn Entry.replace_fields(edit self, version: Version, fields: Fields) {
 }
 
 fn Entry.set_fields(edit self, version: Version, fields: Fields) {
-  require version >= @put_at and version > @deleted_at
+  proved require version >= @put_at and version > @deleted_at
 
   for name, value in fields {
     if @fields.get(name) is some(field) and field.version >= version { continue }
@@ -126,7 +126,7 @@ fn Entry.hold_move(edit self, place: Place) {
 
 // Makes a held move take effect. Newer ones go on waiting.
 pub fn Entry.take_move(edit self, place: Place) {
-  require @held_moves.has(place)
+  proved require @held_moves.has(place)
   claim @place == place and @placed_at() > (old self).placed_at()
   claim every held in old @held_moves { held.version <= place.version or @held_moves.has(held) }
   claim identical(@fields, old @fields)

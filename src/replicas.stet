@@ -19,12 +19,31 @@ pub fn Replica.new(snapshot_version: VersionOrZero) -> Replica {
   Replica { snapshot_version, newest_version: snapshot_version }
 }
 
+// Every change up to this version has been superseded by the record's deletion, or by its absence
+// from the snapshot. It's none if the record exists.
+spec fn Replica.gone_as_of(self, key: Key) -> Int? {
+  entry = @entries.get(key) else return @snapshot_version
+  if entry.exists() { none } else { max(entry.deleted_at, @snapshot_version) }
+}
+
 pub fn Replica.apply_from_snapshot(edit self, change: Change) {
+  claim every key: Key {
+    key == change.key or identical(@entries.get(key), (old @entries).get(key))
+  }
+
   @entries.get_or_insert(change.key, Entry.new()).apply(change.version, change.action)
   @newest_version = max(@newest_version, change.version)
 }
 
 pub fn Replica.apply_from_feed(edit self, change: Change) {
+  // A record that's gone stays gone, unless this is a newer whole record for it.
+  claim every key: Key {
+    if (old self).gone_as_of(key) is some(version) {
+      (@gone_as_of(key) is some(later) and later >= version)
+        or (key == change.key and change.action is :put(_, _) and change.version > version)
+    }
+  }
+
   // A snapshot says nothing of what was deleted before it, so there's no entry to turn away a late
   // change to such a record. Only the snapshot's version can do that.
   if change.version > @snapshot_version { @apply_from_snapshot(change) }
@@ -32,6 +51,8 @@ pub fn Replica.apply_from_feed(edit self, change: Change) {
 
 // Makes each record's newest move take effect, of those that can. The rest go on waiting.
 pub fn Replica.release_moves(edit self) {
+  claim every key: Key { @gone_as_of(key) == (old self).gone_as_of(key) }
+
   for kind in Kind.all {
     // Of two moves that would make a loop, only the first is made. Sorting keeps that choice from
     // depending on how the changes were split into pages.
@@ -88,6 +109,8 @@ fn Replica.current_place(self, key: Key) -> Place? {
 }
 
 pub fn Replica.catalog(self) -> Catalog {
+  claim every key, _ in result.records { @gone_as_of(key) is none }
+
   var candidates = Map<Key, Record>()
   for key, entry in @entries {
     place = @current_place(key) else continue
