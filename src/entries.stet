@@ -79,8 +79,14 @@ pub fn Entry.apply(edit self, version: Version, action: Action) {
     :update(_) | :move(_) => (old self).exists()
   }
 
-  // Only a deletion changes the place at once. A newer move is held, and so isn't lost.
-  claim @place == old @place or (action is :delete and @place is none)
+  // Only a deletion that's no older than a place or a held move takes it away. A newer move is
+  // held.
+  claim @place == old @place
+    or (action is :delete and version >= (old self).placed_at() and @place is none)
+  claim every held in old @held_moves {
+    @held_moves.has(held) or (action is :delete and version >= held.version)
+  }
+
   claim if action is :put(parent, _) | :move(parent) and version > (old self).placed_at() {
     @held_moves.has(Place { version, parent })
   }
