@@ -12,3 +12,19 @@
 4. A change that arrives before the record it refers to isn't lost. It takes effect when that record arrives.
 5. Stopping and resuming gives exactly the same records as an uninterrupted run.
 6. A list of changes turns the previous catalog into the new one, and lists nothing that stayed the same. Once it's published, it never changes.
+
+## Other rules
+- While a move is held, the record stays under its old parent, or stays out of the catalog if it's new. The fields of a `put` don't wait for its parent if the record is already in the catalog.
+- A move is also held if its new parent is itself held back, or if it would put a category inside itself.
+- If a category's deletion arrives before the move that took something out of it, that thing is removed from the catalog, and added again when the move arrives.
+- Held changes never time out. A change to a variant whose product was deleted before the snapshot reached that variant stays in `held_back` until the next rebuild.
+- Of changes to one record that have the same version, a deletion wins. Between the others, which shouldn't differ, no winner is promised.
+- A field whose value is null isn't published. Numbers keep their digits, so 19.9 after 19.90 counts as an update. Spacing and the order of an object's members don't count.
+- Products and variants are sorted by id, and categories come after their parents.
+- A run that finds no changes still publishes an edition, with an empty list.
+- A page is refused whole if it has an unknown kind or operation, a missing member, more than 256 MiB, or a value that's nested over 100 levels or so. Unknown members are ignored.
+- A call is tried up to five times, for a minute each, after a lost reply or the status 429, 500, 502, 503 or 504. Redirects aren't followed.
+- Progress is saved every 10 seconds, and when the supplier fails. After a kill, the pages since the last save are read again.
+- A run begins at most one snapshot. If that expires too, the run fails and the next starts over.
+- A rebuild fails, and the old catalog stays, for as long as the supplier's snapshot is older than a version that an edition has already seen. If the supplier has restarted its numbering, use a new folder.
+- If catalog.json is missing, the next run writes it and its list of changes again. If the state is damaged, or is missing or older than catalog.json, the run refuses to go on.
