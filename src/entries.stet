@@ -21,7 +21,7 @@ pub type Entry {
 }
   // No field is left over from before the record was replaced or deleted.
   claim every _, field in @fields { field.version >= @put_at and field.version > @deleted_at }
-  // Nor is its place, and no move is held that would take it back to an older one.
+  // A deletion leaves no place behind, and no held move would take the record to an older place.
   claim if @place is some(place) { place.version > @deleted_at }
   claim every held in @held_moves { held.version > (@place?.version else @deleted_at) }
 
