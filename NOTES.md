@@ -1,9 +1,7 @@
 # Notes
 
 ## Open questions
-- **What is the supplier's real API?** SPEC.md names none, so this project defines one, in README.md. Only src/supplier.stet knows its paths and its JSON. The rest relies on one thing that a real supplier may not offer: versions that are numbered across the whole catalog.
-- **Can a deleted id be used again?** Assumed yes, by a whole record that's newer than the deletion. Nothing of the deleted record comes back with it.
-- **What happens to the contents of something that's deleted?** They leave the catalog with it. The supplier is assumed to empty a category before deleting it, with a change for each thing in it. A product's variants need no changes of their own.
+None.
 
 ## Rules that must always hold
 1. An older change never overwrites a newer value.
@@ -22,7 +20,7 @@
 - A field whose value is null isn't published. Numbers keep their digits, so 19.9 after 19.90 counts as an update. Spacing and the order of an object's members don't count.
 - Products and variants are sorted by id, and categories come after their parents.
 - A run that finds no changes still publishes an edition, with an empty list.
-- A page is refused whole if it has an unknown kind or operation, a missing member, more than 256 MiB, or a value that's nested over 100 levels or so. Unknown members are ignored.
+- A page is refused whole if it has an unknown kind or operation, a missing member, more than 256 MiB, or a value that's nested over 100 levels or so. But a whole category or product may leave out `parent`, and is then at the top level. Unknown members are ignored.
 - A call is tried up to five times, for a minute each, after a lost reply or the status 429, 500, 502, 503 or 504. Redirects aren't followed.
 - Progress is saved every 10 seconds, and when the supplier fails. After a kill, the pages since the last save are read again.
 - A run begins at most one snapshot. If that expires too, the run fails and the next starts over.

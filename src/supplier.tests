@@ -24,6 +24,14 @@ test "each kind of change is read" {
   expect action_from(`"op":"delete","reason":"an unknown member is ignored"`) == :delete
 }
 
+test "a whole category or product that has no parent member is at the top level" {
+  record =
+    `{"op":"put","id":"a","version":2,"fields":{},"kind":"` + each("category", "product") + `"}`
+  feed = feed_page_from(200, `{"position":"2","has_more":false,"changes":[` + record + `]}`)
+  start = start_from(200, `{"version":2,"position":"2","next":null,"records":[` + record + `]}`)
+  expect feed.changes[0].action == :put(none, Map()) and start.page.records == feed.changes
+}
+
 test "a value keeps its digits, but not its layout" {
   action =
     action_from(`"op":"update","fields":{"a":{"z": 19.90, "y": [90071992547409931, "\u0041"]}}`)
