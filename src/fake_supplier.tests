@@ -29,6 +29,8 @@ pub shared type FakeSupplier {
   // A token is this number, a colon, and an id or an index.
   generation: Int = 0,
   upcoming: List<Event> = [],
+  // These replies are given first, whatever the rows are.
+  script: List<FakeResponse> = [],
 }
 
 pub fn FakeSupplier.new() -> FakeSupplier { FakeSupplier {} }
@@ -41,13 +43,12 @@ pub fn FakeSupplier.play(edit self, events: [Event]) {
   for event in events {
     match event {
       :put(id, parent, price) => if @can_hold(parent, id) {
-        @announce("put", id, `,"parent":` + quoted(parent) + `,"fields":{"price":` + "{price}\}")
+        @announce(event)
         _ = @deletions.swap_remove(id)
         @rows[id] = Row { version: @version, parent, fields: Map.of_pairs([("price", price)]) }
       }
       :update(id, field, value) => if @rows.has(id) {
-        sent = if value is some(number) { "{number}" } else { "null" }
-        @announce("update", id, ",\"fields\":\{\"{field}\":{sent}\}")
+        @announce(event)
         edit row = @rows[id]
         row.version = @version
         if value is some(number) {
@@ -57,7 +58,7 @@ pub fn FakeSupplier.play(edit self, events: [Event]) {
         }
       }
       :move(id, parent) => if @rows.has(id) and @can_hold(parent, id) {
-        @announce("move", id, `,"parent":` + quoted(parent))
+        @announce(event)
         @rows[id] = Row { ..@rows[id], version: @version, parent }
       }
       :delete(id) => if @rows.has(id) { @delete(id) }
@@ -82,16 +83,30 @@ fn FakeSupplier.delete(edit self, id: Str) {
     if kind_of(child) == "variant" { _ = @rows.swap_remove(child) } else { @delete(child) }
   }
 
-  @announce("delete", id, "")
+  @announce(:delete(id))
   _ = @rows.swap_remove(id)
 }
 
-fn FakeSupplier.announce(edit self, op: Str, id: Str, members: Str) {
+fn FakeSupplier.announce(edit self, event: Event) {
   @version += 1
-  change = "\{\"op\":\"{op}\",{header(id, @version)}{members}\}"
-  if op == "delete" { @deletions[id] = change }
+  change = change_json(@version, event)
+  if event is :delete(id) { @deletions[id] = change }
   if @is_lagging { @late.push(change) } else { @feed.push(change) }
 }
+
+// Scripts a reply that has the rest of the feed. Each change is given with its version.
+pub fn FakeSupplier.script_feed(edit self, changes: [(Int, Event)]) {
+  body = `{"position":"end","has_more":false,"changes":` + list_json(changes) + `}`
+  @script.push(FakeResponse { body })
+}
+
+// Scripts a snapshot of one page. Each record is given as a put.
+pub fn FakeSupplier.script_snapshot(edit self, version: Int, records: [(Int, Event)]) {
+  start = "\"version\":{version},\"position\":\"start\",\"next\":null"
+  @script.push(FakeResponse { body: "\{{start},\"records\":{list_json(records)}\}" })
+}
+
+pub fn FakeSupplier.script_expiry(edit self) { @script.push(FakeResponse { status: 410 }) }
 
 pub fn FakeSupplier.stop_refusing(edit self) { @is_refusing = false }
 
@@ -113,6 +128,8 @@ pub fn FakeSupplier.lines(self) -> List<Text> {
 
 pub FakeSupplier is Peers {
   fn respond(edit self, request: PeerRequest) -> FakeResponse {
+    if not @script.is_empty() { return @script.remove(0) }
+
     token = request.query.get("cursor") else request.query.get("after") else @token("z")
     response = match (request.route, token.strip_prefix(@token(""))) {
       _ if @is_refusing => FakeResponse { status: 403 }
@@ -152,6 +169,27 @@ fn FakeSupplier.feed_page(self, position: Str) -> FakeResponse {
 
 fn Row.fields_json(self) -> Text {
   "\{{@fields.map((name, value) => "\"{name}\":{value}").sorted().join(",")}\}"
+}
+
+fn list_json(changes: [(Int, Event)]) -> Text {
+  "[{changes.map(((version, event)) => change_json(version, event)).join(",")}]"
+}
+
+fn change_json(version: Int, event: Event) -> Text {
+  (op, record, members) = match event {
+    :put(id, parent, price) => {
+      ("put", id, `,"parent":` + quoted(parent) + `,"fields":{"price":` + "{price}\}")
+    }
+    :update(id, field, value) => {
+      sent = if value is some(number) { "{number}" } else { "null" }
+      ("update", id, ",\"fields\":\{\"{field}\":{sent}\}")
+    }
+    :move(id, parent) => ("move", id, `,"parent":` + quoted(parent))
+    :delete(id) => ("delete", id, "")
+    else => panic("this event isn't an edit")
+  }
+
+  "\{\"op\":\"{op}\",{header(record, version)}{members}\}"
 }
 
 fn header(id: Str, version: Int) -> Text {

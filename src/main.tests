@@ -176,6 +176,98 @@ test "a rebuild refuses a snapshot that's older than the published catalog" {
   })
 }
 
+// ## Late moves
+
+const c1: (Int, Event) = (1, :put("c1", none, 0))
+const p1: (Int, Event) = (2, :put("p1", "c1", 10))
+const v1: (Int, Event) = (3, :put("v1", "p1", 11))
+const c2: (Int, Event) = (4, :put("c2", none, 0))
+
+// The scene begins at edition 1, which has those four records.
+fn with_script(scene: fn()) {
+  with_supplier(() => {
+    Peers.script_snapshot(4, [c1, p1, v1, c2])
+    expect edition_after([]).size == 4
+    scene()
+  })
+}
+
+fn latest_edition() -> Int { read_json("shop/catalog.json").at("edition").int() }
+
+fn held_back_in(edition: Int) -> List<Text> {
+  list = read_json("shop/changes/{edition}.json")
+  var held = List<Text>()
+  for key in list.at("held_back").items() { held.push(key.at("id").text()) }
+  held
+}
+
+// Runs with these changes in the feed, and returns what the edition changes and holds back.
+fn edition_after(changes: [(Int, Event)]) -> List<Text> {
+  Peers.script_feed(changes)
+  run_to_end()
+  edition = latest_edition()
+  changes_in(edition) + held_back_in(edition).map(id => "held {id}")
+}
+
+fn expire_with_snapshot(version: Int, records: [(Int, Event)]) {
+  Peers.script_expiry()
+  Peers.script_snapshot(version, records)
+}
+
+test "a product stays in its deleted category until its new one arrives" {
+  with_script(() => {
+    expect edition_after([(6, :move("p1", "c3")), (7, :delete("c1"))]) == ["held c1", "held p1"]
+    expect edition_after([(5, :put("c3", none, 0))]) == [
+      `added c3 in top {"price":0}`,
+      `updated p1 in c3 {"price":10}`,
+      `removed c1 in top {"price":0}`,
+    ]
+  })
+}
+
+test "a category's deletion waits for the move that emptied it" {
+  with_script(() => {
+    expect edition_after([(6, :delete("c1"))]) == ["held c1"]
+    expect edition_after([(5, :move("p1", "c2"))])
+      == [`updated p1 in c2 {"price":10}`, `removed c1 in top {"price":0}`]
+  })
+}
+
+test "a category's deletion waits for the deletion that emptied it, or for a rebuild" {
+  with_script(() => {
+    expect edition_after([(6, :delete("c1"))]) == ["held c1"]
+    edition = if each(false, true) {
+      expire_with_snapshot(6, [c2])
+      edition_after([])
+    } else {
+      edition_after([(5, :delete("p1"))])
+    }
+
+    expect edition == [
+      `removed v1 in p1 {"price":11}`,
+      `removed p1 in c1 {"price":10}`,
+      `removed c1 in top {"price":0}`,
+    ]
+  })
+}
+
+test "a product stays in a category whose id is used again, until its own move arrives" {
+  with_script(() => {
+    expect edition_after([(6, :delete("c1")), (7, :put("c1", none, 1))])
+      == [`updated c1 in top {"price":1}`]
+    expect edition_after([(5, :move("p1", "c2"))]) == [`updated p1 in c2 {"price":10}`]
+  })
+}
+
+test "a product's deletion takes a variant whose move is held, until that can be made" {
+  with_script(() => {
+    expect edition_after([(6, :move("v1", "p2")), (7, :delete("p1"))])
+      == [`removed v1 in p1 {"price":11}`, `removed p1 in c1 {"price":10}`, "held v1"]
+    expect edition_after([(5, :put("p2", "c1", 20))])
+      == [`added p2 in c1 {"price":20}`, `added v1 in p2 {"price":11}`]
+  })
+}
+
 // ## The folder
 
 test "a second run gives way to one that's under way" {
@@ -284,7 +376,7 @@ type Reader {
 }
 
 fn Reader.catch_up(edit self) {
-  latest = read_json("shop/catalog.json").at("edition").int()
+  latest = latest_edition()
   while @edition < latest {
     @edition += 1
     list = read_json("shop/changes/{@edition}.json")
