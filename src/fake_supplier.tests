@@ -7,13 +7,19 @@ pub type Event =
   | update(id: Text, field: Text, value: Int?)
   | move(id: Text, parent: Text?)
   | delete(id: Text)
-  | expire             // every token that has been given out
-  | lag(Bool)          // whether new changes are kept out of the feed until they're delivered
+  | dissolve(id: Text, heir: Text?)  // moves what's in a category to its heir, and then deletes it
+  | expire  // every token that has been given out
+  | lag(Bool)  // whether new changes are kept out of the feed until they're delivered
   | deliver(pick: u8)  // one of the changes that were kept out
-  | repeat(pick: u8)   // one of the changes that are in the feed
-  | refuse             // the next call
+  | repeat(pick: u8)  // one of the changes that are in the feed
+  | refuse  // the next call
 
 data Row { version: Int, parent: Text?, fields: Map<Text, Int> }
+
+// What the replies have told a follower of the records that are gone.
+pub data Reports { deleted: Set<Text> = Set() }
+
+pub fn Reports.say_gone(self, id: Str) -> Bool { @deleted.has(id) }
 
 const page_size = 2
 
@@ -26,6 +32,11 @@ pub shared type FakeSupplier {
   is_refusing: Bool = false,
   // For each id that has been deleted and not used again, the change that deleted it.
   deletions: Map<Text, Text> = Map(),
+  // Every deletion that there has been, and the id that it deleted.
+  deleted_by: Map<Text, Text> = Map(),
+  // Every record and parent that have ever been together.
+  homes: Set<(Text, Text)> = Set(),
+  reports: Reports = Reports {},
   // A token is this number, a colon, and an id or an index.
   generation: Int = 0,
   upcoming: List<Event> = [],
@@ -62,6 +73,10 @@ pub fn FakeSupplier.play(edit self, events: [Event]) {
         @rows[id] = Row { ..@rows[id], version: @version, parent }
       }
       :delete(id) => if @rows.has(id) { @delete(id) }
+      :dissolve(id, heir) => if kind_of(id) == "category" and @can_hold(heir, id) {
+        for child in @children(id) { @play([:move(child, heir)]) }
+        @play([:delete(id)])
+      }
       :expire => @generation += 1
       :lag(is_on) => @is_lagging = is_on
       :deliver(pick) => if not @late.is_empty() { @feed.push(@late.remove(Int(pick) % @late.size)) }
@@ -77,9 +92,13 @@ fn FakeSupplier.can_hold(self, parent: Text?, id: Str) -> Bool {
   above != id and (row.parent is none or @can_hold(row.parent, id))
 }
 
+fn FakeSupplier.children(self, id: Str) -> List<Text> {
+  @rows.keys().filter(other => @rows[other].parent == id)
+}
+
 // A category is emptied first, but a product's variants go without a word.
 fn FakeSupplier.delete(edit self, id: Str) {
-  for child in @rows.keys().filter(other => @rows[other].parent == id) {
+  for child in @children(id) {
     if kind_of(child) == "variant" { _ = @rows.swap_remove(child) } else { @delete(child) }
   }
 
@@ -90,7 +109,12 @@ fn FakeSupplier.delete(edit self, id: Str) {
 fn FakeSupplier.announce(edit self, event: Event) {
   @version += 1
   change = change_json(@version, event)
-  if event is :delete(id) { @deletions[id] = change }
+  if event is :put(id, some(parent), _) | :move(id, some(parent)) { @homes.add((id, parent)) }
+  if event is :delete(id) {
+    @deletions[id] = change
+    @deleted_by[change] = id
+  }
+
   if @is_lagging { @late.push(change) } else { @feed.push(change) }
 }
 
@@ -119,6 +143,14 @@ pub fn FakeSupplier.calm_down(edit self) {
 // The deleted ids that a follower who has caught up must know about.
 pub fn FakeSupplier.announced_deletions(self) -> List<Text> {
   @deletions.filter_map((id, change) => if @feed.has(change) { id } else { none })
+}
+
+// What has been reported since the last call.
+pub fn FakeSupplier.take_reports(edit self) -> Reports { replace(edit @reports, Reports {}) }
+
+// Whether the variant has ever been in a product, other than this one, whose id has been deleted.
+pub fn FakeSupplier.had_other_deleted_product(self, variant: Text, product: Text) -> Bool {
+  @deleted_by.any((_, id) => id != product and @homes.has((variant, id)))
 }
 
 // The true catalog, as in `p1 in c1 {"price":5}`, sorted.
@@ -160,9 +192,13 @@ fn FakeSupplier.snapshot_page(self, cursor: Str) -> FakeResponse {
   FakeResponse { body: "\{{start},\"next\":{next},\"records\":[{records.join(",")}]\}" }
 }
 
-fn FakeSupplier.feed_page(self, position: Str) -> FakeResponse {
+fn FakeSupplier.feed_page(edit self, position: Str) -> FakeResponse {
   start = position.to_int() else panic("the program made up a position")
   end = min(start + page_size, @feed.size)
+  for change in @feed[start..end] {
+    if @deleted_by.get(change) is some(id) { @reports.deleted.add(id) }
+  }
+
   progress = "\"position\":{quoted(@token("{end}"))},\"has_more\":{end < @feed.size}"
   FakeResponse { body: "\{{progress},\"changes\":[{@feed[start..end].join(",")}]\}" }
 }

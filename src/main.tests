@@ -6,7 +6,7 @@ import server/scenarios {
   Behavior, CommandResult, Peers, checkpoint, peer_address, read_file, run_command, set_peer,
   set_peer_behavior, remove_file, start_command, wait, write_file, power_loss,
 }
-import ./fake_supplier { Event, FakeSupplier }
+import ./fake_supplier { Event, FakeSupplier, Reports }
 
 with scenarios, Peers = FakeSupplier.new()
 
@@ -355,7 +355,7 @@ fn Storyteller.event(edit self) -> Event {
 
   parent = parents[@rng.below(parents.size)]
   @price += 1
-  match @rng.below(20) {
+  match @rng.below(22) {
     0..=4 => :put(id, parent, @price)
     5..=6 => :update(id, "price", @price)
     7 => :update(id, "stock", if @price % 2 == 0 { @price } else { none })
@@ -363,6 +363,7 @@ fn Storyteller.event(edit self) -> Event {
     12..=13 => :delete(id)
     14..=15 => :lag(@price % 3 != 0)
     16..=18 => :deliver(u8(@rng.below(256)))
+    19..=20 => :dissolve(id, parent)
     else => :repeat(u8(@rng.below(256)))
   }
 }
@@ -438,6 +439,65 @@ test "however late changes come, every edition is sound, and the last is the tru
     run_to_end()
     reader.catch_up()
     expect published() == Peers.lines()
+  })
+}
+
+// Judges each edition by the one before it, and by what the supplier has said.
+type Auditor {
+  reader: Reader = Reader {},
+  // The categories that have been reported gone since they were added.
+  doomed: Set<Text> = Set(),
+}
+
+fn Auditor.run_and_check(edit self) {
+  before = copy @reader
+  run_to_end()
+  @reader.catch_up()
+  reports = Peers.take_reports()
+  @doomed.extend(ids.filter(id => reports.say_gone(id)))
+  for id, parent in before.parents {
+    if not @reader.lines.has(id) { expect @may_leave(id, parent, reports) }
+  }
+
+  // Of what's been deleted, only a category stays, just as it was, and only while it's needed.
+  for id in Peers.announced_deletions() {
+    line = @reader.lines.get(id) else continue
+    expect id[0] == 'c' and before.lines.get(id) == line and @reader.is_waiting(id)
+  }
+
+  @doomed.retain(id => @reader.lines.has(id))
+}
+
+fn Auditor.may_leave(self, id: Text, parent: Text?, reports: Reports) -> Bool {
+  match (id[0], parent) {
+    ('c', _) => @doomed.has(id)
+    ('v', some(product)) => {
+      reports.say_gone(id)
+        or reports.say_gone(product)
+        or Peers.had_other_deleted_product(id, product)
+    }
+    else => reports.say_gone(id)
+  }
+}
+
+fn Reader.is_waiting(self, category: Text) -> Bool {
+  @parents.values().has(category) and held_back_in(@edition).has(category)
+}
+
+test "however late changes come, nothing leaves the catalog until it's reported gone" (seed: u64) {
+  var story = Storyteller { rng: random.new(seed) }
+  with_supplier(() => {
+    var auditor = Auditor {}
+    auditor.run_and_check()
+    for _ in 0..12 {
+      Peers.play([:lag(true)])
+      Peers.play(story.events(10))
+      auditor.run_and_check()
+    }
+
+    Peers.calm_down()
+    auditor.run_and_check()
+    expect published() == Peers.lines() and held_back_in(latest_edition()).is_empty()
   })
 }
 
