@@ -5,16 +5,18 @@ None.
 
 ## Rules that must always hold
 1. An older change never overwrites a newer value.
-2. An older change never brings back a deleted record, not even after a rebuild.
-3. The published catalog never holds a variant without its product, or anything without the category that it names.
+2. An older change never brings back a deleted record, not even after a rebuild. A deleted product is never kept, and a deleted category that has left returns only by a newer whole record.
+3. The published catalog never holds a variant without its product, anything without the category that it names, or a category inside itself. Once every change has arrived, it's exactly the supplier's.
 4. A change that arrives before the record it refers to isn't lost. It takes effect when that record arrives.
 5. Stopping and resuming gives exactly the same records as an uninterrupted run.
 6. A list of changes turns the previous catalog into the new one, and lists nothing that stayed the same. Once it's published, it never changes.
 
 ## Other rules
 - While a move is held, the record stays under its old parent, or stays out of the catalog if it's new. The fields of a `put` don't wait for its parent if the record is already in the catalog.
-- A move is also held if its new parent is itself held back, or if it would put a category inside itself.
-- If a category's deletion arrives before the move that took something out of it, that thing is removed from the catalog, and added again when the move arrives.
+- A move is also held if its new parent isn't in the catalog, or if it would put a category inside itself.
+- A deleted category that the previous edition had still takes a move or a new record that's older than its deletion. A newer one waits for the id to be used again.
+- If a deleted category's id is used again under a parent that's late, the category gets its new fields, and stays under its old parent for as long as anything is in it. If it's empty, it's removed until that parent arrives.
+- A product or a variant whose id is used again counts as new, so it's removed if its new parent is late.
 - Held changes never time out. A change to a variant whose product was deleted before the snapshot reached that variant stays in `held_back` until the next rebuild.
 - Of changes to one record that have the same version, a deletion wins. Between the others, which shouldn't differ, no winner is promised.
 - A field whose value is null isn't published. Numbers keep their digits, so 19.9 after 19.90 counts as an update. Spacing and the order of an object's members don't count.

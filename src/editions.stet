@@ -23,13 +23,13 @@ pub fn Edition.next(self, replica: Replica) -> Edition {
   claim result.number == @number + 1
   claim catalogs.are_net_changes(result.changes, @catalog, result.catalog)
 
-  catalog = replica.catalog()
+  catalog = replica.catalog(@catalog)
   changes = catalogs.net_changes(@catalog, catalog)
   Edition {
     number: @number + 1,
     catalog,
     changes,
-    held_back: replica.held_back(),
+    held_back: replica.held_back(catalog),
     newest_version: replica.newest_version,
   }
 }

@@ -15,7 +15,7 @@ fn changes_text(edition: Edition) -> Text {
 fn edition_of(changes: [Change]) -> Edition {
   var replica = Replica.new(0)
   for change in changes { replica.apply_from_feed(change) }
-  replica.release_moves()
+  replica.release_moves(Catalog.new())
   Edition.new().next(replica)
 }
 

@@ -83,6 +83,6 @@ fn Follower.take_snapshot_page(edit self, page: SnapshotPage, position: Token) {
 
 // Moves are released only here, so that where a run was stopped can't affect which ones are made.
 pub fn Follower.make_edition(edit self) {
-  @replica.release_moves()
+  @replica.release_moves(@edition.catalog)
   @edition = @edition.next(@replica)
 }

@@ -432,7 +432,9 @@ test "however late changes come, every edition is sound, and the last is the tru
       Peers.schedule([])
       run_to_end()
       reader.catch_up()
-      expect not Peers.announced_deletions().any(id => reader.lines.has(id))
+      for id in Peers.announced_deletions() {
+        expect not reader.lines.has(id) or (id[0] == 'c' and reader.is_waiting(id))
+      }
     }
 
     Peers.calm_down()

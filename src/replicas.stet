@@ -1,9 +1,9 @@
 // Everything that has been received from the supplier since a snapshot began, and the rules for
-// which of it can be published.
+// which of it can be published. In those, `published` is the catalog of the previous edition.
 import bytes { Bytes }
 import ./catalogs { Catalog, Record }
 import ./entries { Entry, Place }
-import ./records { Change, Key, Kind, VersionOrZero }
+import ./records { Change, Id, Key, Kind, VersionOrZero }
 
 pub type Replica {
   // The snapshot includes the effect of every change up to this version.
@@ -50,19 +50,19 @@ pub fn Replica.apply_from_feed(edit self, change: Change) {
 }
 
 // Makes each record's newest move take effect, of those that can. The rest go on waiting.
-pub fn Replica.release_moves(edit self) {
+pub fn Replica.release_moves(edit self, published: Catalog) {
   claim every key: Key { @gone_as_of(key) == (old self).gone_as_of(key) }
 
   for kind in Kind.all {
     // Of two moves that would make a loop, only the first is made. Sorting keeps that choice from
     // depending on how the changes were split into pages.
-    var waiting = @held_back().filter(key => key.kind == kind)
+    var waiting = in_order(@with_held_changes().filter(key => key.kind == kind))
 
     // Categories nest, so one move can clear the way for others.
     loop {
       var has_moved = false
       for key in waiting {
-        place = @newest_possible_move(key) else continue
+        place = @newest_possible_move(key, published) else continue
         @entries[key].take_move(place)
         has_moved = true
       }
@@ -73,56 +73,108 @@ pub fn Replica.release_moves(edit self) {
   }
 }
 
-fn Replica.newest_possible_move(self, key: Key) -> Place? {
+fn Replica.newest_possible_move(self, key: Key, published: Catalog) -> Place? {
   entry = @entries[key]
   if not entry.exists() { return none }
-  entry.held_moves.filter(place => @can_move(key, place)).max_by(place => place.version)
+  entry.held_moves.filter(place => @can_move(key, place, published)).max_by(place => place.version)
 }
 
-// A record can move into a parent that's in the catalog, and isn't inside the record itself. It
-// also follows a parent that has since been deleted, since that one will never arrive.
-fn Replica.can_move(self, key: Key, place: Place) -> Bool {
-  if @was_parent_deleted(key, place) { return true }
+// A record can move into a parent that's in the catalog, and isn't inside the record itself. A
+// variant also follows a product that has since been deleted, since that one will never arrive.
+fn Replica.can_move(self, key: Key, place: Place, published: Catalog) -> Bool {
+  if @was_product_deleted(key, place) { return true }
 
+  // A move that's newer than its parent's deletion is meant for the next record with that id.
   var ancestor = key.parent_key(place.parent else return true)
-  for _ in 0..=@entries.size {
+  deleted_as_of = max(@entries.get(ancestor)?.deleted_at else 0, @snapshot_version)
+  if place.version > deleted_as_of and @current_parent(ancestor) is none { return false }
+
+  for _ in 0..=@entries.size + published.records.size {
     if ancestor == key { return false }
-    above = @current_place(ancestor) else return false
-    ancestor = ancestor.parent_key(above.parent else return true)
+    above = @current_parent(ancestor) else kept_parent(ancestor, published) else return false
+    ancestor = ancestor.parent_key(above else return true)
   }
 
   panic("a category is inside itself")
 }
 
-// This stays true if the parent's id is used again, so a new product doesn't get old variants.
-fn Replica.was_parent_deleted(self, key: Key, place: Place) -> Bool {
-  parent = @entries.get(key.parent_key(place.parent else return false)) else return false
-  parent.deleted_at > place.version
+// This stays true if the product's id is used again, so a new product doesn't get old variants.
+fn Replica.was_product_deleted(self, key: Key, place: Place) -> Bool {
+  if key.kind is not :variant { return false }
+  product = @entries.get(key.parent_key(place.parent else return false)) else return false
+  product.deleted_at > place.version
 }
 
 // Returns none if the record hasn't arrived, has no place yet, or was deleted by itself or with its
-// parent.
-fn Replica.current_place(self, key: Key) -> Place? {
+// product. The top level is `some(none)`.
+fn Replica.current_parent(self, key: Key) -> Id?? {
   entry = try @entries.get(key)
   place = try entry.place
-  if entry.exists() and not @was_parent_deleted(key, place) { place } else { none }
+  if entry.exists() and not @was_product_deleted(key, place) { some(place.parent) } else { none }
 }
 
-pub fn Replica.catalog(self) -> Catalog {
-  claim every key, _ in result.records { @gone_as_of(key) is none }
+// Where a category that has no current parent is kept, if anything is in it.
+fn kept_parent(key: Key, published: Catalog) -> Id?? {
+  if key.kind is :category { some((try published.records.get(key)).parent) } else { none }
+}
 
-  var candidates = Map<Key, Record>()
-  for key, entry in @entries {
-    place = @current_place(key) else continue
-    candidates[key] = Record { parent: place.parent, fields: entry.fields_json() }
+// Of the records that are gone, only a published category can be here, and it's just as it was.
+spec fn Replica.revives_nothing(self, records: Map<Key, Record>, published: Catalog) -> Bool {
+  every key, record in records {
+    @gone_as_of(key) is none or (key.kind is :category and published.records.get(key) == record)
   }
+}
+
+pub fn Replica.catalog(self, published: Catalog) -> Catalog {
+  claim @revives_nothing(result.records, published)
+
+  var candidates = Map<Key, Record>(), occupied = Set<Id>()
+  for key, entry in @entries {
+    parent = @current_parent(key) else continue
+    candidates[key] = Record { parent, fields: entry.fields_json() }
+    if key.kind is not :variant and parent is some(id) { occupied.add(id) }
+  }
+
+  for id in occupied { @keep_category(id, published, edit candidates) }
 
   Catalog.of(candidates)
 }
 
-// The records that have a change waiting, in order of kind and id.
-pub fn Replica.held_back(self) -> List<Key> {
-  var keys = @entries.filter_map((key, entry) => if entry.has_held_changes() { key } else { none })
+// Makes a category that has something in it a candidate, and those above it too, if they're deleted
+// but still published. If one has been created again, its new fields don't wait for its new parent.
+fn Replica.keep_category(self, id: Id, published: Catalog, edit candidates: Map<Key, Record>) {
+  proved require @revives_nothing(candidates, published)
+  claim @revives_nothing(candidates, published)
+
+  var key = Key { kind: :category, id }
+  while not candidates.has(key) and published.records.get(key) is some(record) {
+    candidates[key] = if @entries.get(key) is some(entry) and entry.exists() {
+      Record { parent: record.parent, fields: entry.fields_json() }
+    } else {
+      record
+    }
+
+    key = key.parent_key(record.parent else return)
+  }
+}
+
+// The records that have a change waiting, which includes each deleted category that the new catalog
+// still has.
+pub fn Replica.held_back(self, catalog: Catalog) -> List<Key> {
+  kept = catalog.records.filter_map((key, _) => {
+    if key.kind is :category and @current_parent(key) is none { key } else { none }
+  })
+
+  in_order(@with_held_changes() + kept)
+}
+
+fn Replica.with_held_changes(self) -> List<Key> {
+  @entries.filter_map((key, entry) => if entry.has_held_changes() { key } else { none })
+}
+
+// Each key once, in order of kind and id.
+fn in_order(take keys: List<Key>) -> List<Key> {
   keys.sort_by(key => (Int(key.kind), key.id[..]))
+  keys.dedup()
   keys
 }

@@ -14,65 +14,125 @@ fn move(version: Version, id: Id, parent: Id?) -> Change { change(version, id, :
 
 fn delete(version: Version, id: Id) -> Change { change(version, id, :delete) }
 
-// Applies the changes, and describes the catalog and what's held back.
-fn Replica.after(edit self, changes: [Change]) -> Text {
-  for each in changes { @apply_from_feed(each) }
-  @release_moves()
+type Shop { replica: Replica = Replica.new(0), catalog: Catalog = Catalog.new() }
 
-  listed = @catalog().records.map((key, record) => {
+// Applies the changes, and describes the next catalog and what's held back.
+fn Shop.after(edit self, changes: [Change]) -> Text {
+  for each in changes { @replica.apply_from_feed(each) }
+  @replica.release_moves(@catalog)
+  @catalog = @replica.catalog(@catalog)
+
+  listed = @catalog.records.map((key, record) => {
     if record.parent is some(parent) { "{parent}/{key.id}" } else { "{key.id}" }
   })
 
-  (listed + @held_back().map(key => "({key.id})")).join(" ")
+  (listed + @replica.held_back(@catalog).map(key => "({key.id})")).join(" ")
 }
 
 test "a variant waits for its product, which waits for its category" {
-  var replica = Replica.new(0)
-  expect replica.after([put(3, "v1", "p1")]) == "(v1)"
-  expect replica.after([put(2, "p1", "c1")]) == "(p1) (v1)"
-  expect replica.after([put(1, "c1")]) == "c1 c1/p1 p1/v1"
+  var shop = Shop {}
+  expect shop.after([put(3, "v1", "p1")]) == "(v1)"
+  expect shop.after([put(2, "p1", "c1")]) == "(p1) (v1)"
+  expect shop.after([put(1, "c1")]) == "c1 c1/p1 p1/v1"
 }
 
 test "a product stays where it is until its new category, and all above that, has arrived" {
-  var replica = Replica.new(0)
-  expect replica.after([put(1, "c1"), put(2, "p1", "c1"), move(5, "p1", "c3")]) == "c1 c1/p1 (p1)"
-  expect replica.after([put(4, "c3", "c2")]) == "c1 c1/p1 (c3) (p1)"
-  expect replica.after([put(3, "c2")]) == "c1 c2 c2/c3 c3/p1"
+  var shop = Shop {}
+  expect shop.after([put(1, "c1"), put(2, "p1", "c1"), move(5, "p1", "c3")]) == "c1 c1/p1 (p1)"
+  expect shop.after([put(4, "c3", "c2")]) == "c1 c1/p1 (c3) (p1)"
+  expect shop.after([put(3, "c2")]) == "c1 c2 c2/c3 c3/p1"
 }
 
 test "a held move is dropped once a newer one has been made" {
-  var replica = Replica.new(0)
-  expect replica.after([put(1, "p1"), move(3, "p1", "c1"), move(4, "p1", none)]) == "p1"
-  expect replica.after([put(2, "c1"), move(3, "p1", "c1")]) == "c1 p1"
+  var shop = Shop {}
+  expect shop.after([put(1, "p1"), move(3, "p1", "c1"), move(4, "p1", none)]) == "p1"
+  expect shop.after([put(2, "c1"), move(3, "p1", "c1")]) == "c1 p1"
 }
 
 test "a move that would put a category inside itself waits for the move that clears its way" {
-  var replica = Replica.new(0)
-  expect replica.after([put(1, "c1"), put(2, "c2", "c1"), move(4, "c1", "c2")]) == "c1 c1/c2 (c1)"
-  expect replica.after([move(3, "c2", none)]) == "c2 c2/c1"
+  var shop = Shop {}
+  expect shop.after([put(1, "c1"), put(2, "c2", "c1"), move(4, "c1", "c2")]) == "c1 c1/c2 (c1)"
+  expect shop.after([move(3, "c2", none)]) == "c2 c2/c1"
 }
 
 test "a product's variants go with it, and don't come back when its id is used again" {
-  var replica = Replica.new(0)
-  expect replica.after([put(1, "p1"), put(2, "v1", "p1"), delete(4, "p1")]) == ""
-  expect replica.after([put(1, "p1")]) == ""
-  expect replica.after([put(5, "p1"), put(3, "v2", "p1"), put(6, "v3", "p1")]) == "p1 p1/v3"
+  var shop = Shop {}
+  expect shop.after([put(1, "p1"), put(2, "v1", "p1"), delete(4, "p1")]) == ""
+  expect shop.after([put(1, "p1")]) == ""
+  expect shop.after([put(5, "p1"), put(3, "v2", "p1"), put(6, "v3", "p1")]) == "p1 p1/v3"
 }
 
 test "a variant that was moved to a product that's since been deleted goes with it" {
-  var replica = Replica.new(0)
+  var shop = Shop {}
   changes = [put(1, "p1"), put(2, "v1", "p1"), move(4, "v1", "p2"), delete(5, "p2")]
-  expect replica.after(changes) == "p1"
+  expect shop.after(changes) == "p1"
 }
 
 test "a move to a deleted category that's being created again waits for it" {
-  var replica = Replica.new(0)
-  expect replica.after([put(1, "p1"), delete(3, "c1"), move(5, "p1", "c1")]) == "p1 (p1)"
-  expect replica.after([put(4, "c1")]) == "c1 c1/p1"
+  var shop = Shop {}
+  expect shop.after([put(1, "p1"), delete(3, "c1"), move(5, "p1", "c1")]) == "p1 (p1)"
+  expect shop.after([put(4, "c1")]) == "c1 c1/p1"
 }
 
 test "a late change doesn't bring back a product that was deleted before the snapshot" {
-  var replica = Replica.new(10)
-  replica.apply_from_snapshot(put(2, "p1"))
-  expect replica.after([put(10, "p2"), put(11, "p3")]) == "p1 p3"
+  var shop = Shop { replica: Replica.new(10) }
+  shop.replica.apply_from_snapshot(put(2, "p1"))
+  expect shop.after([put(10, "p2"), put(11, "p3")]) == "p1 p3"
+}
+
+// ## Deleted categories
+
+fn stocked_shop() -> Shop {
+  var shop = Shop {}
+  stock = [put(1, "c1"), put(2, "c2", "c1"), put(3, "p1", "c2"), put(4, "c3")]
+  expect shop.after(stock) == "c1 c1/c2 c3 c2/p1"
+  shop
+}
+
+test "deleted categories stay above what's in them, and leave together once they're empty" {
+  var shop = stocked_shop()
+  expect shop.after([delete(6, "c2"), delete(7, "c1")]) == "c1 c1/c2 c3 c2/p1 (c1) (c2)"
+  expect shop.after([]) == "c1 c1/c2 c3 c2/p1 (c1) (c2)"
+  expect shop.after([move(5, "p1", "c3")]) == "c3 c3/p1"
+  expect shop.after([put(1, "c1"), put(2, "c2", "c1")]) == "c3 c3/p1"
+}
+
+test "a deleted category that the previous edition didn't have is never added" {
+  var shop = stocked_shop()
+  changes = [put(5, "c4"), move(6, "p1", "c4"), put(7, "p2", "c4"), delete(10, "c4")]
+  expect shop.after(changes) == "c1 c1/c2 c3 c2/p1 (p1) (p2)"
+  expect shop.after([move(8, "p1", "c3"), delete(9, "p2")]) == "c1 c1/c2 c3 c3/p1"
+}
+
+test "a category that has left doesn't return for a late move into it" {
+  var shop = stocked_shop()
+  expect shop.after([delete(7, "c3")]) == "c1 c1/c2 c2/p1"
+  expect shop.after([move(5, "p1", "c3")]) == "c1 c1/c2 c2/p1 (p1)"
+}
+
+test "a deleted category that's still published takes only moves that are older than its deletion" {
+  var shop = stocked_shop()
+  changes = [move(5, "p1", "c3"), put(6, "p2", "c3"), delete(9, "c3"), put(11, "p3", "c3")]
+  expect shop.after(changes) == "c1 c1/c2 c3 c3/p1 c3/p2 (c3) (p3)"
+}
+
+test "a move can't make a loop through a deleted category" {
+  var shop = stocked_shop()
+  changes = [move(6, "c1", "c2"), delete(9, "c2")]
+  expect shop.after(changes) == "c1 c1/c2 c3 c2/p1 (c1) (c2)"
+  expect shop.after([move(7, "c1", none), move(8, "p1", "c1")]) == "c1 c3 c1/p1"
+}
+
+test "a category that's created again under a late parent is kept only while it's needed" {
+  var shop = stocked_shop()
+  changes = [delete(6, "c2"), change(8, "c2", :put("c4", Map.of_pairs([("name", "1")])))]
+  expect shop.after(changes) == "c1 c1/c2 c3 c2/p1 (c2)"
+  expect shop.catalog.records[Key { kind: :category, id: "c2" }].fields == `{"name":1}`
+  expect shop.after([move(5, "p1", "c3")]) == "c1 c3 c3/p1 (c2)"
+  expect shop.after([put(7, "c4")]) == "c1 c3 c4 c4/c2 c3/p1"
+}
+
+test "a deleted product isn't kept for a new one with its id that has to wait" {
+  var shop = stocked_shop()
+  expect shop.after([delete(5, "p1"), put(7, "p1", "c4")]) == "c1 c1/c2 c3 (p1)"
 }
