@@ -17,6 +17,7 @@ None.
 - A deleted category that the previous edition had still takes a move or a new record that's older than its deletion. A newer one waits for the id to be used again.
 - If a deleted category's id is used again under a parent that's late, the category gets its new fields, and stays under its old parent for as long as anything is in it. If it's empty, it's removed until that parent arrives.
 - A product or a variant whose id is used again counts as new, so it's removed if its new parent is late.
+- What the first release removed along with a category stays out of the catalog until its own change arrives.
 - Held changes never time out. A change to a variant whose product was deleted before the snapshot reached that variant stays in `held_back` until the next rebuild.
 - Of changes to one record that have the same version, a deletion wins. Between the others, which shouldn't differ, no winner is promised.
 - A field whose value is null isn't published. Numbers keep their digits, so 19.9 after 19.90 counts as an update. Spacing and the order of an object's members don't count.

@@ -18,6 +18,8 @@ pub type Entry {
   fields: Map<Text, Field> = Map(),
   pub readonly place: Place? = none,
   pub readonly held_moves: List<Place> = [],
+  // Whether `place` holds if the category there is deleted. The first release's places didn't.
+  pub readonly outlasts_category: Bool = false,
 }
   // No field is left over from before the record was replaced or deleted.
   claim every _, field in @fields { field.version >= @put_at and field.version > @deleted_at }
@@ -141,6 +143,7 @@ pub fn Entry.take_move(edit self, place: Place) {
 
   @held_moves.retain(held => held.version > place.version)
   @place = place
+  @outlasts_category = true
 }
 
 pub fn Entry.has_held_changes(self) -> Bool {

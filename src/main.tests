@@ -268,6 +268,36 @@ test "a product's deletion takes a variant whose move is held, until that can be
   })
 }
 
+// ## Folders from the first release
+// Each of these states was saved by that release, and began with the four records above.
+
+// Edition 2 came after a delete of c1 (8) and a put of c1 in c2 (9), and removed p1 and v1.
+const reused_id_state: [u8] = embed "old_states/reused_id"
+
+// Then came a move of c2 to c1 (5), which left each inside the other, and edition 3 removed both.
+const loop_state: [u8] = embed "old_states/loop"
+
+test "what the first release removed with a category stays out until its own change arrives" {
+  with_supplier(() => {
+    write_file("shop/state", reused_id_state)
+    expect edition_after([]).is_empty()
+    expect edition_after([(7, :move("p1", "c2"))])
+      == [`added p1 in c2 {"price":10}`, `added v1 in p1 {"price":11}`]
+  })
+}
+
+test "categories that the first release left inside each other wait for the move that parts them" {
+  with_supplier(() => {
+    write_file("shop/state", loop_state)
+    expect edition_after([(10, :put("p2", "c1", 20))]) == ["held p2"]
+    expect edition_after([(6, :move("c2", none))]) == [
+      `added c2 in top {"price":0}`,
+      `added c1 in c2 {"price":0}`,
+      `added p2 in c1 {"price":20}`,
+    ]
+  })
+}
+
 // ## The folder
 
 test "a second run gives way to one that's under way" {

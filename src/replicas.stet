@@ -82,35 +82,43 @@ fn Replica.newest_possible_move(self, key: Key, published: Catalog) -> Place? {
 // A record can move into a parent that's in the catalog, and isn't inside the record itself. A
 // variant also follows a product that has since been deleted, since that one will never arrive.
 fn Replica.can_move(self, key: Key, place: Place, published: Catalog) -> Bool {
-  if @was_product_deleted(key, place) { return true }
+  if key.kind is :variant and @was_parent_deleted(key, place) { return true }
 
   // A move that's newer than its parent's deletion is meant for the next record with that id.
   var ancestor = key.parent_key(place.parent else return true)
   deleted_as_of = max(@entries.get(ancestor)?.deleted_at else 0, @snapshot_version)
-  if place.version > deleted_as_of and @current_parent(ancestor) is none { return false }
+  if place.version > deleted_as_of and @current_parent(ancestor, published) is none { return false }
 
   for _ in 0..=@entries.size + published.records.size {
     if ancestor == key { return false }
-    above = @current_parent(ancestor) else kept_parent(ancestor, published) else return false
+    above =
+      @current_parent(ancestor, published) else kept_parent(ancestor, published) else return false
     ancestor = ancestor.parent_key(above else return true)
   }
 
   panic("a category is inside itself")
 }
 
-// This stays true if the product's id is used again, so a new product doesn't get old variants.
-fn Replica.was_product_deleted(self, key: Key, place: Place) -> Bool {
-  if key.kind is not :variant { return false }
-  product = @entries.get(key.parent_key(place.parent else return false)) else return false
-  product.deleted_at > place.version
+// This stays true if the parent's id is used again, so a new product doesn't get old variants.
+fn Replica.was_parent_deleted(self, key: Key, place: Place) -> Bool {
+  parent = @entries.get(key.parent_key(place.parent else return false)) else return false
+  parent.deleted_at > place.version
 }
 
 // Returns none if the record hasn't arrived, has no place yet, or was deleted by itself or with its
-// product. The top level is `some(none)`.
-fn Replica.current_parent(self, key: Key) -> Id?? {
+// parent. The top level is `some(none)`.
+fn Replica.current_parent(self, key: Key, published: Catalog) -> Id?? {
   entry = try @entries.get(key)
+  if not entry.exists() { return none }
   place = try entry.place
-  if entry.exists() and not @was_product_deleted(key, place) { some(place.parent) } else { none }
+  if @was_parent_deleted(key, place) and goes_with_parent(key, entry, published) { return none }
+  some(place.parent)
+}
+
+// A variant goes with its product. What the first release removed with a category stays out too,
+// until it moves, since that release didn't check such a place for loops.
+fn goes_with_parent(key: Key, entry: Entry, published: Catalog) -> Bool {
+  key.kind is :variant or not (entry.outlasts_category or published.records.has(key))
 }
 
 // Where a category that has no current parent is kept, if anything is in it.
@@ -130,7 +138,7 @@ pub fn Replica.catalog(self, published: Catalog) -> Catalog {
 
   var candidates = Map<Key, Record>(), occupied = Set<Id>()
   for key, entry in @entries {
-    parent = @current_parent(key) else continue
+    parent = @current_parent(key, published) else continue
     candidates[key] = Record { parent, fields: entry.fields_json() }
     if key.kind is not :variant and parent is some(id) { occupied.add(id) }
   }
@@ -162,7 +170,7 @@ fn Replica.keep_category(self, id: Id, published: Catalog, edit candidates: Map<
 // still has.
 pub fn Replica.held_back(self, catalog: Catalog) -> List<Key> {
   kept = catalog.records.filter_map((key, _) => {
-    if key.kind is :category and @current_parent(key) is none { key } else { none }
+    if key.kind is :category and @current_parent(key, catalog) is none { key } else { none }
   })
 
   in_order(@with_held_changes() + kept)
