@@ -268,6 +268,30 @@ test "a product's deletion takes a variant whose move is held, until that can be
   })
 }
 
+const p1_in_c3: (Int, Event) = (6, :put("p1", "c3", 10))
+
+test "in a rebuild too, a product stays where it is until its new category arrives" {
+  with_script(() => {
+    expire_with_snapshot(4, [c1, c2, v1, p1_in_c3])
+    expect edition_after([(6, :move("p1", "c3"))]) == ["held p1"]
+    expect edition_after([(5, :put("c3", none, 0))])
+      == [`added c3 in top {"price":0}`, `updated p1 in c3 {"price":10}`]
+  })
+}
+
+test "a category that a rebuild's snapshot lacks stays until its product can leave" {
+  with_script(() => {
+    expire_with_snapshot(4, [c2, v1, p1_in_c3])
+    expect edition_after([]) == ["held c1", "held p1"]
+    expect edition_after([(5, :put("c3", none, 0)), (6, :move("p1", "c3")), (7, :delete("c1"))])
+      == [
+        `added c3 in top {"price":0}`,
+        `updated p1 in c3 {"price":10}`,
+        `removed c1 in top {"price":0}`,
+      ]
+  })
+}
+
 // ## Folders from the first release
 // Each of these states was saved by that release, and began with the four records above.
 
@@ -276,6 +300,16 @@ const reused_id_state: [u8] = embed "old_states/reused_id"
 
 // Then came a move of c2 to c1 (5), which left each inside the other, and edition 3 removed both.
 const loop_state: [u8] = embed "old_states/loop"
+
+// A rebuild was cut off after its snapshot, which had p1 in c3 (6).
+const mid_rebuild_state: [u8] = embed "old_states/mid_rebuild"
+
+test "a rebuild that the first release began keeps a product whose new category is late" {
+  with_supplier(() => {
+    write_file("shop/state", mid_rebuild_state)
+    expect edition_after([(6, :move("p1", "c3"))]) == ["held p1"]
+  })
+}
 
 test "what the first release removed with a category stays out until its own change arrives" {
   with_supplier(() => {
