@@ -12,14 +12,18 @@ pub type Event =
   | lag(Bool)  // whether new changes are kept out of the feed until they're delivered
   | deliver(pick: u8)  // one of the changes that were kept out
   | repeat(pick: u8)  // one of the changes that are in the feed
+  | several(List<Event>)  // with no reply between them
   | refuse  // the next call
 
 data Row { version: Int, parent: Text?, fields: Map<Text, Int> }
 
-// What the replies have told a follower of the records that are gone.
-pub data Reports { deleted: Set<Text> = Set() }
+// What the replies have told a follower of the records that are gone. `listed` has the ids in the
+// snapshot, if one was read.
+pub data Reports { deleted: Set<Text> = Set(), listed: Set<Text>? = none }
 
-pub fn Reports.say_gone(self, id: Str) -> Bool { @deleted.has(id) }
+pub fn Reports.say_gone(self, id: Str) -> Bool {
+  @deleted.has(id) or (@listed is some(listed) and not listed.has(id))
+}
 
 const page_size = 2
 
@@ -30,6 +34,7 @@ pub shared type FakeSupplier {
   late: List<Text> = [],
   is_lagging: Bool = false,
   is_refusing: Bool = false,
+  are_parents_first: Bool = false,
   // For each id that has been deleted and not used again, the change that deleted it.
   deletions: Map<Text, Text> = Map(),
   // Every deletion that there has been, and the id that it deleted.
@@ -81,6 +86,7 @@ pub fn FakeSupplier.play(edit self, events: [Event]) {
       :lag(is_on) => @is_lagging = is_on
       :deliver(pick) => if not @late.is_empty() { @feed.push(@late.remove(Int(pick) % @late.size)) }
       :repeat(pick) => if not @feed.is_empty() { @feed.push(@feed[Int(pick) % @feed.size]) }
+      :several(burst) => @play(burst)
       :refuse => @is_refusing = true
     }
   }
@@ -132,6 +138,8 @@ pub fn FakeSupplier.script_snapshot(edit self, version: Int, records: [(Int, Eve
 
 pub fn FakeSupplier.script_expiry(edit self) { @script.push(FakeResponse { status: 410 }) }
 
+pub fn FakeSupplier.list_parents_first(edit self, is_on: Bool) { @are_parents_first = is_on }
+
 pub fn FakeSupplier.stop_refusing(edit self) { @is_refusing = false }
 
 // Stops editing, and delivers every late change, the newest first.
@@ -179,9 +187,16 @@ pub FakeSupplier is Peers {
 
 fn FakeSupplier.token(self, place: Str) -> Text { "{@generation}:{place}" }
 
-// The ids go down, so children come before their parents.
-fn FakeSupplier.snapshot_page(self, cursor: Str) -> FakeResponse {
-  left = @rows.keys().filter(id => id < cursor).sorted().reversed()
+// Unless a test asks otherwise, the ids go down, so children come before their parents.
+fn FakeSupplier.snapshot_page(edit self, cursor: Str) -> FakeResponse {
+  left = if @are_parents_first {
+    @rows.keys().filter(id => cursor == "z" or id > cursor).sorted()
+  } else {
+    @rows.keys().filter(id => id < cursor).sorted().reversed()
+  }
+
+  if cursor == "z" { @reports.listed = Set() }
+  if edit @reports.listed is some(listed) { listed.extend(left.first_items(page_size)) }
   records = left.first_items(page_size).map(id => {
     row = @rows[id]
     "\{{header(id, row.version)},\"parent\":{quoted(row.parent)},\"fields\":{row.fields_json()}\}"

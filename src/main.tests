@@ -409,17 +409,32 @@ fn Storyteller.events(edit self, count: Int) -> List<Event> {
   events
 }
 
-fn Storyteller.event(edit self) -> Event {
-  id = ids[@rng.below(ids.size)]
+// Puts the products and variants again, so that there's something to lose.
+fn Storyteller.restock(edit self) -> List<Event> {
+  var events = List<Event>()
+  for id in ids {
+    @price += 1
+    if id[0] != 'c' { events.push(:put(id, @parent_for(id), @price)) }
+  }
+
+  events
+}
+
+fn Storyteller.parent_for(edit self, id: Str) -> Text? {
   parents: List<Text?> = if id[0] == 'v' {
     ["p1", "p2", "p3"]
   } else {
     [none, "c1", "c2", "c3", "c4"]
   }
 
-  parent = parents[@rng.below(parents.size)]
+  parents[@rng.below(parents.size)]
+}
+
+fn Storyteller.event(edit self) -> Event {
+  id = ids[@rng.below(ids.size)]
+  parent = @parent_for(id)
   @price += 1
-  match @rng.below(22) {
+  match @rng.below(26) {
     0..=4 => :put(id, parent, @price)
     5..=6 => :update(id, "price", @price)
     7 => :update(id, "stock", if @price % 2 == 0 { @price } else { none })
@@ -428,6 +443,11 @@ fn Storyteller.event(edit self) -> Event {
     14..=15 => :lag(@price % 3 != 0)
     16..=18 => :deliver(u8(@rng.below(256)))
     19..=20 => :dissolve(id, parent)
+    21..=24 => {
+      // The parent is often new, and may come late.
+      home = parent else return :move(id, none)
+      :several([:put(home, none, @price), :move(id, home)])
+    }
     else => :repeat(u8(@rng.below(256)))
   }
 }
@@ -515,8 +535,10 @@ type Auditor {
   doomed: Set<Text> = Set(),
 }
 
-fn Auditor.run_and_check(edit self) {
+// One of `edits` is made after each reply.
+fn Auditor.run_and_check(edit self, edits: [Event] = []) {
   before = copy @reader
+  Peers.schedule(edits)
   run_to_end()
   @reader.catch_up()
   reports = Peers.take_reports()
@@ -525,13 +547,16 @@ fn Auditor.run_and_check(edit self) {
     if not @reader.lines.has(id) { expect @may_leave(id, parent, reports) }
   }
 
+  @doomed.retain(id => @reader.lines.has(id))
+
+  // A deletion that's made during a run may be too late for it.
+  if not edits.is_empty() { return }
+
   // Of what's been deleted, only a category stays, just as it was, and only while it's needed.
   for id in Peers.announced_deletions() {
     line = @reader.lines.get(id) else continue
     expect id[0] == 'c' and before.lines.get(id) == line and @reader.is_waiting(id)
   }
-
-  @doomed.retain(id => @reader.lines.has(id))
 }
 
 fn Auditor.may_leave(self, id: Text, parent: Text?, reports: Reports) -> Bool {
@@ -564,6 +589,25 @@ test "however late changes come, nothing leaves the catalog until it's reported 
     Peers.calm_down()
     auditor.run_and_check()
     expect published() == Peers.lines() and held_back_in(latest_edition()).is_empty()
+  })
+}
+
+test "however a rebuild's snapshot is edited, nothing leaves until it's reported gone" (seed: u64) {
+  var story = Storyteller { rng: random.new(seed) }
+  with_supplier(() => {
+    var auditor = Auditor {}
+    for _ in 0..6 {
+      Peers.play([Event.lag(false)] + story.restock())
+      auditor.run_and_check()
+
+      Peers.play(story.events(10) + [:expire, :lag(true)])
+      Peers.list_parents_first(story.rng.below(4) != 0)
+      auditor.run_and_check(List.filled_by(5, _ => Event.several(story.events(10))))
+    }
+
+    Peers.calm_down()
+    auditor.run_and_check()
+    expect published() == Peers.lines()
   })
 }
 
