@@ -10,13 +10,13 @@ None.
 4. A change that arrives before the record it refers to isn't lost. It takes effect when that record arrives.
 5. Stopping and resuming gives exactly the same records as an uninterrupted run.
 6. A list of changes turns the previous catalog into the new one, and lists nothing that stayed the same. Once it's published, it never changes.
+7. A published product leaves the catalog only when its own deletion has arrived, or a rebuild's snapshot lacks it.
 
 ## Other rules
-- While a move is held, the record stays under its old parent, or stays out of the catalog if it's new. The fields of a `put` don't wait for its parent if the record is already in the catalog.
-- A move is also held if its new parent isn't in the catalog, or if it would put a category inside itself.
+- A move is held if its new parent isn't in the catalog, or if it would put a category inside itself. A new record stays out of the catalog meanwhile. The fields of a `put` don't wait for its parent if the record is already in the catalog.
 - A deleted category that the previous edition had still takes a move or a new record that's older than its deletion. A newer one waits for the id to be used again.
 - If a deleted category's id is used again under a parent that's late, the category gets its new fields, and stays under its old parent for as long as anything is in it. If it's empty, it's removed until that parent arrives.
-- A product or a variant whose id is used again counts as new, so it's removed if its new parent is late.
+- A product or a variant whose id is used again, after its deletion or a snapshot that lacked it, counts as new, so it's removed if its new parent is late.
 - What the first release removed along with a category stays out of the catalog until its own change arrives.
 - Held changes never time out. A change to a variant whose product was deleted before the snapshot reached that variant stays in `held_back` until the next rebuild.
 - Of changes to one record that have the same version, a deletion wins. Between the others, which shouldn't differ, no winner is promised.

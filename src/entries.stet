@@ -20,6 +20,7 @@ pub type Entry {
   pub readonly held_moves: List<Place> = [],
   // Whether `place` holds if the category there is deleted. The first release's places didn't.
   pub readonly outlasts_category: Bool = false,
+  was_missing_from_snapshot: Bool = false,
 }
   // No field is left over from before the record was replaced or deleted.
   claim every _, field in @fields { field.version >= @put_at and field.version > @deleted_at }
@@ -31,8 +32,13 @@ pub Entry is Bytes
 
 pub fn Entry.new() -> Entry { Entry {} }
 
+pub fn Entry.missing_from_snapshot() -> Entry { Entry { was_missing_from_snapshot: true } }
+
 // Until this is true, updates are only held.
 pub fn Entry.exists(self) -> Bool { @put_at > @deleted_at }
+
+// Whether this is still the record that the snapshot had, and not a later one with the same id.
+pub fn Entry.is_original(self) -> Bool { @deleted_at == 0 and not @was_missing_from_snapshot }
 
 // The last time that the whole record was replaced or deleted.
 fn Entry.reset_at(self) -> VersionOrZero { max(@put_at, @deleted_at) }

@@ -46,7 +46,10 @@ pub fn Replica.apply_from_feed(edit self, change: Change) {
 
   // A snapshot says nothing of what was deleted before it, so there's no entry to turn away a late
   // change to such a record. Only the snapshot's version can do that.
-  if change.version > @snapshot_version { @apply_from_snapshot(change) }
+  if change.version <= @snapshot_version { return }
+
+  if not @entries.has(change.key) { @entries[change.key] = Entry.missing_from_snapshot() }
+  @apply_from_snapshot(change)
 }
 
 // Makes each record's newest move take effect, of those that can. The rest go on waiting.
@@ -110,9 +113,22 @@ fn Replica.was_parent_deleted(self, key: Key, place: Place) -> Bool {
 fn Replica.current_parent(self, key: Key, published: Catalog) -> Id?? {
   entry = try @entries.get(key)
   if not entry.exists() { return none }
-  place = try entry.place
+  place = entry.place else return @parent_before_rebuild(key, published)
   if @was_parent_deleted(key, place) and goes_with_parent(key, entry, published) { return none }
   some(place.parent)
+}
+
+// A rebuild begins with no places, so until its first move is made, a record stays where it was
+// published. It doesn't if its id, or its product's, has been used again.
+fn Replica.parent_before_rebuild(self, key: Key, published: Catalog) -> Id?? {
+  record = try published.records.get(key)
+  if not @is_original(key) { return none }
+  if key.kind is :variant and not @is_original(key.parent_key(try record.parent)) { return none }
+  some(record.parent)
+}
+
+fn Replica.is_original(self, key: Key) -> Bool {
+  @entries.get(key) is some(entry) and entry.is_original()
 }
 
 // A variant goes with its product. What the first release removed with a category stays out too,

@@ -136,3 +136,55 @@ test "a deleted product isn't kept for a new one with its id that has to wait" {
   var shop = stocked_shop()
   expect shop.after([delete(5, "p1"), put(7, "p1", "c4")]) == "c1 c1/c2 c3 (p1)"
 }
+
+// ## Rebuilding
+
+fn Shop.rebuild(edit self, version: Version, records: [Change]) {
+  @replica = Replica.new(version)
+  for record in records { @replica.apply_from_snapshot(record) }
+}
+
+test "in a rebuild, what's below a held category stays with it, and its fields don't wait" {
+  var shop = stocked_shop()
+  shop.rebuild(4, [put(1, "c1"), put(6, "c2", "c4"), put(3, "p1", "c2"), put(7, "p2", "c2")])
+  rename = change(8, "c2", :update(Map.of_pairs([("name", "1")])))
+  expect shop.after([rename]) == "c1 c1/c2 c2/p1 c2/p2 (c2)"
+  expect shop.catalog.records[Key { kind: :category, id: "c2" }].fields == `{"name":1}`
+
+  shop.rebuild(8, [put(9, "c2", "c4"), put(3, "p1", "c2")])
+  expect shop.after([]) == "c1 c1/c2 c2/p1 (c1) (c2)"
+}
+
+test "a snapshot that shows a loop leaves its categories where they were" {
+  var shop = stocked_shop()
+  shop.rebuild(4, [put(6, "c1", "c2"), put(2, "c2", "c1"), put(3, "p1", "c2")])
+  expect shop.after([]) == "c1 c1/c2 c2/p1 (c1)"
+  expect shop.after([move(5, "c2", none)]) == "c2 c2/c1 c2/p1"
+}
+
+test "a rebuild doesn't keep a deleted product for a new one with its id that has to wait" {
+  var shop = Shop {}
+  expect shop.after([put(1, "p1")]) == "p1"
+  if each(false, true) {
+    shop.rebuild(2, [])
+    expect shop.after([put(4, "p1", "c1")]) == "(p1)"
+  } else {
+    shop.rebuild(1, [put(4, "p1", "c1")])
+    expect shop.after([delete(2, "p1")]) == "(p1)"
+  }
+}
+
+test "in a rebuild, a variant stays with its old product only until that's deleted" {
+  var shop = Shop {}
+  expect shop.after([put(1, "p1"), put(2, "v1", "p1")]) == "p1 p1/v1"
+  if each(false, true) {
+    shop.rebuild(2, [put(4, "v1", "p2")])
+    expect shop.after([put(6, "p1")]) == "p1 (v1)"
+  } else {
+    shop.rebuild(2, [put(1, "p1"), put(4, "v1", "p2")])
+    expect shop.after([]) == "p1 p1/v1 (v1)"
+    expect shop.after([delete(5, "p1"), put(6, "p1")]) == "p1 (v1)"
+  }
+
+  expect shop.after([put(3, "p2")]) == "p1 p2 p2/v1"
+}
