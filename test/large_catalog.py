@@ -1,6 +1,7 @@
 #!/usr/bin/env python3
-# Has the built program follow a large catalog over a real socket, through edits, a kill and a
-# rebuild. An argument sets the number of products, each of which has three variants.
+# Has the built program follow a large catalog over a real socket, through edits, a kill, a
+# rebuild and a reorganization. An argument sets the number of products, each of which has three
+# variants.
 import json
 import os
 import subprocess
@@ -27,7 +28,11 @@ def contents(record):
     return record["parent"], record["fields"]
 
 
-def run_and_check(edition):
+def true_catalog():
+    return {key: contents(row) for key, row in supplier.rows.items()}
+
+
+def run_and_check(edition, expected=None):
     started = time.monotonic()
     subprocess.run(command, check=True)
     print(f"It took {time.monotonic() - started:.1f} s.", flush=True)
@@ -35,7 +40,7 @@ def run_and_check(edition):
     catalog = read("catalog")
     published = {(kind, row["id"]): contents(row) for name, kind in KINDS.items() for row in catalog[name]}
     assert catalog["edition"] == edition
-    assert published == {key: contents(row) for key, row in supplier.rows.items()}
+    assert published == (expected or true_catalog())
 
     for change in read(f"changes/{edition}")["changes"]:
         key = change["kind"], change["id"]
@@ -69,3 +74,14 @@ run_and_check(2)
 supplier.edit(1000)
 supplier.oldest_position = len(supplier.feed)
 run_and_check(3)
+
+# A category is replaced, and only the creation of the new one is late. Nothing changes meanwhile.
+before = true_catalog()
+creation = supplier.replace_category("c1", "new")
+supplier.feed.remove(creation)
+run_and_check(4, expected=before)
+assert {"kind": "category", "id": "c1"} in read("changes/4")["held_back"]
+
+supplier.feed.append(creation)
+run_and_check(5)
+assert [change["id"] for change in read("changes/5")["changes"] if change["change"] == "removed"] == ["c1"]

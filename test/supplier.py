@@ -81,6 +81,18 @@ class Supplier:
                 del self.rows[key]
             self.announce("delete", "product", f"p{n}")
 
+    def replace_category(self, old, new):
+        """Creates a category, moves the old one's contents to it and deletes that. Returns the creation."""
+        self.put("category", new, None, {"name": "New aisle"})
+        creation = self.feed[-1]
+        for row in self.rows.values():
+            if row["kind"] != "variant" and row["parent"] == old:
+                row["parent"] = new
+                self.announce("move", row["kind"], row["id"], parent=new)
+        del self.rows["category", old]
+        self.announce("delete", "category", old)
+        return creation
+
     def snapshot_page(self, start):
         end = start + PAGE_SIZE
         return {
