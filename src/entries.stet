@@ -20,6 +20,7 @@ pub type Entry {
   pub readonly held_moves: List<Place> = [],
   // Whether `place` holds if the category there is deleted. The first release's places didn't.
   pub readonly outlasts_category: Bool = false,
+  // Whether the feed was the first to mention the record.
   was_missing_from_snapshot: Bool = false,
 }
   // No field is left over from before the record was replaced or deleted.

@@ -143,7 +143,7 @@ fn kept_parent(key: Key, published: Catalog) -> Id?? {
 }
 
 // Of the records that are gone, only a published category can be here, and it's just as it was.
-spec fn Replica.revives_nothing(self, records: Map<Key, Record>, published: Catalog) -> Bool {
+pub spec fn Replica.revives_nothing(self, records: Map<Key, Record>, published: Catalog) -> Bool {
   every key, record in records {
     @gone_as_of(key) is none or (key.kind is :category and published.records.get(key) == record)
   }
