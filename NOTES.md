@@ -18,6 +18,7 @@ None.
 - If a deleted category's id is used again under a parent that's late, the category gets its new fields, and stays under its old parent for as long as anything is in it. If it's empty, it's removed until that parent arrives.
 - A product or a variant whose id is used again, after its deletion or a snapshot that lacked it, counts as new, so it's removed if its new parent is late.
 - What the first release removed along with a category stays out of the catalog until its own change arrives.
+- The first release can't read a state that this one has saved.
 - Held changes never time out. A change to a variant whose product was deleted before the snapshot reached that variant stays in `held_back` until the next rebuild.
 - Of changes to one record that have the same version, a deletion wins. Between the others, which shouldn't differ, no winner is promised.
 - A field whose value is null isn't published. Numbers keep their digits, so 19.9 after 19.90 counts as an update. Spacing and the order of an object's members don't count.
