@@ -157,6 +157,10 @@ pub fn Entry.has_held_changes(self) -> Bool {
   not @held_moves.is_empty() or (not @exists() and not @fields.is_empty())
 }
 
+pub fn Entry.was_edited_after(self, version: VersionOrZero) -> Bool {
+  @put_at > version or @fields.any((_, field) => field.version > version)
+}
+
 // The fields that are set, as a JSON object. They're sorted by name, so that the text doesn't
 // depend on the order in which they arrived.
 pub fn Entry.fields_json(self) -> Text {

@@ -25,6 +25,16 @@ pub fn Reports.say_gone(self, id: Str) -> Bool {
   @deleted.has(id) or (@listed is some(listed) and not listed.has(id))
 }
 
+// What a follower has been sent about one id since its snapshot began: the version of the newest
+// change of each sort, or 0, and the parent that the newest put or move named.
+pub data News {
+  put_at: Int = 0,
+  updated_at: Int = 0,
+  moved_at: Int = 0,
+  deleted_at: Int = 0,
+  parent: Text? = none,
+}
+
 const page_size = 2
 
 pub shared type FakeSupplier {
@@ -42,6 +52,10 @@ pub shared type FakeSupplier {
   // Every record and parent that have ever been together.
   homes: Set<(Text, Text)> = Set(),
   reports: Reports = Reports {},
+  // Each change that has been announced, with its version and its edit.
+  edits: Map<Text, (Int, Event)> = Map(),
+  snapshot_version: Int = 0,
+  news: Map<Text, News> = Map(),
   // A token is this number, a colon, and an id or an index.
   generation: Int = 0,
   upcoming: List<Event> = [],
@@ -115,6 +129,7 @@ fn FakeSupplier.delete(edit self, id: Str) {
 fn FakeSupplier.announce(edit self, event: Event) {
   @version += 1
   change = change_json(@version, event)
+  @edits[change] = (@version, event)
   if event is :put(id, some(parent), _) | :move(id, some(parent)) { @homes.add((id, parent)) }
   if event is :delete(id) {
     @deletions[id] = change
@@ -156,6 +171,19 @@ pub fn FakeSupplier.announced_deletions(self) -> List<Text> {
 // What has been reported since the last call.
 pub fn FakeSupplier.take_reports(edit self) -> Reports { replace(edit @reports, Reports {}) }
 
+pub fn FakeSupplier.news_of(self, id: Str) -> News { @news.get(id) else News {} }
+
+fn FakeSupplier.note_sent(edit self, version: Int, event: Event) {
+  :put(id, _, _) | :update(id, _, _) | :move(id, _) | :delete(id) = event else return
+  edit news = @news.get_or_insert(id, News {})
+  if event is :put(_, _, _) { news.put_at = max(news.put_at, version) }
+  if event is :update(_, _, _) { news.updated_at = max(news.updated_at, version) }
+  if event is :delete(_) { news.deleted_at = max(news.deleted_at, version) }
+  if event is :put(_, parent, _) | :move(_, parent) and version > news.moved_at {
+    (news.moved_at, news.parent) = (version, parent)
+  }
+}
+
 // Whether the variant has ever been in a product, other than this one, whose id has been deleted.
 pub fn FakeSupplier.had_other_deleted_product(self, variant: Text, product: Text) -> Bool {
   @deleted_by.any((_, id) => id != product and @homes.has((variant, id)))
@@ -195,7 +223,14 @@ fn FakeSupplier.snapshot_page(edit self, cursor: Str) -> FakeResponse {
     @rows.keys().filter(id => id < cursor).sorted().reversed()
   }
 
-  if cursor == "z" { @reports.listed = Set() }
+  if cursor == "z" {
+    (@reports.listed, @news, @snapshot_version) = (Set(), Map(), @version)
+  }
+
+  for id in left.first_items(page_size) {
+    @note_sent(@rows[id].version, :put(id, @rows[id].parent, 0))
+  }
+
   if edit @reports.listed is some(listed) { listed.extend(left.first_items(page_size)) }
   records = left.first_items(page_size).map(id => {
     row = @rows[id]
@@ -210,8 +245,10 @@ fn FakeSupplier.snapshot_page(edit self, cursor: Str) -> FakeResponse {
 fn FakeSupplier.feed_page(edit self, position: Str) -> FakeResponse {
   start = position.to_int() else panic("the program made up a position")
   end = min(start + page_size, @feed.size)
-  for change in @feed[start..end] {
+  for change in copy @feed[start..end] {
     if @deleted_by.get(change) is some(id) { @reports.deleted.add(id) }
+    (version, event) = @edits[change]
+    if version > @snapshot_version { @note_sent(version, event) }
   }
 
   progress = "\"position\":{quoted(@token("{end}"))},\"has_more\":{end < @feed.size}"

@@ -516,6 +516,7 @@ test "however late changes come, every edition is sound, and the last is the tru
       Peers.schedule([])
       run_to_end()
       reader.catch_up()
+      reader.check_held_back()
       for id in Peers.announced_deletions() {
         expect not reader.lines.has(id) or (id[0] == 'c' and reader.is_waiting(id))
       }
@@ -548,6 +549,7 @@ fn Auditor.run_and_check(edit self, edits: [Event] = []) {
   }
 
   @doomed.retain(id => @reader.lines.has(id))
+  @reader.check_held_back()
 
   // A deletion that's made during a run may be too late for it.
   if not edits.is_empty() { return }
@@ -573,6 +575,34 @@ fn Auditor.may_leave(self, id: Text, parent: Text?, reports: Reports) -> Bool {
 
 fn Reader.is_waiting(self, category: Text) -> Bool {
   @parents.values().has(category) and held_back_in(@edition).has(category)
+}
+
+// `held_back` names each record that has a change waiting. It names no other, except one whose
+// move to the category that it's already in waits for that category.
+fn Reader.check_held_back(self) {
+  held = held_back_in(@edition)
+  for id in ids {
+    if @lacks_a_change(id) {
+      expect held.has(id)
+    } else if held.has(id) {
+      expect @parents.get(id) is some(some(parent)) and parent[0] == 'c' and held.has(parent)
+    }
+  }
+}
+
+// Whether the supplier has sent a change to this record that the catalog doesn't show.
+fn Reader.lacks_a_change(self, id: Text) -> Bool {
+  news = Peers.news_of(id)
+  changed_at = max(news.moved_at, news.updated_at)
+  if changed_at <= news.deleted_at { return @lines.has(id) }
+  if news.put_at <= news.deleted_at { return true }
+
+  // A product's deletion settles the older changes to its variants.
+  if id[0] == 'v' and news.parent is some(product) {
+    if changed_at < Peers.news_of(product).deleted_at { return @lines.has(id) }
+  }
+
+  @parents.get(id) != some(news.parent)
 }
 
 test "however late changes come, nothing leaves the catalog until it's reported gone" (seed: u64) {

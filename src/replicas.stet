@@ -104,8 +104,11 @@ fn Replica.can_move(self, key: Key, place: Place, published: Catalog) -> Bool {
 
 // This stays true if the parent's id is used again, so a new product doesn't get old variants.
 fn Replica.was_parent_deleted(self, key: Key, place: Place) -> Bool {
-  parent = @entries.get(key.parent_key(place.parent else return false)) else return false
-  parent.deleted_at > place.version
+  @parent_deleted_at(key, place) > place.version
+}
+
+fn Replica.parent_deleted_at(self, key: Key, place: Place) -> VersionOrZero {
+  @entries.get(key.parent_key(place.parent else return 0))?.deleted_at else 0
 }
 
 // Returns none if the record hasn't arrived, has no place yet, or was deleted by itself or with its
@@ -189,7 +192,25 @@ pub fn Replica.held_back(self, catalog: Catalog) -> List<Key> {
     if key.kind is :category and @current_parent(key, catalog) is none { key } else { none }
   })
 
-  in_order(@with_held_changes() + kept)
+  waiting = @entries.filter_map((key, entry) => {
+    if entry.has_held_changes() or @is_stranded(key, entry, catalog) { key } else { none }
+  })
+
+  in_order(waiting + kept)
+}
+
+// A deletion that comes late can take a record out of the catalog after a newer change to it was
+// made. That change is then waiting again, for the record or its parent to return.
+fn Replica.is_stranded(self, key: Key, entry: Entry, catalog: Catalog) -> Bool {
+  place = entry.place else return false
+  if catalog.records.has(key) { return false }
+  if not entry.exists() { return true }
+  if @was_parent_deleted(key, place) and goes_with_parent(key, entry, catalog) {
+    return entry.was_edited_after(@parent_deleted_at(key, place))
+  }
+
+  // The first release left out all that was below a deleted category, with nothing waiting.
+  entry.outlasts_category
 }
 
 fn Replica.with_held_changes(self) -> List<Key> {

@@ -80,6 +80,32 @@ test "a late change doesn't bring back a product that was deleted before the sna
   expect shop.after([put(10, "p2"), put(11, "p3")]) == "p1 p3"
 }
 
+// ## Changes that a late deletion leaves waiting
+
+test "a variant is held back if an older deletion of its product arrives after it" {
+  var shop = Shop {}
+  expect shop.after([put(1, "p1"), put(4, "v1", "p1")]) == "p1 p1/v1"
+  expect shop.after([delete(2, "p1")]) == "(v1)"
+  expect shop.after([put(3, "p1")]) == "p1 p1/v1"
+}
+
+test "a move that was made is held back if an older deletion of its record arrives" {
+  var shop = Shop {}
+  expect shop.after([put(1, "c1"), put(2, "p1"), move(5, "p1", "c1")]) == "c1 c1/p1"
+  expect shop.after([delete(3, "p1"), delete(7, "c1")]) == "(p1)"
+  expect shop.after([put(4, "p1")]) == "(p1)"
+  expect shop.after([move(6, "p1", none)]) == "p1"
+}
+
+test "an update to a variant is held back only if it's newer than its product's deletion" {
+  var shop = Shop {}
+  update = Action.update(Map.of_pairs([("price", "1")]))
+  expect shop.after([put(1, "p1"), put(2, "v1", "p1"), delete(4, "p1")]) == ""
+  expect shop.after([change(3, "v1", update)]) == ""
+  expect shop.after([put(5, "p1"), change(7, "v1", update)]) == "p1 (v1)"
+  expect shop.after([put(6, "v1", "p1")]) == "p1 p1/v1"
+}
+
 // ## Deleted categories
 
 fn stocked_shop() -> Shop {
