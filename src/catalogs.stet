@@ -1,4 +1,6 @@
 // A consistent catalog, as it's published, and the net changes between two of them.
+part proofs/catalogs
+
 import bytes { Bytes }
 import ./records { Id, Key, Kind }
 
@@ -19,37 +21,111 @@ pub type Catalog { pub readonly records: Map<Key, Record> = Map() }
       @records.has(Key { kind: :category, id })
     }
   }
+  // Each record comes after its parent.
+  claim every at in 0..@records.size {
+    if @records.value_at(at).parent is some(id) {
+      @records.position(@records.key_at(at).parent_key(id)) is some(above) and above < at
+    }
+  }
 
 pub Catalog is Bytes
 
 pub fn Catalog.new() -> Catalog { Catalog {} }
 
+// Whether going up from `key` leads to `ancestor` within so many levels.
+pub spec fn Catalog.is_inside(self, key: Key, ancestor: Key, levels: Int) -> Bool {
+  decreases levels
+
+  if levels <= 0 { return false }
+  id = @records.get(key)?.parent else return false
+  parent = key.parent_key(id)
+  parent == ancestor or @is_inside(parent, ancestor, levels - 1)
+}
+
+pub proof fn nothing_is_inside_itself(catalog: Catalog, key: Key, levels: Int) {
+  claim not catalog.is_inside(key, key, levels)
+
+  ancestors_come_first(catalog, key, key, levels)
+}
+
 // Makes a catalog of the candidates whose parents, all the way up, are candidates too. Its order
 // doesn't depend on theirs.
 pub fn Catalog.of(candidates: Map<Key, Record>) -> Catalog {
   claim every key, record in result.records { candidates.get(key) == record }
-
-  var catalog = Catalog.new()
-  for kind in Kind.all {
-    var waiting = candidates.keys().filter(key => key.kind == kind).sorted_by(key => key.id[..])
-
-    // Categories nest, so one that's added can make room for others.
-    loop {
-      var still_waiting = List<Key>()
-      for key in waiting {
-        if not catalog.add(key, candidates[key]) { still_waiting.push(key) }
-      }
-
-      if still_waiting.size == waiting.size { break }
-      waiting = still_waiting
-    }
+  claim every key, record in candidates {
+    if result.has_room_for(key, record) { result.records.get(key) == record }
   }
 
+  var catalog = Catalog.new()
+  catalog.add_all(:category, candidates)
+  catalog.add_all(:product, candidates)
+  catalog.add_all(:variant, candidates)
   catalog
+}
+
+// Adds each candidate of one kind that there's room for.
+fn Catalog.add_all(edit self, kind: Kind, candidates: Map<Key, Record>) {
+  proved require every key, record in @records { candidates.get(key) == record }
+  claim every key, record in @records { candidates.get(key) == record }
+  claim every key: Key {
+    key.kind == kind or @records.get(key) == (old @records).get(key)
+  }
+
+  claim every key, record in candidates {
+    if key.kind == kind and @has_room_for(key, record) { @records.has(key) }
+  }
+
+  var waiting = candidates.keys().filter(key => key.kind == kind).sorted_by(key => key.id[..])
+
+  // Categories nest, so one that's added can make room for others.
+  loop {
+    invariant every key in waiting { key.kind == kind }
+    invariant every key, _ in candidates {
+      key.kind != kind or @records.has(key) or waiting.has(key)
+    }
+
+    var still_waiting = List<Key>()
+    for at, key in waiting {
+      invariant still_waiting.size <= at
+      invariant every each in still_waiting { each.kind == kind }
+      invariant every each, _ in candidates {
+        each.kind != kind
+          or @records.has(each)
+          or still_waiting.has(each)
+          or waiting[at..].has(each)
+      }
+
+      invariant if still_waiting.size == at {
+        every each in still_waiting {
+          candidates.get(each) is some(record) and not @has_room_for(each, record)
+        }
+      }
+
+      if not @add(key, candidates[key]) { still_waiting.push(key) }
+    }
+
+    if still_waiting.size == waiting.size { break }
+    waiting = still_waiting
+  }
+}
+
+// Whether the record's parent is here, or it needs none.
+pub spec fn Catalog.has_room_for(self, key: Key, record: Record) -> Bool {
+  if record.parent is some(id) {
+    @records.has(key.parent_key(id))
+  } else {
+    key.kind is not :variant
+  }
 }
 
 // Returns false, and adds nothing, if the record's parent isn't here.
 fn Catalog.add(edit self, key: Key, record: Record) -> Bool {
+  proved require @records.get(key) is none or @records.get(key) == record
+  claim result == (old self).has_room_for(key, record)
+  claim every other: Key {
+    @records.get(other) == if result and other == key { record } else { (old @records).get(other) }
+  }
+
   has_place = if record.parent is some(id) {
     @records.has(key.parent_key(id))
   } else {
@@ -82,10 +158,31 @@ pub spec fn are_net_changes(changes: [NetChange], before: Catalog, after: Catalo
   }
 }
 
+// What a copy of `before` has for this key once the changes have been applied to it in order.
+pub spec fn applied(changes: [NetChange], before: Catalog, key: Key) -> Record? {
+  last = changes.last() else return before.records.get(key)
+  if last.key != key { return applied(changes[..changes.size - 1], before, key) }
+  if last.outcome is :removed { none } else { last.record }
+}
+
+// The copy ends as `after`. On the way, no record is changed twice, and each has its parent.
+pub spec fn are_safe_in_order(changes: [NetChange], before: Catalog, after: Catalog) -> Bool {
+  (every key: Key { applied(changes, before, key) == after.records.get(key) })
+    and (every at, change in changes { changes[..at].all(earlier => earlier.key != change.key) })
+    and every count in 0..=changes.size {
+      every key: Key {
+        if applied(changes[..count], before, key)?.parent is some(id) {
+          applied(changes[..count], before, key.parent_key(id)) is not none
+        }
+      }
+    }
+}
+
 // The changes are in an order that keeps a copy consistent while they're applied to it: parents are
 // added before their children, and removed after them.
 pub fn net_changes(before: Catalog, after: Catalog) -> List<NetChange> {
   claim are_net_changes(result, before, after)
+  claim are_safe_in_order(result, before, after)
 
   arrivals = after.records.filter_map((key, record) => match before.records.get(key) {
     none => some(NetChange { outcome: :added, key, record })
@@ -97,5 +194,15 @@ pub fn net_changes(before: Catalog, after: Catalog) -> List<NetChange> {
     if after.records.has(key) { none } else { NetChange { outcome: :removed, key, record } }
   })
 
-  arrivals + removals.reversed()
+  prove are_ranked(arrivals, before, after)
+  prove every j in 0..removals.size {
+    every i in 0..j {
+      rank(removals[i].key, before, after) > rank(removals[j].key, before, after)
+    }
+  }
+
+  changes = arrivals + removals.reversed()
+  prove are_ranked(changes, before, after)
+  proof ranked_changes_are_safe(changes, before, after)
+  changes
 }

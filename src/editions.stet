@@ -22,6 +22,7 @@ pub fn Edition.new() -> Edition { Edition {} }
 pub fn Edition.next(self, replica: Replica) -> Edition {
   claim result.number == @number + 1
   claim catalogs.are_net_changes(result.changes, @catalog, result.catalog)
+  claim catalogs.are_safe_in_order(result.changes, @catalog, result.catalog)
   claim replica.revives_nothing(result.catalog.records, @catalog)
 
   catalog = replica.catalog(@catalog)

@@ -1,0 +1,95 @@
+// Lemmas about the order of a catalog, and of a list of changes.
+part of catalogs
+
+proof fn ancestors_come_first(catalog: Catalog, key: Key, ancestor: Key, levels: Int) {
+  claim if catalog.is_inside(key, ancestor, levels) {
+    catalog.records.position(key) is some(at)
+      and catalog.records.position(ancestor) is some(above)
+      and above < at
+  }
+}
+
+spec fn is_among(key: Key, changes: [NetChange], count: Int) -> Bool {
+  any at in 0..changes.size { at < count and changes[at].key == key }
+}
+
+proof fn applied_is_before_or_after(
+  changes: [NetChange],
+  count: Int,
+  before: Catalog,
+  after: Catalog,
+  key: Key,
+) {
+  require 0 <= count <= changes.size
+  require every change in changes { is_true_of(change, before, after) }
+  claim applied(changes[..count], before, key)
+    == if is_among(key, changes, count) { after.records.get(key) } else { before.records.get(key) }
+  decreases count
+
+  if count > 0 {
+    applied_is_before_or_after(changes, count - 1, before, after, key)
+    prove changes[..count][..count - 1] == changes[..count - 1]
+  }
+}
+
+// Arrivals are in the order of `after`, and then removals in the opposite order of `before`.
+spec fn rank(key: Key, before: Catalog, after: Catalog) -> Int {
+  after.records.position(key)
+    else (after.records.size + before.records.size - (before.records.position(key) else 0))
+}
+
+spec fn are_ranked(changes: [NetChange], before: Catalog, after: Catalog) -> Bool {
+  every j in 0..changes.size {
+    every i in 0..j {
+      rank(changes[i].key, before, after) < rank(changes[j].key, before, after)
+    }
+  }
+}
+
+proof fn ranked_changes_are_safe(changes: [NetChange], before: Catalog, after: Catalog) {
+  require are_net_changes(changes, before, after), are_ranked(changes, before, after)
+  claim are_safe_in_order(changes, before, after)
+
+  prove every key: Key { applied(changes, before, key) == after.records.get(key) } by {
+    applied_is_before_or_after(changes, changes.size, before, after, key)
+  }
+
+  prove every count in 0..=changes.size {
+    every key: Key {
+      if applied(changes[..count], before, key)?.parent is some(id) {
+        applied(changes[..count], before, key.parent_key(id)) is not none
+      }
+    }
+  } by {
+    parent_is_there(changes, count, before, after, key)
+  }
+}
+
+proof fn parent_is_there(
+  changes: [NetChange],
+  count: Int,
+  before: Catalog,
+  after: Catalog,
+  key: Key,
+) {
+  require 0 <= count <= changes.size
+  require are_net_changes(changes, before, after), are_ranked(changes, before, after)
+  claim if applied(changes[..count], before, key)?.parent is some(id) {
+    applied(changes[..count], before, key.parent_key(id)) is not none
+  }
+
+  applied_is_before_or_after(changes, count, before, after, key)
+  if applied(changes[..count], before, key)?.parent is some(id) {
+    spec parent = key.parent_key(id)
+    applied_is_before_or_after(changes, count, before, after, parent)
+    if is_among(key, changes, count) {
+      prove after.records.has(parent) and rank(parent, before, after) < rank(key, before, after)
+    } else {
+      prove before.records.has(parent)
+      prove if not after.records.has(parent) {
+        rank(key, before, after) < rank(parent, before, after)
+          and before.records.get(key) != after.records.get(key)
+      }
+    }
+  }
+}
