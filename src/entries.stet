@@ -64,6 +64,46 @@ spec fn written_by(action: Action, name: Text) -> Text?? {
   }
 }
 
+// Whether the move is held, or the record's place or its deletion is at least as new.
+pub spec fn Entry.has_heard_of(self, place: Place) -> Bool {
+  @held_moves.has(place) or @placed_at() >= place.version
+}
+
+// Whether each thing that a change says is here, or has given way to something no older.
+pub spec fn Entry.has_taken_in(self, version: Version, action: Action) -> Bool {
+  (every name: Text {
+    written_by(action, name) is none or @version_of(name) >= version
+  })
+    and match action {
+      :put(parent, _) => @reset_at() >= version and @has_heard_of(Place { version, parent })
+      :update(_) => true
+      :move(parent) => @has_heard_of(Place { version, parent })
+      :delete => @deleted_at >= version
+    }
+}
+
+// Whether nothing has gone back to an older version, or been forgotten.
+pub spec fn Entry.is_no_older_than(self, before: Entry) -> Bool {
+  (every name: Text { @version_of(name) >= before.version_of(name) })
+    and @put_at >= before.put_at
+    and @deleted_at >= before.deleted_at
+    and @placed_at() >= before.placed_at()
+    and every held in before.held_moves { @has_heard_of(held) }
+}
+
+pub spec fn Entry.has_same_field(self, other: Entry, name: Text) -> Bool {
+  @value(name) == other.value(name) and @version_of(name) == other.version_of(name)
+}
+
+// Whether a field is just as this change wrote it.
+pub spec fn Entry.has_field_from(self, version: Version, action: Action, name: Text) -> Bool {
+  written_by(action, name) is some(value) and @value(name) == value and @version_of(name) == version
+}
+
+pub spec fn is_move_to(place: Place, version: Version, action: Action) -> Bool {
+  action is :put(parent, _) | :move(parent) and place == Place { version, parent }
+}
+
 pub fn Entry.apply(edit self, version: Version, action: Action) {
   // A change that's older than a field, or that isn't about it, leaves it alone.
   claim every name: Text {
@@ -100,6 +140,20 @@ pub fn Entry.apply(edit self, version: Version, action: Action) {
     @held_moves.has(Place { version, parent })
   }
 
+  // The change is taken in, and brings nothing that it doesn't say.
+  claim @has_taken_in(version, action) and @is_no_older_than(old self)
+  claim every name: Text {
+    @has_same_field(old self, name) or @has_field_from(version, action, name)
+  }
+
+  claim every held in @held_moves {
+    (old @held_moves).has(held) or is_move_to(held, version, action)
+  }
+
+  claim @put_at == old @put_at or (action is :put(_, _) and @put_at == version)
+  claim @outlasts_category == old @outlasts_category
+    and @was_missing_from_snapshot == old @was_missing_from_snapshot
+
   match action {
     :put(parent, fields) => {
       @replace_fields(version, fields)
@@ -120,6 +174,14 @@ fn Entry.replace_fields(edit self, version: Version, fields: Fields) {
 
 fn Entry.set_fields(edit self, version: Version, fields: Fields) {
   proved require version >= @put_at and version > @deleted_at
+  claim identical(self, Entry { ..old self, fields: @fields })
+  claim every name: Text {
+    @fields.get(name) == match (fields.get(name), (old @fields).get(name)) {
+      (none, had) => had
+      (some(_), some(had)) if had.version >= version => some(had)
+      (some(value), _) => some(Field { version, value })
+    }
+  }
 
   for name, value in fields {
     if @fields.get(name) is some(field) and field.version >= version { continue }
@@ -163,11 +225,26 @@ pub fn Entry.was_edited_after(self, version: VersionOrZero) -> Bool {
 
 // The fields that are set, as a JSON object. They're sorted by name, so that the text doesn't
 // depend on the order in which they arrived.
-pub fn Entry.fields_json(self) -> Text {
-  var members = List<Text>()
-  for name in @fields.keys().sorted() {
-    if @fields[name].value is some(value) { members.push("{json.quote(name)}:{value}") }
+pub fn Entry.fields_json(self) -> Text { "\{{@members().join(",")}\}" }
+
+// There's a member for each field that's set, and no other.
+fn Entry.members(self) -> List<Text> {
+  claim every name: Text {
+    if @value(name) is some(value) { result.has(json_member(name, value)) }
   }
 
-  "\{{members.join(",")}\}"
+  claim every member in result {
+    any name, _ in @fields {
+      @value(name) is some(value) and member == json_member(name, value)
+    }
+  }
+
+  var members = List<Text>()
+  for name in @fields.keys().sorted() {
+    if @fields[name].value is some(value) { members.push(json_member(name, value)) }
+  }
+
+  members
 }
+
+fn json_member(name: Str, value: Str) -> Text { "{json.quote(name)}:{value}" }

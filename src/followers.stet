@@ -63,7 +63,7 @@ fn Follower.read_page(edit self, source: Supplier) -> Standing {
     :in_snapshot(cursor, position) => @take_snapshot_page(source.snapshot_page(cursor), position)
     :in_feed(position) => {
       page = source.feed_page(position)
-      for change in page.changes { @replica.apply_from_feed(change) }
+      @replica.apply_feed_page(page.changes)
       @progress = :in_feed(page.position)
       if not page.has_more { return :caught_up }
     }
@@ -73,7 +73,7 @@ fn Follower.read_page(edit self, source: Supplier) -> Standing {
 }
 
 fn Follower.take_snapshot_page(edit self, page: SnapshotPage, position: Token) {
-  for record in page.records { @replica.apply_from_snapshot(record) }
+  @replica.apply_snapshot_page(page.records)
   @progress = if page.next is some(cursor) {
     :in_snapshot(cursor, position)
   } else {

@@ -1,5 +1,7 @@
 // Everything that has been received from the supplier since a snapshot began, and the rules for
 // which of it can be published. In those, `published` is the catalog of the previous edition.
+part proofs/replicas
+
 import bytes { Bytes }
 import ./catalogs { Catalog, Record }
 import ./entries { Entry, Place }
@@ -26,10 +28,75 @@ spec fn Replica.gone_as_of(self, key: Key) -> Int? {
   if entry.exists() { none } else { max(entry.deleted_at, @snapshot_version) }
 }
 
+// A record that hasn't been mentioned is like one whose entry is blank.
+pub spec fn Replica.entry(self, key: Key) -> Entry {
+  @entries.get(key) else Entry.missing_from_snapshot()
+}
+
+// Whether this is `before` with each of the changes that's newer than `version` taken in, and
+// nothing else. So each field is as the newest change to it left it.
+pub spec fn Replica.has_merged(self, before: Replica, changes: [Change], version: Int) -> Bool {
+  (every change in changes {
+    change.version <= version or @entry(change.key).has_taken_in(change.version, change.action)
+  }) and every key: Key { follows_from(key, @entry(key), before.entry(key), changes) }
+}
+
+// Whether all that's new in a record's entry was said by one of the changes to that record.
+pub spec fn follows_from(key: Key, now: Entry, was: Entry, changes: [Change]) -> Bool {
+  now.is_no_older_than(was)
+    and (now.put_at == was.put_at or any change in changes {
+      change.key == key and change.action is :put(_, _) and change.version == now.put_at
+    })
+    and (now.deleted_at == was.deleted_at or any change in changes {
+      change.key == key and change.action is :delete and change.version == now.deleted_at
+    })
+    and (now.place == was.place or (now.place is none and now.deleted_at > was.deleted_at))
+    and now.outlasts_category == was.outlasts_category
+    and (every name: Text {
+      now.has_same_field(was, name) or any change in changes {
+        change.key == key and now.has_field_from(change.version, change.action, name)
+      }
+    })
+    and every held in now.held_moves {
+      was.held_moves.has(held) or any change in changes {
+        change.key == key and entries.is_move_to(held, change.version, change.action)
+      }
+    }
+}
+
+pub fn Replica.apply_snapshot_page(edit self, records: [Change]) {
+  claim @has_merged(old self, records, 0)
+
+  for at, record in records {
+    invariant @has_merged(old self, records[..at], 0)
+
+    spec before = self
+    @apply_from_snapshot(record)
+    proof merges_add_up(old self, before, self, records[..at], record, 0)
+    prove records[..at] + [record] == records[..at + 1]
+  }
+}
+
+pub fn Replica.apply_feed_page(edit self, changes: [Change]) {
+  claim @has_merged(old self, changes, old @snapshot_version)
+
+  for at, change in changes {
+    invariant @snapshot_version == old @snapshot_version
+    invariant @has_merged(old self, changes[..at], @snapshot_version)
+
+    spec before = self
+    @apply_from_feed(change)
+    proof merges_add_up(old self, before, self, changes[..at], change, @snapshot_version)
+    prove changes[..at] + [change] == changes[..at + 1]
+  }
+}
+
 pub fn Replica.apply_from_snapshot(edit self, change: Change) {
   claim every key: Key {
     key == change.key or identical(@entries.get(key), (old @entries).get(key))
   }
+
+  claim @has_merged(old self, [change], 0)
 
   @entries.get_or_insert(change.key, Entry.new()).apply(change.version, change.action)
   @newest_version = max(@newest_version, change.version)
@@ -43,6 +110,8 @@ pub fn Replica.apply_from_feed(edit self, change: Change) {
         or (key == change.key and change.action is :put(_, _) and change.version > version)
     }
   }
+
+  claim @has_merged(old self, [change], old @snapshot_version)
 
   // A snapshot says nothing of what was deleted before it, so there's no entry to turn away a late
   // change to such a record. Only the snapshot's version can do that.
