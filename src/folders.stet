@@ -22,11 +22,25 @@ pub fn open(path: Path) -> Folder {
 }
 
 pub fn Folder.load(self) -> Follower {
+  // What `save` wrote is read back exactly.
+  claim every follower: Follower {
+    if last io.read returned saved and bytes.spells(saved, follower) {
+      succeeds and identical(result, follower)
+    }
+  }
+
+  proof maps_go_by_entries()
   saved = io.read("{@path}/state") catch io.Error { reason: :missing, .. } { return Follower.new() }
   bytes.try_decode<Follower>(saved) else fail Refusal.damaged_state
 }
 
-pub fn Folder.save(self, follower: Follower) { io.save("{@path}/state", bytes.encode(follower)) }
+pub fn Folder.save(self, follower: Follower) {
+  claim if succeeds {
+    any io.save(_, saved, _) returned _ { bytes.spells(saved, follower) }
+  }
+
+  io.save("{@path}/state", bytes.encode(follower))
+}
 
 data CatalogHeader is Json { edition: Size }
 
@@ -45,6 +59,14 @@ pub fn Folder.is_behind(self, edition: Edition) -> Bool {
 // The state comes first, so that a run that's stopped here is finished with the same edition. The
 // catalog comes last, so that a reader who sees an edition can also read its changes.
 pub fn Folder.publish(self, follower: Follower) {
+  claim before io.save_with(_, _, _) {
+    last Folder.save(_, saved) returned _ and identical(saved, follower)
+  }
+
+  claim before Edition.write_catalog(_, _) {
+    Edition.write_changes returned _ and io.save_with returned _
+  }
+
   edition = follower.edition
   @save(follower)
   io.save_with("{@path}/changes/{edition.number}.json", add => edition.write_changes(add))

@@ -1,16 +1,23 @@
 // How far the supplier has been followed, and which page comes next.
+part proofs/followers
+
 import bytes { Bytes }
 import error
 import ./editions { Edition }
 import ./replicas { Replica }
-import ./supplier { Expired, SnapshotPage, Supplier, Token }
+import ./supplier { Expired, FeedPage, SnapshotPage, SnapshotStart, Supplier, Token }
 
 type Progress =
   | unstarted
   | in_snapshot(cursor: Token, feed_position: Token)
   | in_feed(position: Token)
 
-type Standing = caught_up | behind
+// What one call to the supplier brings.
+pub type Reply =
+  | snapshot_start(SnapshotStart)
+  | snapshot_page(SnapshotPage, feed_position: Token)
+  | feed_page(FeedPage)
+  | expired
 
 // This is all that one run leaves for the next. A page's changes and the step past it are taken
 // together, so it can be saved whenever a call ends, even one that failed.
@@ -27,28 +34,85 @@ pub fn Follower.new() -> Follower { Follower {} }
 // Reads pages until the feed has no more, and starts over if the saved position has expired.
 // Between pages it calls `on_progress`.
 pub fn Follower.catch_up<E>(edit self, source: Supplier, on_progress: fn(Follower) fails E) {
+  // However it ends, it has taken in each reply whole, and has done nothing else.
+  claim (old self).leads_to(self, replies())
+  claim if succeeds {
+    replies().last() is some(:feed_page(page)) and not page.has_more
+  }
+
+  claim before Follower.ask(asking, _) { (old self).leads_to(asking, replies()) }
+
   var visited = Set<Progress>()
   loop {
+    invariant (old self).leads_to(self, replies())
+
     if not visited.add(@progress) { fail error.other("its pages go around in a circle") }
-    standing = @read_page(source) catch Expired(_) {
-      @progress = :unstarted
+    reply = @ask(source)
+    @take_in(reply)
+    match reply {
+      :expired => {
+        // Starting over again could go on forever.
+        if visited.has(:unstarted) {
+          fail error.other("its snapshot expired while it was being read")
+        }
 
-      // Starting over again could go on forever.
-      if visited.has(:unstarted) {
-        fail error.other("its snapshot expired while it was being read")
+        visited = Set()
+        Log.line("follow-catalog: the saved position has expired, so the catalog is being rebuilt")
       }
-
-      visited = Set()
-      Log.line("follow-catalog: the saved position has expired, so the catalog is being rebuilt")
-      continue
+      :feed_page(page) if not page.has_more => return
+      else => on_progress(self)
     }
-
-    if standing is :caught_up { return }
-    on_progress(self)
   }
 }
 
-fn Follower.read_page(edit self, source: Supplier) -> Standing {
+spec fn replies() -> [Reply] { Follower.ask.calls.filter_map(call => call.result) }
+
+spec fn Follower.leads_to(self, end: Follower, replies: [Reply]) -> Bool {
+  @after_all(replies) is some(follower) and identical(follower, end)
+}
+
+// It's none unless each reply is one that the follower could have been given at that point.
+spec fn Follower.after_all(self, replies: [Reply]) -> Follower? {
+  last = replies.last() else return self
+  earlier = @after_all(replies[..replies.size - 1]) else return none
+  earlier.after(last)
+}
+
+fn Follower.after(self, reply: Reply) -> Follower? {
+  if not @expects(reply) { return none }
+  var follower = copy self
+  follower.take_in(reply)
+  follower
+}
+
+fn Follower.expects(self, reply: Reply) -> Bool {
+  match reply {
+    :snapshot_start(start) => @progress is :unstarted and start.version >= @edition.newest_version
+    :snapshot_page(_, position) => @progress is :in_snapshot(_, saved) and saved == position
+    :feed_page(_) => @progress is :in_feed(_)
+    :expired => true
+  }
+}
+
+fn Follower.ask(self, source: Supplier) -> Reply {
+  claim if succeeds { @expects(result) }
+
+  // It asks for the page after the saved position, and returns that page as it came.
+  claim before Supplier.feed_page(_, position) { @progress == :in_feed(position) }
+  claim before Supplier.snapshot_page(_, cursor) {
+    @progress is :in_snapshot(saved, _) and saved == cursor
+  }
+
+  claim if succeeds {
+    match result {
+      :snapshot_start(start) =>
+        last Supplier.start_snapshot returned sent and identical(sent, start)
+      :snapshot_page(page, _) => last Supplier.snapshot_page returned sent and identical(sent, page)
+      :feed_page(page) => last Supplier.feed_page returned sent and identical(sent, page)
+      :expired => true
+    }
+  }
+
   match @progress {
     :unstarted => {
       start = source.start_snapshot()
@@ -56,20 +120,51 @@ fn Follower.read_page(edit self, source: Supplier) -> Standing {
         fail error.other("its snapshot is older than the catalog that's already published")
       }
 
+      Reply.snapshot_start(start)
+    }
+    :in_snapshot(cursor, position) => Reply.snapshot_page(source.snapshot_page(cursor), position)
+    :in_feed(position) => Reply.feed_page(source.feed_page(position))
+  } catch Expired(_) {
+    Reply.expired
+  }
+}
+
+fn Follower.take_in(edit self, reply: Reply) {
+  proved require @expects(reply)
+  claim identical(@edition, old @edition)
+
+  // Every change in the page reaches its record, and the next page is the one after it.
+  claim match reply {
+    :snapshot_start(start) => @replica.has_merged(Replica.new(start.version), start.page.records, 0)
+      and @progress == progress_after(start.page, start.position)
+    :snapshot_page(page, position) => @replica.has_merged(old @replica, page.records, 0)
+      and @progress == progress_after(page, position)
+    :feed_page(page) => @replica.has_merged(
+      old @replica,
+      page.changes,
+      old @replica.snapshot_version,
+    ) and @progress == :in_feed(page.position)
+    :expired => identical(@replica, old @replica) and @progress is :unstarted
+  }
+
+  match reply {
+    :snapshot_start(start) => {
       // The old entries have to go, since the feed will never report what was deleted in the gap.
       @replica = Replica.new(start.version)
       @take_snapshot_page(start.page, start.position)
     }
-    :in_snapshot(cursor, position) => @take_snapshot_page(source.snapshot_page(cursor), position)
-    :in_feed(position) => {
-      page = source.feed_page(position)
+    :snapshot_page(page, position) => @take_snapshot_page(page, position)
+    :feed_page(page) => {
       @replica.apply_feed_page(page.changes)
       @progress = :in_feed(page.position)
-      if not page.has_more { return :caught_up }
     }
+    :expired => @progress = :unstarted
   }
+}
 
-  :behind
+spec fn progress_after(page: SnapshotPage, position: Token) -> Progress {
+  cursor = page.next else return :in_feed(position)
+  :in_snapshot(cursor, position)
 }
 
 fn Follower.take_snapshot_page(edit self, page: SnapshotPage, position: Token) {
@@ -85,4 +180,18 @@ fn Follower.take_snapshot_page(edit self, page: SnapshotPage, position: Token) {
 pub fn Follower.make_edition(edit self) {
   @replica.release_moves(@edition.catalog)
   @edition = @edition.next(@replica)
+}
+
+// A run that saves after some replies, and is resumed for the rest, ends as one that never stopped.
+pub proof fn stopping_changes_nothing(
+  start: Follower,
+  stopped: Follower,
+  end: Follower,
+  first: [Reply],
+  rest: [Reply],
+) {
+  require start.leads_to(stopped, first)
+  claim stopped.leads_to(end, rest) == start.leads_to(end, first + rest)
+
+  replies_add_up(start, stopped, first, rest)
 }

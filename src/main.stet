@@ -29,6 +29,10 @@ table Problem | exit_code: u8 {
 const save_interval = 10s
 
 fn follow(source: Supplier, path: Path) {
+  // A run that's stopped short makes no edition, and no run makes two.
+  claim before Follower.make_edition(_) { Follower.catch_up returned _ }
+  claim Follower.make_edition.calls.size <= 1
+
   folder = folders.open(path)
   var follower = folder.load()
 

@@ -9,7 +9,7 @@ import ./records { Change, Id, Key, Kind, VersionOrZero }
 
 pub type Replica {
   // The snapshot includes the effect of every change up to this version.
-  snapshot_version: VersionOrZero,
+  pub readonly snapshot_version: VersionOrZero,
   pub readonly newest_version: VersionOrZero,
   // A deleted record keeps its entry, so that a late change can't bring it back.
   entries: Map<Key, Entry> = Map(),
@@ -79,8 +79,10 @@ pub fn Replica.apply_snapshot_page(edit self, records: [Change]) {
 
 pub fn Replica.apply_feed_page(edit self, changes: [Change]) {
   claim @has_merged(old self, changes, old @snapshot_version)
+  claim identical((old self).after_each(changes), self)
 
   for at, change in changes {
+    invariant identical((old self).after_each(changes[..at]), self)
     invariant @snapshot_version == old @snapshot_version
     invariant @has_merged(old self, changes[..at], @snapshot_version)
 
@@ -88,6 +90,32 @@ pub fn Replica.apply_feed_page(edit self, changes: [Change]) {
     @apply_from_feed(change)
     proof merges_add_up(old self, before, self, changes[..at], change, @snapshot_version)
     prove changes[..at] + [change] == changes[..at + 1]
+  }
+}
+
+spec fn Replica.after_each(self, changes: [Change]) -> Replica? {
+  last = changes.last() else return self
+  earlier = @after_each(changes[..changes.size - 1]) else return none
+  earlier.after(last)
+}
+
+fn Replica.after(self, change: Change) -> Replica? {
+  var replica = copy self
+  replica.apply_from_feed(change)
+  replica
+}
+
+// It makes no difference where the feed is split into pages, which may change when a run is
+// resumed.
+pub proof fn pages_add_up(start: Replica, middle: Replica, first: [Change], rest: [Change]) {
+  require identical(start.after_each(first), middle)
+  claim identical(middle.after_each(rest), start.after_each(first + rest))
+
+  if rest.size > 0 {
+    pages_add_up(start, middle, first, rest[..rest.size - 1])
+    prove identical((first + rest)[..first.size + rest.size - 1], first + rest[..rest.size - 1])
+  } else {
+    prove identical(first + rest, first)
   }
 }
 
