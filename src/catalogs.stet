@@ -53,7 +53,7 @@ pub proof fn nothing_is_inside_itself(catalog: Catalog, key: Key, levels: Int) {
 pub fn Catalog.of(candidates: Map<Key, Record>) -> Catalog {
   claim every key, record in result.records { candidates.get(key) == record }
   claim every key, record in candidates {
-    if result.has_room_for(key, record) { result.records.get(key) == record }
+    if result.has_room_for(key, record.parent) { result.records.get(key) == record }
   }
 
   var catalog = Catalog.new()
@@ -72,7 +72,7 @@ fn Catalog.add_all(edit self, kind: Kind, candidates: Map<Key, Record>) {
   }
 
   claim every key, record in candidates {
-    if key.kind == kind and @has_room_for(key, record) { @records.has(key) }
+    if key.kind == kind and @has_room_for(key, record.parent) { @records.has(key) }
   }
 
   var waiting = candidates.keys().filter(key => key.kind == kind).sorted_by(key => key.id[..])
@@ -97,7 +97,7 @@ fn Catalog.add_all(edit self, kind: Kind, candidates: Map<Key, Record>) {
 
       invariant if still_waiting.size == at {
         every each in still_waiting {
-          candidates.get(each) is some(record) and not @has_room_for(each, record)
+          candidates.get(each) is some(record) and not @has_room_for(each, record.parent)
         }
       }
 
@@ -110,18 +110,14 @@ fn Catalog.add_all(edit self, kind: Kind, candidates: Map<Key, Record>) {
 }
 
 // Whether the record's parent is here, or it needs none.
-pub spec fn Catalog.has_room_for(self, key: Key, record: Record) -> Bool {
-  if record.parent is some(id) {
-    @records.has(key.parent_key(id))
-  } else {
-    key.kind is not :variant
-  }
+pub spec fn Catalog.has_room_for(self, key: Key, parent: Id?) -> Bool {
+  if parent is some(id) { @records.has(key.parent_key(id)) } else { key.kind is not :variant }
 }
 
 // Returns false, and adds nothing, if the record's parent isn't here.
 fn Catalog.add(edit self, key: Key, record: Record) -> Bool {
   proved require @records.get(key) is none or @records.get(key) == record
-  claim result == (old self).has_room_for(key, record)
+  claim result == (old self).has_room_for(key, record.parent)
   claim every other: Key {
     @records.get(other) == if result and other == key { record } else { (old @records).get(other) }
   }

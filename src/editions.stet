@@ -24,6 +24,10 @@ pub fn Edition.next(self, replica: Replica) -> Edition {
   claim catalogs.are_net_changes(result.changes, @catalog, result.catalog)
   claim catalogs.are_safe_in_order(result.changes, @catalog, result.catalog)
   claim replica.revives_nothing(result.catalog.records, @catalog)
+  claim replica.has_current_fields(result.catalog.records)
+  claim replica.has_current_places(result.catalog.records, @catalog)
+  claim replica.has_no_leftover_variant(result.catalog.records)
+  claim replica.leaves_nothing_out(result.catalog)
 
   catalog = replica.catalog(@catalog)
   changes = catalogs.net_changes(@catalog, catalog)

@@ -191,8 +191,7 @@ fn Replica.can_move(self, key: Key, place: Place, published: Catalog) -> Bool {
 
   for _ in 0..=@entries.size + published.records.size {
     if ancestor == key { return false }
-    above =
-      @current_parent(ancestor, published) else kept_parent(ancestor, published) else return false
+    above = @parent_of(ancestor, published) else return false
     ancestor = ancestor.parent_key(above else return true)
   }
 
@@ -237,6 +236,12 @@ fn goes_with_parent(key: Key, entry: Entry, published: Catalog) -> Bool {
   key.kind is :variant or not (entry.outlasts_category or published.records.has(key))
 }
 
+// Where the record is if it's in the next catalog.
+fn Replica.parent_of(self, key: Key, published: Catalog) -> Id?? {
+  parent = @current_parent(key, published) else return kept_parent(key, published)
+  some(parent)
+}
+
 // Where a category that has no current parent is kept, if anything is in it.
 fn kept_parent(key: Key, published: Catalog) -> Id?? {
   if key.kind is :category { some((try published.records.get(key)).parent) } else { none }
@@ -249,29 +254,150 @@ pub spec fn Replica.revives_nothing(self, records: Map<Key, Record>, published: 
   }
 }
 
+// Each record that exists has its entry's fields.
+pub spec fn Replica.has_current_fields(self, records: Map<Key, Record>) -> Bool {
+  every key, record in records {
+    if @entries.get(key) is some(entry) and entry.exists() { record.fields == entry.fields_json() }
+  }
+}
+
+// Each record is where its last move put it. One that's deleted, or has made no move since the
+// snapshot, is where it was published.
+pub spec fn Replica.has_current_places(
+  self,
+  records: Map<Key, Record>,
+  published: Catalog,
+) -> Bool {
+  every key, record in records {
+    if @entry(key).exists() and @entry(key).place is some(place) {
+      record.parent == place.parent
+    } else {
+      published.records.get(key) is some(was) and was.parent == record.parent
+    }
+  }
+}
+
+// No variant is in a product that has been deleted since it was put there, or that the snapshot
+// lacked, even if that product's id is in use again.
+pub spec fn Replica.has_no_leftover_variant(self, records: Map<Key, Record>) -> Bool {
+  every key, record in records {
+    if key.kind is :variant and record.parent is some(id) {
+      product = @entry(Key { kind: :product, id })
+      if @entry(key).place is some(place) {
+        place.version >= product.deleted_at
+      } else {
+        product.is_original()
+      }
+    }
+  }
+}
+
+// Whether a record exists at this place, and hasn't gone with its parent. Only a variant does that,
+// and what the first release removed along with a category.
+pub spec fn Replica.is_live_at(self, key: Key, place: Place) -> Bool {
+  entry = @entry(key)
+  if not entry.exists() or entry.place != place { return false }
+  id = place.parent else return true
+  place.version >= @entry(key.parent_key(id)).deleted_at
+    or (key.kind is not :variant and entry.outlasts_category)
+}
+
+// Each live record is here, unless its parent isn't.
+pub spec fn Replica.leaves_nothing_out(self, catalog: Catalog) -> Bool {
+  every key, entry in @entries {
+    if entry.place is some(place)
+        and @is_live_at(key, place)
+        and catalog.has_room_for(key, place.parent) {
+      catalog.records.has(key)
+    }
+  }
+}
+
 pub fn Replica.catalog(self, published: Catalog) -> Catalog {
   claim @revives_nothing(result.records, published)
+  claim @has_current_fields(result.records)
+  claim @has_current_places(result.records, published)
+  claim @has_no_leftover_variant(result.records)
+  claim @leaves_nothing_out(result)
+
+  Catalog.of(@candidates(published))
+}
+
+fn Replica.candidates(self, published: Catalog) -> Map<Key, Record> {
+  claim every key, record in result { @is_candidate(key, record, published) }
+  claim every key: Key {
+    if @current_parent(key, published) is not none { result.has(key) }
+  }
+
+  claim every key, record in result {
+    if key.kind is not :variant and record.parent is some(id) {
+      @has_category(result, id, published)
+    }
+  }
 
   var candidates = Map<Key, Record>(), occupied = Set<Id>()
   for key, entry in @entries {
+    invariant every each, record in candidates { @is_candidate(each, record, published) }
+    invariant every each: Key {
+      if @current_parent(each, published) is not none { _rest.has(each) or candidates.has(each) }
+    }
+
+    invariant every each, record in candidates {
+      if each.kind is not :variant and record.parent is some(id) { occupied.has(id) }
+    }
+
     parent = @current_parent(key, published) else continue
     candidates[key] = Record { parent, fields: entry.fields_json() }
     if key.kind is not :variant and parent is some(id) { occupied.add(id) }
   }
 
-  for id in occupied { @keep_category(id, published, edit candidates) }
+  for id in occupied {
+    invariant every each, record in candidates { @is_candidate(each, record, published) }
+    invariant every each: Key {
+      if @current_parent(each, published) is not none { candidates.has(each) }
+    }
 
-  Catalog.of(candidates)
+    invariant every each, record in candidates {
+      if each.kind is not :variant and record.parent is some(above) {
+        _rest.has(above) or @has_category(candidates, above, published)
+      }
+    }
+
+    @keep_category(id, published, edit candidates)
+  }
+
+  candidates
 }
 
 // Makes a category that has something in it a candidate, and those above it too, if they're deleted
 // but still published. If one has been created again, its new fields don't wait for its new parent.
 fn Replica.keep_category(self, id: Id, published: Catalog, edit candidates: Map<Key, Record>) {
-  proved require @revives_nothing(candidates, published)
-  claim @revives_nothing(candidates, published)
+  proved require every key, record in candidates { @is_candidate(key, record, published) }
+  proved require every key: Key {
+    if @current_parent(key, published) is not none { candidates.has(key) }
+  }
+
+  claim every key, record in candidates { @is_candidate(key, record, published) }
+  claim every key, record in old candidates { candidates.get(key) == record }
+  claim @has_category(candidates, id, published)
+  claim every key, record in candidates {
+    if not (old candidates).has(key) and record.parent is some(above) {
+      @has_category(candidates, above, published)
+    }
+  }
 
   var key = Key { kind: :category, id }
   while not candidates.has(key) and published.records.get(key) is some(record) {
+    invariant key.kind is :category
+    invariant every each, kept in candidates { @is_candidate(each, kept, published) }
+    invariant every each, kept in old candidates { candidates.get(each) == kept }
+    invariant key.id == id or @has_category(candidates, id, published)
+    invariant every each, kept in candidates {
+      if not (old candidates).has(each) and kept.parent is some(above) {
+        above == key.id or @has_category(candidates, above, published)
+      }
+    }
+
     candidates[key] = if @entries.get(key) is some(entry) and entry.exists() {
       Record { parent: record.parent, fields: entry.fields_json() }
     } else {
@@ -285,6 +411,21 @@ fn Replica.keep_category(self, id: Id, published: Catalog, edit candidates: Map<
 // The records that have a change waiting, which includes each deleted category that the new catalog
 // still has.
 pub fn Replica.held_back(self, catalog: Catalog) -> List<Key> {
+  claim every key, entry in @entries {
+    if not entry.held_moves.is_empty() { result.has(key) }
+  }
+
+  // It names each live record that the catalog lacks, and each deleted category that it has.
+  claim every key, entry in @entries {
+    if entry.outlasts_category and entry.place is some(place) and @is_live_at(key, place) {
+      catalog.records.has(key) or result.has(key)
+    }
+  }
+
+  claim every key, _ in catalog.records {
+    if key.kind is :category and not @entry(key).exists() { result.has(key) }
+  }
+
   kept = catalog.records.filter_map((key, _) => {
     if key.kind is :category and @current_parent(key, catalog) is none { key } else { none }
   })
@@ -316,6 +457,8 @@ fn Replica.with_held_changes(self) -> List<Key> {
 
 // Each key once, in order of kind and id.
 fn in_order(take keys: List<Key>) -> List<Key> {
+  claim every key: Key { result.has(key) == (old keys).has(key) }
+
   keys.sort_by(key => (Int(key.kind), key.id[..]))
   keys.dedup()
   keys

@@ -12,3 +12,24 @@ proof fn merges_add_up(
   require second.has_merged(first, changes, version), third.has_merged(second, [last], version)
   claim third.has_merged(first, changes + [last], version)
 }
+
+// The record as it would be published.
+spec fn Replica.is_candidate(self, key: Key, record: Record, published: Catalog) -> Bool {
+  @parent_of(key, published) == some(record.parent)
+    and if @entries.get(key) is some(entry) and entry.exists() {
+      record.fields == entry.fields_json()
+    } else {
+      published.records.get(key) == record
+    }
+}
+
+// Whether a candidate's category is one too, unless there's nowhere to put that.
+spec fn Replica.has_category(
+  self,
+  candidates: Map<Key, Record>,
+  id: Id,
+  published: Catalog,
+) -> Bool {
+  candidates.has(Key { kind: :category, id })
+    or not published.records.has(Key { kind: :category, id })
+}
