@@ -28,6 +28,9 @@ pub fn Edition.next(self, replica: Replica) -> Edition {
   claim replica.has_current_places(result.catalog.records, @catalog)
   claim replica.has_no_leftover_variant(result.catalog.records)
   claim replica.leaves_nothing_out(result.catalog)
+  claim if replica.has_made_every_move(@catalog) {
+    replica.holds_only_blocked_moves(result.catalog)
+  }
 
   catalog = replica.catalog(@catalog)
   changes = catalogs.net_changes(@catalog, catalog)

@@ -201,6 +201,22 @@ fn Entry.hold_move(edit self, place: Place) {
   if place.version > @placed_at() { @held_moves.push(place) }
 }
 
+// Whether this is `before`, except that a held move may have been made.
+pub spec fn Entry.has_only_moved(self, before: Entry) -> Bool {
+  identical(@fields, before.fields)
+    and @put_at == before.put_at
+    and @deleted_at == before.deleted_at
+    and @was_missing_from_snapshot == before.was_missing_from_snapshot
+    and (every held in @held_moves { before.held_moves.has(held) })
+    and (every held in before.held_moves { @has_heard_of(held) })
+    and @placed_at() >= before.placed_at()
+    and if @place == before.place {
+      @outlasts_category == before.outlasts_category
+    } else {
+      @exists() and @outlasts_category and @place is some(place) and before.held_moves.has(place)
+    }
+}
+
 // Makes a held move take effect. Newer ones go on waiting.
 pub fn Entry.take_move(edit self, place: Place) {
   proved require @held_moves.has(place)
@@ -209,6 +225,7 @@ pub fn Entry.take_move(edit self, place: Place) {
   claim identical(@fields, old @fields)
     and @put_at == old @put_at
     and @deleted_at == old @deleted_at
+  claim @outlasts_category and if @exists() { @has_only_moved(old self) }
 
   @held_moves.retain(held => held.version > place.version)
   @place = place

@@ -178,6 +178,17 @@ fn Follower.take_snapshot_page(edit self, page: SnapshotPage, position: Token) {
 
 // Moves are released only here, so that where a run was stopped can't affect which ones are made.
 pub fn Follower.make_edition(edit self) {
+  // No change is lost here, and each move that can be made has been.
+  claim @replica.has_only_moved(old @replica)
+  claim @replica.holds_only_blocked_moves(@edition.catalog)
+
+  // The edition is that of the replica, once those moves are made.
+  claim @replica.revives_nothing(@edition.catalog.records, old @edition.catalog)
+  claim @replica.has_current_fields(@edition.catalog.records)
+  claim @replica.has_current_places(@edition.catalog.records, old @edition.catalog)
+  claim @replica.has_no_leftover_variant(@edition.catalog.records)
+  claim @replica.leaves_nothing_out(@edition.catalog)
+
   @replica.release_moves(@edition.catalog)
   @edition = @edition.next(@replica)
 }

@@ -1,6 +1,6 @@
 // Everything that has been received from the supplier since a snapshot began, and the rules for
 // which of it can be published. In those, `published` is the catalog of the previous edition.
-part proofs/replicas
+part proofs/replicas, proofs/moves
 
 import bytes { Bytes }
 import ./catalogs { Catalog, Record }
@@ -149,31 +149,106 @@ pub fn Replica.apply_from_feed(edit self, change: Change) {
   @apply_from_snapshot(change)
 }
 
+// Whether this is `before` with some of its held moves made, and nothing else changed.
+pub spec fn Replica.has_only_moved(self, before: Replica) -> Bool {
+  @snapshot_version == before.snapshot_version
+    and @newest_version == before.newest_version
+    and every key: Key {
+      @entries.has(key) == before.entries.has(key) and @entry(key).has_only_moved(before.entry(key))
+    }
+}
+
+pub spec fn Replica.has_made_every_move(self, published: Catalog) -> Bool {
+  every key: Key { @is_stuck(key, published) }
+}
+
 // Makes each record's newest move take effect, of those that can. The rest go on waiting.
 pub fn Replica.release_moves(edit self, published: Catalog) {
   claim every key: Key { @gone_as_of(key) == (old self).gone_as_of(key) }
+  claim @has_only_moved(old self)
+  claim @has_made_every_move(published)
+  claim @cuts_nothing_off(old self, published)
 
-  for kind in Kind.all {
-    // Of two moves that would make a loop, only the first is made. Sorting keeps that choice from
-    // depending on how the changes were split into pages.
-    var waiting = in_order(@with_held_changes().filter(key => key.kind == kind))
+  @release_moves_of(:category, published)
+  spec after_categories = self
+  @release_moves_of(:product, published)
+  proof stays_settled(after_categories, self, :category, published)
+  spec after_products = self
+  @release_moves_of(:variant, published)
+  proof stays_settled(after_products, self, :category, published)
+  proof stays_settled(after_products, self, :product, published)
+}
 
-    // Categories nest, so one move can clear the way for others.
-    loop {
-      var has_moved = false
-      for key in waiting {
-        place = @newest_possible_move(key, published) else continue
-        @entries[key].take_move(place)
-        has_moved = true
+fn Replica.release_moves_of(edit self, kind: Kind, published: Catalog) {
+  claim @has_only_moved(old self) and @cuts_nothing_off(old self, published)
+  claim every key: Key {
+    key.kind == kind or identical(@entries.get(key), (old @entries).get(key))
+  }
+
+  claim @is_settled(kind, published)
+
+  // Of two moves that would make a loop, only the first is made. Sorting keeps that choice from
+  // depending on how the changes were split into pages.
+  var waiting = in_order(@with_held_changes().filter(key => key.kind == kind))
+
+  // Categories nest, so one move can clear the way for others.
+  loop {
+    invariant @has_only_moved(old self) and @cuts_nothing_off(old self, published)
+    invariant every key: Key {
+      key.kind == kind or identical(@entries.get(key), (old @entries).get(key))
+    }
+
+    invariant every key in waiting { key.kind == kind and @entries.has(key) }
+    invariant every key, entry in @entries {
+      key.kind != kind or entry.held_moves.is_empty() or waiting.has(key)
+    }
+
+    var has_moved = false
+    for at, key in waiting {
+      invariant @has_only_moved(old self) and @cuts_nothing_off(old self, published)
+      invariant every each: Key {
+        each.kind == kind or identical(@entries.get(each), (old @entries).get(each))
       }
 
-      if not has_moved { break }
-      waiting.retain(key => @entries[key].has_held_changes())
+      invariant every each, entry in @entries {
+        each.kind != kind or entry.held_moves.is_empty() or waiting.has(each)
+      }
+
+      invariant has_moved or every each in waiting[..at] { @is_stuck(each, published) }
+
+      place = @newest_possible_move(key, published) else continue
+      spec before = self
+      @make_move(key, place, proof_only(published))
+      proof moves_add_up(old self, before, self)
+      has_moved = true
     }
+
+    if not has_moved { break }
+    waiting.retain(key => @entries[key].has_held_changes())
   }
 }
 
+fn Replica.make_move(edit self, key: Key, place: Place, published: ProofOnly<Catalog>) {
+  proved require @entry(key).exists() and @entry(key).held_moves.has(place)
+  proved require @may_move(key, place, published)
+  claim every other: Key {
+    other == key or identical(@entries.get(other), (old @entries).get(other))
+  }
+
+  claim @has_only_moved(old self) and @cuts_nothing_off(old self, published)
+
+  @entries[key].take_move(place)
+  prove @has_only_moved(old self)
+  proof a_move_cuts_nothing_off(old self, self, key, place, published)
+}
+
 fn Replica.newest_possible_move(self, key: Key, published: Catalog) -> Place? {
+  claim if result is some(place) {
+    @entry(key).exists() and @entry(key).held_moves.has(place) and @may_move(key, place, published)
+  } else {
+    @is_stuck(key, published)
+  }
+
   entry = @entries[key]
   if not entry.exists() { return none }
   entry.held_moves.filter(place => @can_move(key, place, published)).max_by(place => place.version)
@@ -182,15 +257,27 @@ fn Replica.newest_possible_move(self, key: Key, published: Catalog) -> Place? {
 // A record can move into a parent that's in the catalog, and isn't inside the record itself. A
 // variant also follows a product that has since been deleted, since that one will never arrive.
 fn Replica.can_move(self, key: Key, place: Place, published: Catalog) -> Bool {
+  claim result == @may_move(key, place, published)
+
   if key.kind is :variant and @was_parent_deleted(key, place) { return true }
 
   // A move that's newer than its parent's deletion is meant for the next record with that id.
-  var ancestor = key.parent_key(place.parent else return true)
-  deleted_as_of = max(@entries.get(ancestor)?.deleted_at else 0, @snapshot_version)
-  if place.version > deleted_as_of and @current_parent(ancestor, published) is none { return false }
+  parent = key.parent_key(place.parent else return true)
+  deleted_as_of = max(@entries.get(parent)?.deleted_at else 0, @snapshot_version)
+  if place.version > deleted_as_of and @current_parent(parent, published) is none { return false }
+  @leads_to_top(parent, key, published)
+}
 
-  for _ in 0..=@entries.size + published.records.size {
-    if ancestor == key { return false }
+// Whether going up from `start` reaches the top level, without passing `avoiding`.
+fn Replica.leads_to_top(self, start: Key, avoiding: Key, published: Catalog) -> Bool {
+  claim result == @is_rooted(start, avoiding, published)
+
+  var ancestor = start
+  for _ in 0..@entries.size + published.records.size + 1 {
+    invariant @is_rooted(ancestor, avoiding, published) == @is_rooted(start, avoiding, published)
+
+    proof rooted_by_parent(self, ancestor, avoiding, published)
+    if ancestor == avoiding { return false }
     above = @parent_of(ancestor, published) else return false
     ancestor = ancestor.parent_key(above else return true)
   }
@@ -313,14 +400,42 @@ pub spec fn Replica.leaves_nothing_out(self, catalog: Catalog) -> Bool {
   }
 }
 
+// Whether the record exists, and hasn't been deleted or found missing from a snapshot since it was
+// last given a place.
+pub spec fn Replica.stands(self, key: Key) -> Bool {
+  @entry(key).exists() and (@entry(key).place is not none or @entry(key).is_original())
+}
+
+// Whether a move has a reason to wait: its parent isn't in the catalog, is inside the record, or is
+// only being kept since a deletion that's older than the move.
+pub spec fn Replica.is_blocked(self, key: Key, place: Place, catalog: Catalog) -> Bool {
+  id = place.parent else return false
+  parent = key.parent_key(id)
+  not catalog.records.has(parent)
+    or parent == key
+    or catalog.is_inside(parent, key, catalog.records.size)
+    or (not @stands(parent) and place.version > max(@entry(parent).deleted_at, @snapshot_version))
+}
+
+pub spec fn Replica.holds_only_blocked_moves(self, catalog: Catalog) -> Bool {
+  every key: Key {
+    every held in @entry(key).held_moves {
+      not @entry(key).exists() or @is_blocked(key, held, catalog)
+    }
+  }
+}
+
 pub fn Replica.catalog(self, published: Catalog) -> Catalog {
   claim @revives_nothing(result.records, published)
   claim @has_current_fields(result.records)
   claim @has_current_places(result.records, published)
   claim @has_no_leftover_variant(result.records)
   claim @leaves_nothing_out(result)
+  claim if @has_made_every_move(published) { @holds_only_blocked_moves(result) }
 
-  Catalog.of(@candidates(published))
+  catalog = Catalog.of(@candidates(published))
+  proof stuck_moves_are_blocked(self, catalog, published)
+  catalog
 }
 
 fn Replica.candidates(self, published: Catalog) -> Map<Key, Record> {
