@@ -32,6 +32,10 @@ pub fn Edition.next(self, replica: Replica) -> Edition {
     replica.holds_only_blocked_moves(result.catalog)
   }
 
+  claim every key, record in result.catalog.records {
+    replica.parent_of(key, @catalog) == some(record.parent)
+  }
+
   catalog = replica.catalog(@catalog)
   changes = catalogs.net_changes(@catalog, catalog)
   Edition {

@@ -26,10 +26,21 @@ pub type Follower {
   replica: Replica = Replica.new(0),
   pub readonly edition: Edition = Edition.new(),
 }
+  claim every method {
+    if (old self).is_sound() { @is_sound() }
+  }
 
 pub Follower is Bytes { is_saved = true }
 
-pub fn Follower.new() -> Follower { Follower {} }
+// A new follower is sound, and every method keeps it so.
+pub spec fn Follower.is_sound(self) -> Bool { @replica.is_sound(@edition.catalog) }
+
+pub fn Follower.new() -> Follower {
+  claim result.is_sound()
+
+  proof replicas.a_new_replica_is_sound(0, Edition.new().catalog)
+  Follower {}
+}
 
 // Reads pages until the feed has no more, and starts over if the saved position has expired.
 // Between pages it calls `on_progress`.
@@ -45,6 +56,7 @@ pub fn Follower.catch_up<E>(edit self, source: Supplier, on_progress: fn(Followe
   var visited = Set<Progress>()
   loop {
     invariant (old self).leads_to(self, replies())
+    invariant if (old self).is_sound() { @is_sound() }
 
     if not visited.add(@progress) { fail error.other("its pages go around in a circle") }
     reply = @ask(source)
@@ -151,11 +163,19 @@ fn Follower.take_in(edit self, reply: Reply) {
     :snapshot_start(start) => {
       // The old entries have to go, since the feed will never report what was deleted in the gap.
       @replica = Replica.new(start.version)
+      proof replicas.a_new_replica_is_sound(start.version, @edition.catalog)
       @take_snapshot_page(start.page, start.position)
     }
     :snapshot_page(page, position) => @take_snapshot_page(page, position)
     :feed_page(page) => {
       @replica.apply_feed_page(page.changes)
+      proof replicas.a_page_keeps_it_sound(
+        old @replica,
+        @replica,
+        page.changes,
+        old @replica.snapshot_version,
+        @edition.catalog,
+      )
       @progress = :in_feed(page.position)
     }
     :expired => @progress = :unstarted
@@ -169,6 +189,7 @@ spec fn progress_after(page: SnapshotPage, position: Token) -> Progress {
 
 fn Follower.take_snapshot_page(edit self, page: SnapshotPage, position: Token) {
   @replica.apply_snapshot_page(page.records)
+  proof replicas.a_page_keeps_it_sound(old @replica, @replica, page.records, 0, @edition.catalog)
   @progress = if page.next is some(cursor) {
     :in_snapshot(cursor, position)
   } else {
@@ -189,8 +210,16 @@ pub fn Follower.make_edition(edit self) {
   claim @replica.has_no_leftover_variant(@edition.catalog.records)
   claim @replica.leaves_nothing_out(@edition.catalog)
 
+  claim before replicas.found_a_loop() { not (old self).is_sound() }
+
   @replica.release_moves(@edition.catalog)
   @edition = @edition.next(@replica)
+  proof replicas.an_edition_keeps_it_sound(
+    old @replica,
+    @replica,
+    old @edition.catalog,
+    @edition.catalog,
+  )
 }
 
 // A run that saves after some replies, and is resumed for the rest, ends as one that never stopped.

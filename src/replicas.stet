@@ -1,6 +1,6 @@
 // Everything that has been received from the supplier since a snapshot began, and the rules for
 // which of it can be published. In those, `published` is the catalog of the previous edition.
-part proofs/replicas, proofs/moves
+part proofs/replicas, proofs/moves, proofs/loops
 
 import bytes { Bytes }
 import ./catalogs { Catalog, Record }
@@ -19,6 +19,19 @@ pub Replica is Bytes
 
 pub fn Replica.new(snapshot_version: VersionOrZero) -> Replica {
   Replica { snapshot_version, newest_version: snapshot_version }
+}
+
+// Whether this fits the catalog that was last published from it, or that it's rebuilding. It's true
+// from the first run on (see `Follower.is_sound`), and isn't tested when a state is read.
+pub spec fn Replica.is_sound(self, published: Catalog) -> Bool {
+  @agrees_with(published) and @has_no_loops(published)
+}
+
+// Between editions, no record has a place other than the one where it's published.
+spec fn Replica.agrees_with(self, published: Catalog) -> Bool {
+  every key, record in published.records {
+    if @entry(key).place is some(place) { place.parent == record.parent }
+  }
 }
 
 // Every change up to this version has been superseded by the record's deletion, or by its absence
@@ -168,6 +181,8 @@ pub fn Replica.release_moves(edit self, published: Catalog) {
   claim @has_only_moved(old self)
   claim @has_made_every_move(published)
   claim @cuts_nothing_off(old self, published)
+  claim if (old self).has_no_loops(published) { @has_no_loops(published) }
+  claim before found_a_loop() { not (old self).has_no_loops(published) }
 
   @release_moves_of(:category, published)
   spec after_categories = self
@@ -186,6 +201,8 @@ fn Replica.release_moves_of(edit self, kind: Kind, published: Catalog) {
   }
 
   claim @is_settled(kind, published)
+  claim if (old self).has_no_loops(published) { @has_no_loops(published) }
+  claim before found_a_loop() { not (old self).has_no_loops(published) }
 
   // Of two moves that would make a loop, only the first is made. Sorting keeps that choice from
   // depending on how the changes were split into pages.
@@ -198,6 +215,7 @@ fn Replica.release_moves_of(edit self, kind: Kind, published: Catalog) {
       key.kind == kind or identical(@entries.get(key), (old @entries).get(key))
     }
 
+    invariant if (old self).has_no_loops(published) { @has_no_loops(published) }
     invariant every key in waiting { key.kind == kind and @entries.has(key) }
     invariant every key, entry in @entries {
       key.kind != kind or entry.held_moves.is_empty() or waiting.has(key)
@@ -214,6 +232,7 @@ fn Replica.release_moves_of(edit self, kind: Kind, published: Catalog) {
         each.kind != kind or entry.held_moves.is_empty() or waiting.has(each)
       }
 
+      invariant if (old self).has_no_loops(published) { @has_no_loops(published) }
       invariant has_moved or every each in waiting[..at] { @is_stuck(each, published) }
 
       place = @newest_possible_move(key, published) else continue
@@ -236,10 +255,12 @@ fn Replica.make_move(edit self, key: Key, place: Place, published: ProofOnly<Cat
   }
 
   claim @has_only_moved(old self) and @cuts_nothing_off(old self, published)
+  claim if (old self).has_no_loops(published) { @has_no_loops(published) }
 
   @entries[key].take_move(place)
   prove @has_only_moved(old self)
   proof a_move_cuts_nothing_off(old self, self, key, place, published)
+  proof a_move_makes_no_loop(old self, self, key, published)
 }
 
 fn Replica.newest_possible_move(self, key: Key, published: Catalog) -> Place? {
@@ -248,6 +269,8 @@ fn Replica.newest_possible_move(self, key: Key, published: Catalog) -> Place? {
   } else {
     @is_stuck(key, published)
   }
+
+  claim before found_a_loop() { not @has_no_loops(published) }
 
   entry = @entries[key]
   if not entry.exists() { return none }
@@ -258,6 +281,7 @@ fn Replica.newest_possible_move(self, key: Key, published: Catalog) -> Place? {
 // variant also follows a product that has since been deleted, since that one will never arrive.
 fn Replica.can_move(self, key: Key, place: Place, published: Catalog) -> Bool {
   claim result == @may_move(key, place, published)
+  claim before found_a_loop() { not @has_no_loops(published) }
 
   if key.kind is :variant and @was_parent_deleted(key, place) { return true }
 
@@ -270,20 +294,32 @@ fn Replica.can_move(self, key: Key, place: Place, published: Catalog) -> Bool {
 
 // Whether going up from `start` reaches the top level, without passing `avoiding`.
 fn Replica.leads_to_top(self, start: Key, avoiding: Key, published: Catalog) -> Bool {
+  proved require start.kind is not :variant
   claim result == @is_rooted(start, avoiding, published)
+  claim before found_a_loop() { not @has_no_loops(published) }
 
   var ancestor = start
-  for _ in 0..@entries.size + published.records.size + 1 {
+  spec var passed: List<Key> = []
+  for step in 0..@entries.size + published.records.size + 1 {
     invariant @is_rooted(ancestor, avoiding, published) == @is_rooted(start, avoiding, published)
+    invariant passed.size == step
+    invariant if @has_no_loops(published) { @is_way_up(passed, ancestor, published) }
 
     proof rooted_by_parent(self, ancestor, avoiding, published)
     if ancestor == avoiding { return false }
     above = @parent_of(ancestor, published) else return false
-    ancestor = ancestor.parent_key(above else return true)
+    id = above else return true
+    proof way_up_goes_on(self, passed, ancestor, id, published)
+    spec passed = passed + [ancestor]
+    ancestor = ancestor.parent_key(id)
   }
 
-  panic("a category is inside itself")
+  proof way_up_is_short(self, passed, ancestor, published)
+  found_a_loop()
 }
+
+// Only a state that this program didn't save could lead here.
+pub fn found_a_loop() -> never { panic("a category is inside itself") }
 
 // This stays true if the parent's id is used again, so a new product doesn't get old variants.
 fn Replica.was_parent_deleted(self, key: Key, place: Place) -> Bool {
@@ -324,7 +360,7 @@ fn goes_with_parent(key: Key, entry: Entry, published: Catalog) -> Bool {
 }
 
 // Where the record is if it's in the next catalog.
-fn Replica.parent_of(self, key: Key, published: Catalog) -> Id?? {
+pub fn Replica.parent_of(self, key: Key, published: Catalog) -> Id?? {
   parent = @current_parent(key, published) else return kept_parent(key, published)
   some(parent)
 }
@@ -431,6 +467,7 @@ pub fn Replica.catalog(self, published: Catalog) -> Catalog {
   claim @has_current_places(result.records, published)
   claim @has_no_leftover_variant(result.records)
   claim @leaves_nothing_out(result)
+  claim every key, record in result.records { @parent_of(key, published) == some(record.parent) }
   claim if @has_made_every_move(published) { @holds_only_blocked_moves(result) }
 
   catalog = Catalog.of(@candidates(published))
