@@ -36,6 +36,9 @@ pub fn Edition.next(self, replica: Replica) -> Edition {
     replica.parent_of(key, @catalog) == some(record.parent)
   }
 
+  claim replica.has_all_rooted(result.catalog, @catalog)
+  claim result.newest_version == replica.newest_version
+
   catalog = replica.catalog(@catalog)
   changes = catalogs.net_changes(@catalog, catalog)
   Edition {

@@ -4,6 +4,7 @@ part proofs/followers
 import bytes { Bytes }
 import error
 import ./editions { Edition }
+import ./records { Key }
 import ./replicas { Replica }
 import ./supplier { Expired, FeedPage, SnapshotPage, SnapshotStart, Supplier, Token }
 
@@ -47,6 +48,7 @@ pub fn Follower.new() -> Follower {
 pub fn Follower.catch_up<E>(edit self, source: Supplier, on_progress: fn(Follower) fails E) {
   // However it ends, it has taken in each reply whole, and has done nothing else.
   claim (old self).leads_to(self, replies())
+  claim if succeeds { @progress is :in_feed(_) }
   claim if succeeds {
     replies().last() is some(:feed_page(page)) and not page.has_more
   }
@@ -199,6 +201,23 @@ fn Follower.take_snapshot_page(edit self, page: SnapshotPage, position: Token) {
 
 // Moves are released only here, so that where a run was stopped can't affect which ones are made.
 pub fn Follower.make_edition(edit self) {
+  require @progress is :in_feed(_)
+  claim if (old self).is_sound() { @has_just_published() }
+
+  // A published category or product stays for as long as it stands.
+  claim every key, _ in old @edition.catalog.records {
+    if (old self).is_sound() and key.kind is not :variant and (old @replica).stands(key) {
+      @edition.catalog.records.has(key)
+    }
+  }
+
+  // Whatever is gone is retired, and stays so in later editions.
+  claim every key: Key {
+    if (old self).is_sound() and (old @replica).gone_as_of(key) is some(version) {
+      @has_retired(key, version)
+    }
+  }
+
   // No change is lost here, and each move that can be made has been.
   claim @replica.has_only_moved(old @replica)
   claim @replica.holds_only_blocked_moves(@edition.catalog)
@@ -214,6 +233,7 @@ pub fn Follower.make_edition(edit self) {
 
   @replica.release_moves(@edition.catalog)
   @edition = @edition.next(@replica)
+  proof replicas.what_stands_is_kept(old @replica, @replica, old @edition.catalog, @edition.catalog)
   proof replicas.an_edition_keeps_it_sound(
     old @replica,
     @replica,
@@ -234,4 +254,87 @@ pub proof fn stopping_changes_nothing(
   claim stopped.leads_to(end, rest) == start.leads_to(end, first + rest)
 
   replies_add_up(start, stopped, first, rest)
+}
+
+// What holds as soon as an edition has been made.
+spec fn Follower.has_just_published(self) -> Bool {
+  @is_sound() and @progress is :in_feed(_) and every key, _ in @edition.catalog.records {
+    key.kind is not :product or @replica.stands(key)
+  }
+}
+
+fn Follower.after_edition(self) -> Follower? {
+  if @progress is not :in_feed(_) { return none }
+  var follower = copy self
+  follower.make_edition()
+  follower
+}
+
+spec fn lists(page: SnapshotPage, key: Key) -> Bool {
+  page.records.any(record => record.key == key)
+}
+
+// Whether the latest snapshot among these replies lacks the record, or the feed has since deleted
+// it.
+spec fn is_reported_gone(key: Key, replies: [Reply]) -> Bool {
+  last = replies.last() else return false
+  was_gone = is_reported_gone(key, replies[..replies.size - 1])
+  match last {
+    :snapshot_start(start) => not lists(start.page, key)
+    :snapshot_page(page, _) => was_gone and not lists(page, key)
+    :feed_page(page) =>
+      was_gone or page.changes.any(change => change.key == key and change.action is :delete)
+    :expired => was_gone
+  }
+}
+
+// A published product is in the next edition, unless the replies in between report it gone.
+pub proof fn a_product_leaves_only_if_reported_gone(
+  start: Follower,
+  replies: [Reply],
+  end: Follower,
+  key: Key,
+) {
+  require start.has_just_published(), start.leads_to(end, replies)
+  require key.kind is :product, start.edition.catalog.records.has(key)
+  claim if end.after_edition() returns some(next) {
+    next.edition.catalog.records.has(key) or is_reported_gone(key, replies)
+  }
+
+  stands_until_reported_gone(start, replies, key)
+}
+
+// Whether the record is gone as of this version, and an edition has been made since.
+spec fn Follower.has_retired(self, key: Key, version: Int) -> Bool {
+  @replica.gone_as_of(key) is some(gone_at)
+    and gone_at >= version
+    and @edition.newest_version >= version
+}
+
+spec fn brings_back(reply: Reply, key: Key, version: Int) -> Bool {
+  match reply {
+    :snapshot_start(start) => lists(start.page, key)
+    :snapshot_page(page, _) => lists(page, key)
+    :feed_page(page) => replicas.has_put_after(page.changes, key, version)
+    :expired => false
+  }
+}
+
+// A deleted record stays gone through any number of rebuilds, unless a snapshot lists it or the
+// feed has a newer whole record.
+pub proof fn only_a_newer_record_undoes_a_deletion(
+  start: Follower,
+  replies: [Reply],
+  key: Key,
+  version: Int,
+) {
+  require start.has_retired(key, version)
+  require every reply in replies { not brings_back(reply, key, version) }
+  claim if start.after_all(replies) is some(end) { end.has_retired(key, version) }
+
+  if replies.last() is some(last) {
+    spec earlier = replies[..replies.size - 1]
+    only_a_newer_record_undoes_a_deletion(start, earlier, key, version)
+    if start.after_all(earlier) is some(before) { stays_retired(before, last, key, version) }
+  }
 }

@@ -24,7 +24,12 @@ pub fn Replica.new(snapshot_version: VersionOrZero) -> Replica {
 // Whether this fits the catalog that was last published from it, or that it's rebuilding. It's true
 // from the first run on (see `Follower.is_sound`), and isn't tested when a state is read.
 pub spec fn Replica.is_sound(self, published: Catalog) -> Bool {
-  @agrees_with(published) and @has_no_loops(published)
+  @agrees_with(published) and @has_no_loops(published) and @knows_its_newest_version()
+}
+
+spec fn Replica.knows_its_newest_version(self) -> Bool {
+  @snapshot_version <= @newest_version
+    and every key: Key { @entry(key).deleted_at <= @newest_version }
 }
 
 // Between editions, no record has a place other than the one where it's published.
@@ -36,7 +41,7 @@ spec fn Replica.agrees_with(self, published: Catalog) -> Bool {
 
 // Every change up to this version has been superseded by the record's deletion, or by its absence
 // from the snapshot. It's none if the record exists.
-spec fn Replica.gone_as_of(self, key: Key) -> Int? {
+pub spec fn Replica.gone_as_of(self, key: Key) -> Int? {
   entry = @entries.get(key) else return @snapshot_version
   if entry.exists() { none } else { max(entry.deleted_at, @snapshot_version) }
 }
@@ -51,7 +56,13 @@ pub spec fn Replica.entry(self, key: Key) -> Entry {
 pub spec fn Replica.has_merged(self, before: Replica, changes: [Change], version: Int) -> Bool {
   (every change in changes {
     change.version <= version or @entry(change.key).has_taken_in(change.version, change.action)
-  }) and every key: Key { follows_from(key, @entry(key), before.entry(key), changes) }
+  })
+    and @snapshot_version == before.snapshot_version
+    and @newest_version >= before.newest_version
+    and (every key: Key {
+      @entry(key).deleted_at <= max(@newest_version, before.entry(key).deleted_at)
+    })
+    and every key: Key { follows_from(key, @entry(key), before.entry(key), changes) }
 }
 
 // Whether all that's new in a record's entry was said by one of the changes to that record.
@@ -65,6 +76,7 @@ pub spec fn follows_from(key: Key, now: Entry, was: Entry, changes: [Change]) ->
     })
     and (now.place == was.place or (now.place is none and now.deleted_at > was.deleted_at))
     and now.outlasts_category == was.outlasts_category
+    and (now.is_original() or not was.is_original() or now.deleted_at > was.deleted_at)
     and (every name: Text {
       now.has_same_field(was, name) or any change in changes {
         change.key == key and now.has_field_from(change.version, change.action, name)
@@ -77,11 +89,19 @@ pub spec fn follows_from(key: Key, now: Entry, was: Entry, changes: [Change]) ->
     }
 }
 
+// Whether each record here came from the snapshot, and none has been deleted.
+pub spec fn Replica.has_only_originals(self) -> Bool {
+  every _, entry in @entries { entry.is_original() }
+}
+
 pub fn Replica.apply_snapshot_page(edit self, records: [Change]) {
+  proved require every record in records { record.action is :put(_, _) }
   claim @has_merged(old self, records, 0)
+  claim if (old self).has_only_originals() { @has_only_originals() }
 
   for at, record in records {
     invariant @has_merged(old self, records[..at], 0)
+    invariant if (old self).has_only_originals() { @has_only_originals() }
 
     spec before = self
     @apply_from_snapshot(record)
@@ -90,14 +110,32 @@ pub fn Replica.apply_snapshot_page(edit self, records: [Change]) {
   }
 }
 
+pub spec fn has_put_after(changes: [Change], key: Key, version: Int) -> Bool {
+  any change in changes {
+    change.key == key and change.action is :put(_, _) and change.version > version
+  }
+}
+
 pub fn Replica.apply_feed_page(edit self, changes: [Change]) {
   claim @has_merged(old self, changes, old @snapshot_version)
+  claim every key: Key {
+    if (old self).gone_as_of(key) is some(version) {
+      (@gone_as_of(key) is some(later) and later >= version) or has_put_after(changes, key, version)
+    }
+  }
+
   claim identical((old self).after_each(changes), self)
 
   for at, change in changes {
     invariant identical((old self).after_each(changes[..at]), self)
     invariant @snapshot_version == old @snapshot_version
     invariant @has_merged(old self, changes[..at], @snapshot_version)
+    invariant every key: Key {
+      if (old self).gone_as_of(key) is some(version) {
+        (@gone_as_of(key) is some(later) and later >= version)
+          or has_put_after(changes, key, version)
+      }
+    }
 
     spec before = self
     @apply_from_feed(change)
@@ -138,6 +176,7 @@ pub fn Replica.apply_from_snapshot(edit self, change: Change) {
   }
 
   claim @has_merged(old self, [change], 0)
+  claim if (old self).has_only_originals() and change.action is :put(_, _) { @has_only_originals() }
 
   @entries.get_or_insert(change.key, Entry.new()).apply(change.version, change.action)
   @newest_version = max(@newest_version, change.version)
@@ -461,6 +500,17 @@ pub spec fn Replica.holds_only_blocked_moves(self, catalog: Catalog) -> Bool {
   }
 }
 
+// Whether each category or product that has a way to the top level is in the catalog.
+pub spec fn Replica.has_all_rooted(self, catalog: Catalog, published: Catalog) -> Bool {
+  every key: Key {
+    if key.kind is not :variant
+        and @current_parent(key, published) is not none
+        and @is_rooted(key, none, published) {
+      catalog.records.has(key)
+    }
+  }
+}
+
 pub fn Replica.catalog(self, published: Catalog) -> Catalog {
   claim @revives_nothing(result.records, published)
   claim @has_current_fields(result.records)
@@ -469,8 +519,22 @@ pub fn Replica.catalog(self, published: Catalog) -> Catalog {
   claim @leaves_nothing_out(result)
   claim every key, record in result.records { @parent_of(key, published) == some(record.parent) }
   claim if @has_made_every_move(published) { @holds_only_blocked_moves(result) }
+  claim @has_all_rooted(result, published)
 
-  catalog = Catalog.of(@candidates(published))
+  candidates = @candidates(published)
+  catalog = Catalog.of(candidates)
+  prove every key: Key {
+    every levels: Levels {
+      if key.kind is not :variant
+          and candidates.has(key)
+          and @is_rooted_within(key, none, published, levels.count) {
+        catalog.records.has(key)
+      }
+    }
+  } by {
+    rooted_is_listed(self, candidates, catalog, key, published, levels.count)
+  }
+
   proof stuck_moves_are_blocked(self, catalog, published)
   catalog
 }

@@ -15,6 +15,7 @@ pub type Token = Text where not it.is_empty(), "can't be empty"
 
 // `next` is none on the last page.
 pub data SnapshotPage { records: List<Change>, next: Token? }
+  where every record in records { record.action is :put(_, _) }
 
 // The snapshot includes every change up to `version`, and every later one follows `position`.
 pub data SnapshotStart { version: VersionOrZero, position: Token, page: SnapshotPage }

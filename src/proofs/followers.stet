@@ -12,3 +12,41 @@ proof fn replies_add_up(start: Follower, stopped: Follower, first: [Reply], rest
     prove identical(first + rest, first)
   }
 }
+
+proof fn stays_retired(before: Follower, reply: Reply, key: Key, version: Int) {
+  require before.has_retired(key, version), not brings_back(reply, key, version)
+  claim if before.after(reply) is some(after) { after.has_retired(key, version) }
+}
+
+proof fn stands_until_reported_gone(start: Follower, replies: [Reply], key: Key) {
+  require start.has_just_published(), start.replica.stands(key)
+  claim if start.after_all(replies) is some(end) {
+    end.is_sound()
+      and identical(end.edition, start.edition)
+      and (end.progress is not :in_snapshot(_, _) or end.replica.has_only_originals())
+      and (end.replica.stands(key) or is_reported_gone(key, replies))
+  }
+
+  if replies.last() is some(last) {
+    spec earlier = replies[..replies.size - 1]
+    stands_until_reported_gone(start, earlier, key)
+    if start.after_all(earlier) is some(before) { stands_after_reply(before, last, key) }
+  }
+}
+
+proof fn stands_after_reply(before: Follower, reply: Reply, key: Key) {
+  require before.is_sound(),
+    before.progress is not :in_snapshot(_, _) or before.replica.has_only_originals()
+  claim if before.after(reply) is some(after) {
+    after.is_sound()
+      and identical(after.edition, before.edition)
+      and (after.progress is not :in_snapshot(_, _) or after.replica.has_only_originals())
+      and (after.replica.stands(key) or match reply {
+        :snapshot_start(start) => not lists(start.page, key)
+        :snapshot_page(page, _) => not before.replica.stands(key) and not lists(page, key)
+        :feed_page(page) => not before.replica.stands(key)
+          or page.changes.any(change => change.key == key and change.action is :delete)
+        :expired => not before.replica.stands(key)
+      })
+  }
+}

@@ -311,3 +311,56 @@ proof fn stuck_moves_are_blocked(replica: Replica, catalog: Catalog, published: 
     }
   }
 }
+
+proof fn rooted_is_listed(
+  replica: Replica,
+  candidates: Map<Key, Record>,
+  catalog: Catalog,
+  key: Key,
+  published: Catalog,
+  levels: Int,
+) {
+  require every each, record in candidates {
+    replica.parent_of(each, published) == some(record.parent)
+      and (catalog.records.has(each) or not catalog.has_room_for(each, record.parent))
+      and if each.kind is not :variant and record.parent is some(id) {
+        replica.has_category(candidates, id, published)
+      }
+  }
+
+  require every each: Key {
+    if replica.current_parent(each, published) is not none { candidates.has(each) }
+  }
+
+  require key.kind is not :variant, candidates.has(key)
+  claim if replica.is_rooted_within(key, none, published, levels) { catalog.records.has(key) }
+  decreases levels
+
+  if replica.is_rooted_within(key, none, published, levels) and candidates[key].parent is some(id) {
+    prove replica.parent_of(key.parent_key(id), published) is not none
+    rooted_is_listed(replica, candidates, catalog, key.parent_key(id), published, levels - 1)
+  }
+}
+
+// A published category or product is rooted before the moves are made, and so after them too.
+pub proof fn what_stands_is_kept(
+  before: Replica,
+  after: Replica,
+  published: Catalog,
+  catalog: Catalog,
+) {
+  require after.has_only_moved(before), after.cuts_nothing_off(before, published)
+  require after.has_all_rooted(catalog, published)
+  claim every key: Key {
+    if before.is_sound(published)
+        and key.kind is not :variant
+        and published.records.has(key)
+        and before.stands(key) {
+      catalog.records.has(key)
+    }
+  } by {
+    prove before.has_same_tree(published, published)
+    listed_is_rooted(before, published, key, none, published, published.records.size)
+    prove after.current_parent(key, published) is not none
+  }
+}
