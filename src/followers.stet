@@ -1,5 +1,5 @@
 // How far the supplier has been followed, and which page comes next.
-part proofs/followers
+part follower_rules, proofs/followers
 
 import bytes { Bytes }
 import error
@@ -80,24 +80,6 @@ pub fn Follower.catch_up<E>(edit self, source: Supplier, on_progress: fn(Followe
 }
 
 spec fn replies() -> [Reply] { Follower.ask.calls.filter_map(call => call.result) }
-
-spec fn Follower.leads_to(self, end: Follower, replies: [Reply]) -> Bool {
-  @after_all(replies) is some(follower) and identical(follower, end)
-}
-
-// It's none unless each reply is one that the follower could have been given at that point.
-spec fn Follower.after_all(self, replies: [Reply]) -> Follower? {
-  last = replies.last() else return self
-  earlier = @after_all(replies[..replies.size - 1]) else return none
-  earlier.after(last)
-}
-
-fn Follower.after(self, reply: Reply) -> Follower? {
-  if not @expects(reply) { return none }
-  var follower = copy self
-  follower.take_in(reply)
-  follower
-}
 
 fn Follower.expects(self, reply: Reply) -> Bool {
   match reply {
@@ -240,101 +222,4 @@ pub fn Follower.make_edition(edit self) {
     old @edition.catalog,
     @edition.catalog,
   )
-}
-
-// A run that saves after some replies, and is resumed for the rest, ends as one that never stopped.
-pub proof fn stopping_changes_nothing(
-  start: Follower,
-  stopped: Follower,
-  end: Follower,
-  first: [Reply],
-  rest: [Reply],
-) {
-  require start.leads_to(stopped, first)
-  claim stopped.leads_to(end, rest) == start.leads_to(end, first + rest)
-
-  replies_add_up(start, stopped, first, rest)
-}
-
-// What holds as soon as an edition has been made.
-spec fn Follower.has_just_published(self) -> Bool {
-  @is_sound() and @progress is :in_feed(_) and every key, _ in @edition.catalog.records {
-    key.kind is not :product or @replica.stands(key)
-  }
-}
-
-fn Follower.after_edition(self) -> Follower? {
-  if @progress is not :in_feed(_) { return none }
-  var follower = copy self
-  follower.make_edition()
-  follower
-}
-
-spec fn lists(page: SnapshotPage, key: Key) -> Bool {
-  page.records.any(record => record.key == key)
-}
-
-// Whether the latest snapshot among these replies lacks the record, or the feed has since deleted
-// it.
-spec fn is_reported_gone(key: Key, replies: [Reply]) -> Bool {
-  last = replies.last() else return false
-  was_gone = is_reported_gone(key, replies[..replies.size - 1])
-  match last {
-    :snapshot_start(start) => not lists(start.page, key)
-    :snapshot_page(page, _) => was_gone and not lists(page, key)
-    :feed_page(page) =>
-      was_gone or page.changes.any(change => change.key == key and change.action is :delete)
-    :expired => was_gone
-  }
-}
-
-// A published product is in the next edition, unless the replies in between report it gone.
-pub proof fn a_product_leaves_only_if_reported_gone(
-  start: Follower,
-  replies: [Reply],
-  end: Follower,
-  key: Key,
-) {
-  require start.has_just_published(), start.leads_to(end, replies)
-  require key.kind is :product, start.edition.catalog.records.has(key)
-  claim if end.after_edition() returns some(next) {
-    next.edition.catalog.records.has(key) or is_reported_gone(key, replies)
-  }
-
-  stands_until_reported_gone(start, replies, key)
-}
-
-// Whether the record is gone as of this version, and an edition has been made since.
-spec fn Follower.has_retired(self, key: Key, version: Int) -> Bool {
-  @replica.gone_as_of(key) is some(gone_at)
-    and gone_at >= version
-    and @edition.newest_version >= version
-}
-
-spec fn brings_back(reply: Reply, key: Key, version: Int) -> Bool {
-  match reply {
-    :snapshot_start(start) => lists(start.page, key)
-    :snapshot_page(page, _) => lists(page, key)
-    :feed_page(page) => replicas.has_put_after(page.changes, key, version)
-    :expired => false
-  }
-}
-
-// A deleted record stays gone through any number of rebuilds, unless a snapshot lists it or the
-// feed has a newer whole record.
-pub proof fn only_a_newer_record_undoes_a_deletion(
-  start: Follower,
-  replies: [Reply],
-  key: Key,
-  version: Int,
-) {
-  require start.has_retired(key, version)
-  require every reply in replies { not brings_back(reply, key, version) }
-  claim if start.after_all(replies) is some(end) { end.has_retired(key, version) }
-
-  if replies.last() is some(last) {
-    spec earlier = replies[..replies.size - 1]
-    only_a_newer_record_undoes_a_deletion(start, earlier, key, version)
-    if start.after_all(earlier) is some(before) { stays_retired(before, last, key, version) }
-  }
 }
