@@ -10,7 +10,7 @@ pub type Edition {
   pub readonly number: Size = 0,
   pub readonly catalog: Catalog = Catalog.new(),
   pub readonly changes: List<NetChange> = [],
-  held_back: List<Key> = [],
+  pub readonly held_back: List<Key> = [],
   // The newest version that had been received. A rebuild mustn't start from anything older.
   pub readonly newest_version: VersionOrZero = 0,
 }
@@ -37,6 +37,7 @@ pub fn Edition.next(self, replica: Replica) -> Edition {
   }
 
   claim replica.has_all_rooted(result.catalog, @catalog)
+  claim replica.names_what_waits(result.held_back, result.catalog)
   claim result.newest_version == replica.newest_version
 
   catalog = replica.catalog(@catalog)

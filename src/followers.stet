@@ -3,6 +3,7 @@ part follower_rules, proofs/followers
 
 import bytes { Bytes }
 import error
+import ./catalogs
 import ./editions { Edition }
 import ./records { Key }
 import ./replicas { Replica }
@@ -210,6 +211,13 @@ pub fn Follower.make_edition(edit self) {
   claim @replica.has_current_places(@edition.catalog.records, old @edition.catalog)
   claim @replica.has_no_leftover_variant(@edition.catalog.records)
   claim @replica.leaves_nothing_out(@edition.catalog)
+  claim @replica.names_what_waits(@edition.held_back, @edition.catalog)
+  claim @edition.newest_version == @replica.newest_version
+
+  // It follows the previous edition.
+  claim @edition.number == old @edition.number + 1
+  claim catalogs.are_net_changes(@edition.changes, old @edition.catalog, @edition.catalog)
+  claim catalogs.are_safe_in_order(@edition.changes, old @edition.catalog, @edition.catalog)
 
   claim before replicas.found_a_loop() { not (old self).is_sound() }
 

@@ -50,7 +50,9 @@ spec fn Replica.knows_its_newest_version(self) -> Bool {
 // nothing else. So each field is as the newest change to it left it.
 pub spec fn Replica.has_merged(self, before: Replica, changes: [Change], version: Int) -> Bool {
   (every change in changes {
-    change.version <= version or @entry(change.key).has_taken_in(change.version, change.action)
+    change.version <= version
+      or (@entry(change.key).has_taken_in(change.version, change.action)
+        and change.version <= @newest_version)
   })
     and @snapshot_version == before.snapshot_version
     and @newest_version >= before.newest_version
@@ -227,4 +229,21 @@ pub spec fn Replica.has_all_rooted(self, catalog: Catalog, published: Catalog) -
       catalog.records.has(key)
     }
   }
+}
+
+// The keys name each record that has a held move, or a field or a place from after its deletion.
+// They also name each live record that the catalog lacks, and each deleted category that it has.
+pub spec fn Replica.names_what_waits(self, keys: [Key], catalog: Catalog) -> Bool {
+  every key: Key { keys.has(key) or not @must_be_named(key, catalog) }
+}
+
+spec fn Replica.must_be_named(self, key: Key, catalog: Catalog) -> Bool {
+  entry = @entry(key)
+  if not entry.held_moves.is_empty() { return true }
+  if catalog.records.has(key) { return key.kind is :category and not entry.exists() }
+  if not entry.exists() {
+    return entry.place is not none or any name: Text { entry.value(name) is not none }
+  }
+
+  entry.outlasts_category and entry.place is some(place) and @is_live_at(key, place)
 }

@@ -407,20 +407,7 @@ fn Replica.keep_category(self, id: Id, published: Catalog, edit candidates: Map<
 // The records that have a change waiting, which includes each deleted category that the new catalog
 // still has.
 pub fn Replica.held_back(self, catalog: Catalog) -> List<Key> {
-  claim every key, entry in @entries {
-    if not entry.held_moves.is_empty() { result.has(key) }
-  }
-
-  // It names each live record that the catalog lacks, and each deleted category that it has.
-  claim every key, entry in @entries {
-    if entry.outlasts_category and entry.place is some(place) and @is_live_at(key, place) {
-      catalog.records.has(key) or result.has(key)
-    }
-  }
-
-  claim every key, _ in catalog.records {
-    if key.kind is :category and not @entry(key).exists() { result.has(key) }
-  }
+  claim @names_what_waits(result, catalog)
 
   kept = catalog.records.filter_map((key, _) => {
     if key.kind is :category and @current_parent(key, catalog) is none { key } else { none }
