@@ -332,6 +332,30 @@ test "categories that the first release left inside each other wait for the move
   })
 }
 
+// The proofs begin at a new folder, so they say nothing of these states. Here the changes needn't
+// make sense together, and may have any version.
+test "whatever follows a state of the first release, a product leaves only by its deletion" (
+  seed: u64,
+) {
+  var story = Storyteller { rng: random.new(seed) }
+  state = each(reused_id_state, loop_state, mid_rebuild_state)
+  with_supplier(() => {
+    write_file("shop/state", state)
+    for _ in 0..8 {
+      changes = story.events(12).filter_map(event => match event {
+        :put(_, _, _) | :update(_, _, _) | :move(_, _) | :delete(_) =>
+          some((1 + story.rng.below(40), event))
+        else => none
+      })
+
+      for line in edition_after(changes) {
+        ["removed", id, ..] = line.words().list() else continue
+        expect id[0] != 'p' or changes.any(((_, event)) => event == :delete(id))
+      }
+    }
+  })
+}
+
 // ## The folder
 
 test "a second run gives way to one that's under way" {
