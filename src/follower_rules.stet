@@ -38,8 +38,6 @@ pub proof fn stopping_changes_nothing(
 ) {
   require start.leads_to(stopped, first)
   claim stopped.leads_to(end, rest) == start.leads_to(end, first + rest)
-
-  replies_add_up(start, stopped, first, rest)
 }
 
 // ## When a product may leave

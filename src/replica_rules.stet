@@ -110,12 +110,7 @@ pub proof fn pages_add_up(start: Replica, middle: Replica, first: [Change], rest
   require identical(start.after_each(first), middle)
   claim identical(middle.after_each(rest), start.after_each(first + rest))
 
-  if rest.size > 0 {
-    pages_add_up(start, middle, first, rest[..rest.size - 1])
-    prove identical((first + rest)[..first.size + rest.size - 1], first + rest[..rest.size - 1])
-  } else {
-    prove identical(first + rest, first)
-  }
+  if rest.size > 0 { pages_add_up(start, middle, first, rest[..rest.size - 1]) }
 }
 
 // ## Making moves

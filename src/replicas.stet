@@ -27,13 +27,9 @@ pub fn Replica.apply_snapshot_page(edit self, records: [Change]) {
   claim if (old self).has_only_originals() { @has_only_originals() }
 
   for at, record in records {
-    invariant @has_merged(old self, records[..at], 0)
-    invariant if (old self).has_only_originals() { @has_only_originals() }
-
     spec before = self
     @apply_from_snapshot(record)
     proof merges_add_up(old self, before, self, records[..at], record, 0)
-    prove records[..at] + [record] == records[..at + 1]
   }
 }
 
@@ -49,14 +45,6 @@ pub fn Replica.apply_feed_page(edit self, changes: [Change]) {
 
   for at, change in changes {
     invariant identical((old self).after_each(changes[..at]), self)
-    invariant @snapshot_version == old @snapshot_version
-    invariant @has_merged(old self, changes[..at], @snapshot_version)
-    invariant every key: Key {
-      if (old self).gone_as_of(key) is some(version) {
-        (@gone_as_of(key) is some(later) and later >= version)
-          or has_put_after(changes, key, version)
-      }
-    }
 
     spec before = self
     @apply_from_feed(change)
@@ -106,9 +94,7 @@ pub fn Replica.release_moves(edit self, published: Catalog) {
   claim before found_a_loop() { not (old self).has_no_loops(published) }
 
   @release_moves_of(:category, published)
-  spec after_categories = self
   @release_moves_of(:product, published)
-  proof stays_settled(after_categories, self, :category, published)
   spec after_products = self
   @release_moves_of(:variant, published)
   proof stays_settled(after_products, self, :category, published)
@@ -179,7 +165,6 @@ fn Replica.make_move(edit self, key: Key, place: Place, published: ProofOnly<Cat
   claim if (old self).has_no_loops(published) { @has_no_loops(published) }
 
   @entries[key].take_move(place)
-  prove @has_only_moved(old self)
   proof a_move_cuts_nothing_off(old self, self, key, place, published)
   proof a_move_makes_no_loop(old self, self, key, published)
 }
@@ -222,9 +207,9 @@ fn Replica.leads_to_top(self, start: Key, avoiding: Key, published: Catalog) -> 
   var ancestor = start
   spec var passed: List<Key> = []
   for step in 0..@entries.size + published.records.size + 1 {
-    invariant @is_rooted(ancestor, avoiding, published) == @is_rooted(start, avoiding, published)
-    invariant passed.size == step
+    // Without a loop, each step passes another known record, so the steps can't run out.
     invariant if @has_no_loops(published) { @is_way_up(passed, ancestor, published) }
+    invariant passed.size == step
 
     proof rooted_by_parent(self, ancestor, avoiding, published)
     if ancestor == avoiding { return false }
@@ -384,7 +369,6 @@ fn Replica.keep_category(self, id: Id, published: Catalog, edit candidates: Map<
 
   var key = Key { kind: :category, id }
   while not candidates.has(key) and published.records.get(key) is some(record) {
-    invariant key.kind is :category
     invariant every each, kept in candidates { @is_candidate(each, kept, published) }
     invariant every each, kept in old candidates { candidates.get(each) == kept }
     invariant key.id == id or @has_category(candidates, id, published)

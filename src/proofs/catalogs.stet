@@ -28,7 +28,6 @@ proof fn applied_is_before_or_after(
 
   if count > 0 {
     applied_is_before_or_after(changes, count - 1, before, after, key)
-    prove changes[..count][..count - 1] == changes[..count - 1]
   }
 }
 
@@ -82,10 +81,7 @@ proof fn parent_is_there(
   if applied(changes[..count], before, key)?.parent is some(id) {
     spec parent = key.parent_key(id)
     applied_is_before_or_after(changes, count, before, after, parent)
-    if is_among(key, changes, count) {
-      prove after.records.has(parent) and rank(parent, before, after) < rank(key, before, after)
-    } else {
-      prove before.records.has(parent)
+    if not is_among(key, changes, count) {
       prove if not after.records.has(parent) {
         rank(key, before, after) < rank(parent, before, after)
           and before.records.get(key) != after.records.get(key)

@@ -76,7 +76,6 @@ proof fn still_ends(
   claim if before.ends_within(id, published, levels) { after.ends(id, catalog) }
   decreases levels
 
-  ends_by_link(after, id, catalog)
   if levels > 0 and before.link(id, published) is some(above) {
     still_ends(before, published, after, catalog, above, levels - 1)
   }
@@ -123,14 +122,6 @@ proof fn a_move_makes_no_loop(before: Replica, after: Replica, moved: Key, publi
     }
   } by {
     rooted_ends(after, moved.id, published, levels.count)
-  }
-
-  prove every id: Id {
-    if Key { kind: :category, id } != moved {
-      after.link(id, published) == before.link(id, published)
-    }
-  } by {
-    unmoved_keeps_parent(before, after, Key { kind: :category, id }, published)
   }
 
   still_has_no_loops(before, published, after, published)
@@ -186,14 +177,7 @@ pub proof fn an_edition_keeps_it_sound(
 
   claim if before.is_sound(published) and after.has_no_loops(published) { after.is_sound(catalog) }
 
-  if before.is_sound(published) {
-    prove after.agrees_with(catalog)
-    prove every id: Id {
-      after.link(id, catalog) is none or after.link(id, catalog) == after.link(id, published)
-    }
-
-    still_has_no_loops(after, published, after, catalog)
-  }
+  if before.is_sound(published) { still_has_no_loops(after, published, after, catalog) }
 }
 
 // ## Why a way up is no longer than the number of records
@@ -208,26 +192,12 @@ spec fn Replica.is_higher(self, upper: Id, lower: Id, published: Catalog) -> Boo
   }
 }
 
-proof fn higher_in_so_many(
-  replica: Replica,
-  upper: Id,
-  lower: Id,
-  published: Catalog,
-  levels: Levels,
-) {
-  require replica.is_higher(upper, lower, published)
-  claim if replica.ends_within(lower, published, levels.count) {
-    replica.ends_within(upper, published, levels.count - 1)
-  }
-}
-
 proof fn higher_than_itself_never_ends(replica: Replica, id: Id, published: Catalog, levels: Int) {
   require replica.is_higher(id, id, published)
   claim not replica.ends_within(id, published, levels)
   decreases levels
 
   if levels > 0 {
-    higher_in_so_many(replica, id, id, published, Levels { count: levels })
     higher_than_itself_never_ends(replica, id, published, levels - 1)
   }
 }
@@ -278,14 +248,12 @@ proof fn way_up_goes_on(replica: Replica, passed: [Key], next: Key, above: Id, p
   if replica.has_no_loops(published)
       and replica.is_way_up(passed, next, published)
       and next.kind is :category {
-    prove replica.ends(next.id, published)
     if replica.is_higher(next.id, next.id, published) {
       prove every levels: Levels { not replica.ends_within(next.id, published, levels.count) } by {
         higher_than_itself_never_ends(replica, next.id, published, levels.count)
       }
     }
 
-    prove not passed.has(next)
     prove every key in passed + [next] {
       if key.kind is :category { replica.is_higher(above, key.id, published) }
     } by {

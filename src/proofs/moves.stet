@@ -214,7 +214,6 @@ proof fn a_move_cuts_nothing_off(
 
   if moved.kind is not :variant {
     rooted_by_parent(after, moved, none, published)
-    prove after.parent_of(moved, published) == some(place.parent)
     if place.parent is some(id) {
       stays_rooted(before, after, moved.parent_key(id), moved, none, published)
     }
@@ -241,15 +240,6 @@ proof fn stays_settled(before: Replica, after: Replica, kind: Kind, published: C
   }
 
   claim after.is_settled(kind, published)
-
-  prove every key: Key {
-    if key.kind is :category {
-      after.parent_of(key, published) == before.parent_of(key, published)
-        and after.current_parent(key, published) == before.current_parent(key, published)
-    }
-  } by {
-    unmoved_keeps_parent(before, after, key, published)
-  }
 
   prove every key: Key {
     every place: Place {
@@ -337,7 +327,6 @@ proof fn rooted_is_listed(
   decreases levels
 
   if replica.is_rooted_within(key, none, published, levels) and candidates[key].parent is some(id) {
-    prove replica.parent_of(key.parent_key(id), published) is not none
     rooted_is_listed(replica, candidates, catalog, key.parent_key(id), published, levels - 1)
   }
 }
