@@ -9,18 +9,7 @@ pub data Record { parent: Id?, fields: Text }
 
 // The records are in order of their kinds, and each comes after its parent.
 pub type Catalog { pub readonly records: Map<Key, Record> = Map() }
-  // Every variant has its product.
-  claim every key, record in @records {
-    if key.kind is :variant {
-      record.parent is some(id) and @records.has(Key { kind: :product, id })
-    }
-  }
-  // Every category that a product or another category is in is there.
-  claim every key, record in @records {
-    if key.kind is not :variant and record.parent is some(id) {
-      @records.has(Key { kind: :category, id })
-    }
-  }
+  claim every key, record in @records { key.kind is not :variant or record.parent is not none }
   // Each record comes after its parent.
   claim every at in 0..@records.size {
     if @records.value_at(at).parent is some(id) {
@@ -31,6 +20,24 @@ pub type Catalog { pub readonly records: Map<Key, Record> = Map() }
 pub Catalog is Bytes
 
 pub fn Catalog.new() -> Catalog { Catalog {} }
+
+// These follow from the type's claims. They aren't among them, since each of those is tested on
+// every record when a state is read.
+pub proof fn every_parent_is_there(catalog: Catalog) {
+  // Every variant has its product.
+  claim every key, record in catalog.records {
+    if key.kind is :variant {
+      record.parent is some(id) and catalog.records.has(Key { kind: :product, id })
+    }
+  }
+
+  // Every category that a product or another category is in is there.
+  claim every key, record in catalog.records {
+    if key.kind is not :variant and record.parent is some(id) {
+      catalog.records.has(Key { kind: :category, id })
+    }
+  }
+}
 
 // Whether going up from `key` leads to `ancestor` within so many levels.
 pub spec fn Catalog.is_inside(self, key: Key, ancestor: Key, levels: Int) -> Bool {

@@ -239,7 +239,10 @@ fn Replica.parent_deleted_at(self, key: Key, place: Place) -> VersionOrZero {
 // Returns none if the record hasn't arrived, has no place yet, or was deleted by itself or with its
 // parent. The top level is `some(none)`.
 fn Replica.current_parent(self, key: Key, published: Catalog) -> Id?? {
-  entry = try @entries.get(key)
+  @parent_by_entry(key, try @entries.get(key), published)
+}
+
+fn Replica.parent_by_entry(self, key: Key, entry: Entry, published: Catalog) -> Id?? {
   if not entry.exists() { return none }
   place = entry.place else return @parent_before_rebuild(key, published)
   if @was_parent_deleted(key, place) and goes_with_parent(key, entry, published) { return none }
@@ -327,7 +330,7 @@ fn Replica.candidates(self, published: Catalog) -> Map<Key, Record> {
       if each.kind is not :variant and record.parent is some(id) { occupied.has(id) }
     }
 
-    parent = @current_parent(key, published) else continue
+    parent = @parent_by_entry(key, entry, published) else continue
     candidates[key] = Record { parent, fields: entry.fields_json() }
     if key.kind is not :variant and parent is some(id) { occupied.add(id) }
   }
