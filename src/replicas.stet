@@ -74,6 +74,15 @@ pub fn Replica.apply_from_feed(edit self, change: Change) {
     }
   }
 
+  // A record that the snapshot lacked, or that has been deleted, is never taken for the original.
+  claim every key: Key {
+    if @entry(key).is_original() {
+      (old @entries).has(key)
+        and (old self).entry(key).is_original()
+        and @entry(key).deleted_at == 0
+    }
+  }
+
   claim @has_merged(old self, [change], old @snapshot_version)
 
   // A snapshot says nothing of what was deleted before it, so there's no entry to turn away a late
