@@ -86,6 +86,8 @@ fn Catalog.add_all(edit self, kind: Kind, candidates: Map<Key, Record>) {
 
   // Categories nest, so one that's added can make room for others.
   loop {
+    // The prover can find this one and its twin below, but it takes a long search.
+    invariant every key, record in @records { candidates.get(key) == record }
     invariant every key in waiting { key.kind == kind }
     invariant every key, _ in candidates {
       key.kind != kind or @records.has(key) or waiting.has(key)
@@ -93,6 +95,8 @@ fn Catalog.add_all(edit self, kind: Kind, candidates: Map<Key, Record>) {
 
     var still_waiting = List<Key>()
     for at, key in waiting {
+      // Only candidates are added.
+      invariant every each, record in @records { candidates.get(each) == record }
       invariant still_waiting.size <= at
       invariant every each in still_waiting { each.kind == kind }
       invariant every each, _ in candidates {
