@@ -3,8 +3,8 @@ import json
 import random
 import tasks
 import server/scenarios {
-  Behavior, CommandResult, Peers, checkpoint, peer_address, read_file, run_command, set_peer,
-  set_peer_behavior, remove_file, start_command, wait, write_file, power_loss,
+  Behavior, CommandResult, Peers, checkpoint, peer_address, read_file, read_file_bytes, run_command,
+  set_peer, set_peer_behavior, remove_file, start_command, wait, write_file, power_loss,
 }
 import ./fake_supplier { Event, FakeSupplier, Reports }
 
@@ -392,6 +392,21 @@ test "nothing is replaced if the state is lost or damaged, or the catalog is som
     before = (read_file("shop/catalog.json"), changes_in(1))
     expect run_command("shop").exit_code == 3
     expect (read_file("shop/catalog.json"), changes_in(1)) == before
+  })
+}
+
+fn saved_state() -> List<u8> {
+  read_file_bytes("shop/state") else panic("the state is missing")
+}
+
+test "a price that was damaged in the state isn't published" {
+  with_supplier(() => {
+    Peers.play([:update("v1", "price", 1990)])
+    run_to_end()
+    write_file("shop/state", saved_state().replace("1990", "1190"))
+    run = run_command("shop")
+    expect published() == Peers.lines()
+    expect run.exit_code == 3 and run.stderr.contains("state is damaged")
   })
 }
 
