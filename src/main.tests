@@ -410,6 +410,41 @@ test "a price that was damaged in the state isn't published" {
   })
 }
 
+// Flips a bit, zeroes some bytes, drops some, repeats some, or cuts off the end.
+fn damaged(file: [u8], edit rng: random.Rng) -> List<u8> {
+  start = rng.below(file.size)
+  end = min(start + 1 + rng.below(8), file.size)
+  match rng.below(5) {
+    0 => concat([file[..start], [file[start] ^ (u8(1) << rng.below(8))], file[start + 1..]])
+    1 => concat([file[..start], List.filled(end - start, u8(0)), file[end..]])
+    2 => concat([file[..start], file[end..]])
+    3 => concat([file[..end], file[start..]])
+    else => copy file[..start]
+  }
+}
+
+test "however the state is damaged, the run is refused and changes nothing" (seed: u64) {
+  var rng = random.new(seed)
+  with_supplier(() => {
+    // The state is that of an edition, or of a run that was cut off in its snapshot.
+    if rng.below(2) == 0 { Peers.schedule([:refuse]) }
+    _ = run_command("shop")
+    (state, catalog) = (saved_state(), read_file("shop/catalog.json"))
+    for _ in 0..20 {
+      file = damaged(state, edit rng)
+      if file == state { continue }
+      write_file("shop/state", file)
+      run = run_command("shop")
+      expect run.exit_code == 3 and run.stderr.contains("state is damaged")
+      expect saved_state() == file and read_file("shop/catalog.json") == catalog
+    }
+
+    write_file("shop/state", state)
+    run_to_end()
+    expect published() == Peers.lines()
+  })
+}
+
 // ## A supplier that misbehaves
 
 test "nothing is published if the supplier keeps failing" {
