@@ -19,7 +19,7 @@ None.
 - A product or a variant whose id is used again, after its deletion or a snapshot that lacked it, counts as new, so it's removed if its new parent is late.
 - What the first release removed along with a category stays out of the catalog until its own change arrives.
 - A deletion that comes late can take a record out of the catalog after a newer move or update was made. The record is then named in `held_back` until it returns. So is a variant that went with its product and has a newer update. A record that has been out since the first release removed it with a category isn't named for that.
-- The first release can't read a state that this one has saved.
+- A state has a checksum, and earlier releases can't read it. Their own states have none, so damage to one may go unnoticed. They get one when they're next saved.
 - Held changes never time out. A change to a variant whose product was deleted before the snapshot reached that variant stays in `held_back` until the next rebuild.
 - Of changes to one record that have the same version, a deletion wins. Between the others, which shouldn't differ, no winner is promised.
 - A field whose value is null isn't published. Numbers keep their digits, so 19.9 after 19.90 counts as an update. Spacing and the order of an object's members don't count.

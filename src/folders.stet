@@ -1,10 +1,10 @@
 // The folder that holds the saved state and the published files. The state is the only source of
 // truth, and an edition is written from it.
-import bytes
 import io
 import json { Json }
 import ./editions { Edition }
 import ./followers { Follower }
+import ./states
 
 // No other run can use the folder until this is dropped.
 pub type Folder { path: Path, lock: io.Lock }
@@ -24,22 +24,21 @@ pub fn open(path: Path) -> Folder {
 pub fn Folder.load(self) -> Follower {
   // What `save` wrote is read back exactly.
   claim every follower: Follower {
-    if last io.read returned saved and bytes.spells(saved, follower) {
+    if last io.read returned saved and states.holds(saved, follower) {
       succeeds and identical(result, follower)
     }
   }
 
-  proof maps_go_by_entries()
   saved = io.read("{@path}/state") catch io.Error { reason: :missing, .. } { return Follower.new() }
-  bytes.try_decode<Follower>(saved) else fail Refusal.damaged_state
+  states.decode(saved) else fail Refusal.damaged_state
 }
 
 pub fn Folder.save(self, follower: Follower) {
   claim if succeeds {
-    any io.save(_, saved, _) returned _ { bytes.spells(saved, follower) }
+    any io.save(_, saved, _) returned _ { states.holds(saved, follower) }
   }
 
-  io.save("{@path}/state", bytes.encode(follower))
+  io.save("{@path}/state", states.encode(follower))
 }
 
 data CatalogHeader is Json { edition: Size }
