@@ -29,13 +29,18 @@ pub fn Folder.load(self) -> Follower {
     }
   }
 
+  // A file that can't be decoded is never taken for a missing one.
+  claim if last io.read returned saved and states.decode(saved) is none { fails }
+
   saved = io.read("{@path}/state") catch io.Error { reason: :missing, .. } { return Follower.new() }
   states.decode(saved) else fail Refusal.damaged_state
 }
 
 pub fn Folder.save(self, follower: Follower) {
   claim if succeeds {
-    any io.save(_, saved, _) returned _ { states.holds(saved, follower) }
+    any io.save(_, saved, _) returned _ {
+      states.holds(saved, follower) and states.is_intact(saved)
+    }
   }
 
   io.save("{@path}/state", states.encode(follower))

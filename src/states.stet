@@ -44,3 +44,17 @@ pub fn is_intact(file: [u8]) -> Bool {
   end = file.size - checksum_size
   end >= marker.size and file.starts_with(marker) and file.be32(end) == crc.crc32(0, file[..end])
 }
+
+// If any one byte of a state is changed, even in its marker or its checksum, it isn't read.
+pub proof fn a_changed_byte_is_noticed(file: [u8], at: Int, byte: u8) {
+  require is_intact(file), 0 <= at < file.size, byte != file[at]
+  claim decode(file.with_item_at(at, byte)) is none
+
+  spec end = file.size - checksum_size
+  if at < end {
+    prove file.with_item_at(at, byte)[..end] == file[..end].with_item_at(at, byte)
+    crc.crc32_shows_change(0, file[..end], at, byte)
+  } else {
+    prove file.with_item_at(at, byte)[..end] == file[..end]
+  }
+}
