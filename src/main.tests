@@ -395,6 +395,18 @@ test "nothing is replaced if the state is lost or damaged, or the catalog is som
   })
 }
 
+test "a published list isn't replaced if the state and the catalog are both lost" {
+  with_supplier(() => {
+    run_to_end()
+    list = changes_in(1)
+    remove_file("shop/state")
+    remove_file("shop/catalog.json")
+    Peers.play([:delete("p1")])
+    run = run_command("shop")
+    expect changes_in(1) == list and run.exit_code == 3
+  })
+}
+
 fn saved_state() -> List<u8> {
   read_file_bytes("shop/state") else panic("the state is missing")
 }
