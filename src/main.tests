@@ -411,6 +411,49 @@ fn saved_state() -> List<u8> {
   read_file_bytes("shop/state") else panic("the state is missing")
 }
 
+// Leaves a file as it was after an edition. Before the first, it wasn't there.
+fn restore(path: Str, backups: [List<u8>], edition: Int) {
+  if edition == 0 { remove_file(path) } else { write_file(path, backups[edition - 1]) }
+}
+
+fn list_files() -> List<Text?> {
+  List.filled_by(5, at => read_file("shop/changes/{at + 1}.json"))
+}
+
+test "whichever files are lost or restored, a run goes on only if no edition is past its state" {
+  (state_at, catalog_at) = (each(0..=3), each(0..=3))
+  has_list = [each(false, true), each(false, true), each(false, true)]
+  with_supplier(() => {
+    var states = List<List<u8>>(), catalogs = List<List<u8>>()
+    for price in 1..=3 {
+      Peers.play([:update("v1", "price", price)])
+      run_to_end()
+      states.push(saved_state())
+      catalogs.push(read_file_bytes("shop/catalog.json") else panic("the catalog is missing"))
+    }
+
+    restore("shop/state", states, state_at)
+    restore("shop/catalog.json", catalogs, catalog_at)
+    for at, is_kept in has_list {
+      if not is_kept { remove_file("shop/changes/{at + 1}.json") }
+    }
+
+    Peers.play([:delete("p1")])
+    (lists, catalog) = (list_files(), read_file("shop/catalog.json"))
+    run = run_command("shop")
+    for at, list in list_files() { expect lists[at] is none or list == lists[at] }
+
+    if catalog_at > state_at or has_list[state_at..].has(true) {
+      expect run.exit_code == 3
+        and (list_files(), read_file("shop/catalog.json")) == (lists, catalog)
+    } else {
+      expect run.exit_code == 0
+        and latest_edition() == state_at + 1
+        and published() == Peers.lines()
+    }
+  })
+}
+
 test "a price that was damaged in the state isn't published" {
   with_supplier(() => {
     Peers.play([:update("v1", "price", 1990)])
