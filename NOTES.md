@@ -30,4 +30,4 @@ None.
 - Progress is saved every 10 seconds, and when the supplier fails. After a kill, the pages since the last save are read again.
 - A run begins at most one snapshot. If that expires too, the run fails and the next starts over.
 - A rebuild fails, and the old catalog stays, for as long as the supplier's snapshot is older than a version that an edition has already seen. If the supplier has restarted its numbering, use a new folder.
-- If catalog.json is missing, the next run writes it and its list of changes again. If the state is damaged, or is missing or older than catalog.json, the run refuses to go on.
+- If catalog.json is missing, the next run writes it and its list of changes again. If the state is damaged, or is missing or older than catalog.json or any list of changes, the run refuses to go on. To start over, use a new folder, and have readers begin again from its catalog.

@@ -13,6 +13,7 @@ pub table Refusal | message: Str {
   busy            | "another run is using the folder"
   damaged_state   | "the file named state is damaged, or is from a newer release"
   foreign_catalog | "catalog.json wasn't published from the state that's in this folder"
+  newer_list      | "the state is missing, or is older than a list in the folder named changes"
 }
 
 pub fn open(path: Path) -> Folder {
@@ -48,9 +49,12 @@ pub fn Folder.save(self, follower: Follower) {
 
 data CatalogHeader is Json { edition: Size }
 
-// Says whether the edition has yet to be published in full. A catalog that's ahead of it means that
-// the state was lost or restored, and going on would replace lists that readers have used.
+// Says whether the edition has yet to be published in full. A list or a catalog that's ahead of it
+// means that the state was lost or restored, and going on would replace lists that readers have
+// used.
 pub fn Folder.is_behind(self, edition: Edition) -> Bool {
+  if @listed_editions().any(number => number > edition.number) { fail Refusal.newer_list }
+
   contents = io.read("{@path}/catalog.json") catch io.Error { reason: :missing, .. } {
     return edition.number > 0
   }
@@ -58,6 +62,11 @@ pub fn Folder.is_behind(self, edition: Edition) -> Bool {
   header = json.decode<CatalogHeader>(contents) catch _ { fail Refusal.foreign_catalog }
   if header.edition > edition.number { fail Refusal.foreign_catalog }
   header.edition < edition.number
+}
+
+// The editions whose lists are here. Readers may have deleted any of them.
+fn Folder.listed_editions(self) -> List<Int> {
+  io.list_names("{@path}/changes").filter_map(name => name.strip_suffix(".json")?.parse_digits(10))
 }
 
 // The state comes first, so that a run that's stopped here is finished with the same edition. The

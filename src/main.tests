@@ -454,6 +454,14 @@ test "whichever files are lost or restored, a run goes on only if no edition is 
   })
 }
 
+test "a shop's own files among the lists aren't taken for editions" {
+  with_supplier(() => {
+    run_to_end()
+    for name in ["9", "9.json.done", "applied.json"] { write_file("shop/changes/{name}", "") }
+    run_to_end()
+  })
+}
+
 test "a price that was damaged in the state isn't published" {
   with_supplier(() => {
     Peers.play([:update("v1", "price", 1990)])
