@@ -1,7 +1,11 @@
 # Notes
 
 ## Open questions
-None.
+1. **May a deleted variant come back for a while?** A variant that went with its product is added again by any move to another product, since that can't be told from a late move of a live one. If it had moved back before the deletion, and that move is later still, a deleted variant is on sale until the move arrives, against rule 2. If its id was used again and that `put` is late, it shows the deleted one's price meanwhile. The alternative is to wait for a `put` or a rebuild, which would keep live variants off sale.
+2. **Should a rebuild doubt its snapshot?** It's believed if its version is new enough. An empty one, or another supplier's, removes every product, and one with stale pages brings back deleted records and old values. The alternative is to refuse a rebuild that removes more than some share, or that lists a record at an older version than was seen. Someone would then need a way to force one.
+3. **Should a state that was copied from another folder be refused?** Only edition numbers are compared. If its number is no lower, it's accepted, and the next list doesn't lead from the catalog that readers have. The alternative is to put a folder's own id and a checksum in the published files, which changes their format.
+4. **Should held changes ever be dropped?** They never time out, so `held_back` can name a variant that's gone for good (see below), and a shop that alerts on it gets a false alarm. A change to a variant that the snapshot lacked can't be told from one whose `put` is late.
+5. **Can an id have half a surrogate pair, such as `"\ud800"`?** That's read as U+FFFD, so two ids that differ only there are taken for one record. The alternative is to refuse the page, which would stop the catalog until the supplier mends it.
 
 ## Rules that must always hold
 1. An older change never overwrites a newer value.
@@ -25,8 +29,8 @@ None.
 - A field whose value is null isn't published. Numbers keep their digits, so 19.9 after 19.90 counts as an update. Spacing and the order of an object's members don't count.
 - Products and variants are sorted by id, and categories come after their parents.
 - A run that finds no changes still publishes an edition, with an empty list.
-- A page is refused whole if it has an unknown kind or operation, a missing member, more than 256 MiB, or a value that's nested over 100 levels or so. But a whole category or product may leave out `parent`, and is then at the top level. Unknown members are ignored.
-- A call is tried up to five times, for a minute each, after a lost reply or the status 429, 500, 502, 503 or 504. Redirects aren't followed.
+- A page is refused whole if it has an unknown kind or operation, a missing member, more than 256 MiB, or a value that's nested over 100 levels or so. But a whole category or product may leave out `parent`, and is then at the top level. An `update` that has a `parent`, even a null one, is refused too, and so is a `move` that has `fields`, a field that's named twice, or null in place of an empty list. Unknown members are ignored.
+- A call is tried up to five times, for a minute each, after a lost reply or the status 429, 500, 502, 503 or 504. A `Retry-After` is obeyed, but one that asks for many minutes ends the run. So does a reply that gave no length and was cut off. Redirects aren't followed.
 - Progress is saved every 10 seconds, and when the supplier fails. After a kill, the pages since the last save are read again.
 - A run begins at most one snapshot. If that expires too, the run fails and the next starts over.
 - A rebuild fails, and the old catalog stays, for as long as the supplier's snapshot is older than a version that an edition has already seen. If the supplier has restarted its numbering, use a new folder.
