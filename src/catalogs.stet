@@ -89,6 +89,8 @@ fn Catalog.add_all(edit self, kind: Kind, candidates: Map<Key, Record>) {
     // The prover can find this one and its twin below, but it takes a long search.
     invariant every key, record in @records { candidates.get(key) == record }
     invariant every key in waiting { key.kind == kind }
+
+    // No candidate is forgotten.
     invariant every key, _ in candidates {
       key.kind != kind or @records.has(key) or waiting.has(key)
     }
@@ -98,7 +100,6 @@ fn Catalog.add_all(edit self, kind: Kind, candidates: Map<Key, Record>) {
       // Only candidates are added.
       invariant every each, record in @records { candidates.get(each) == record }
       invariant still_waiting.size <= at
-      invariant every each in still_waiting { each.kind == kind }
       invariant every each, _ in candidates {
         each.kind != kind
           or @records.has(each)

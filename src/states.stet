@@ -18,7 +18,6 @@ pub spec fn holds(file: [u8], follower: Follower) -> Bool {
 pub fn encode(follower: Follower) -> List<u8> {
   claim holds(result, follower) and is_intact(result)
 
-  proof maps_go_by_entries()
   var file = copy marker
   bytes.encode_to(follower, edit file)
   file.put_be32(crc.crc32(0, file))
@@ -52,7 +51,6 @@ pub proof fn a_changed_byte_is_noticed(file: [u8], at: Int, byte: u8) {
 
   spec end = file.size - checksum_size
   if at < end {
-    prove file.with_item_at(at, byte)[..end] == file[..end].with_item_at(at, byte)
     crc.crc32_shows_change(0, file[..end], at, byte)
   } else {
     prove file.with_item_at(at, byte)[..end] == file[..end]

@@ -96,12 +96,6 @@ proof fn moves_add_up(first: Replica, second: Replica, third: Replica) {
   claim third.has_only_moved(first)
 }
 
-proof fn unmoved_keeps_parent(before: Replica, after: Replica, key: Key, published: Catalog) {
-  require after.has_only_moved(before), identical(after.entries.get(key), before.entries.get(key))
-  claim after.current_parent(key, published) == before.current_parent(key, published)
-  claim after.parent_of(key, published) == before.parent_of(key, published)
-}
-
 // A way to the top is still there if nothing on it has moved.
 proof fn way_is_kept(
   before: Replica,
@@ -208,8 +202,6 @@ proof fn a_move_cuts_nothing_off(
     if other != moved {
       after.parent_of(other, published) == before.parent_of(other, published)
     }
-  } by {
-    unmoved_keeps_parent(before, after, other, published)
   }
 
   if moved.kind is not :variant {
