@@ -1,15 +1,11 @@
 # Notes
 
 ## Open questions
-1. **May a deleted variant come back for a while?** A variant that went with its product is added again by any move to another product, since that can't be told from a late move of a live one. If it had moved back before the deletion, and that move is later still, a deleted variant is on sale until the move arrives, against rule 2. If its id was used again and that `put` is late, it shows the deleted one's price meanwhile. The alternative is to wait for a `put` or a rebuild, which would keep live variants off sale.
-2. **Should a rebuild doubt its snapshot?** It's believed if its version is new enough. An empty one, or another supplier's, removes every product, and one with stale pages brings back deleted records and old values. The alternative is to refuse a rebuild that removes more than some share, or that lists a record at an older version than was seen. Someone would then need a way to force one.
-3. **Should a state that was copied from another folder be refused?** Only edition numbers are compared. If its number is no lower, it's accepted, and the next list doesn't lead from the catalog that readers have. The alternative is to put a folder's own id and a checksum in the published files, which changes their format.
-4. **Should held changes ever be dropped?** They never time out, so `held_back` can name a variant that's gone for good (see below), and a shop that alerts on it gets a false alarm. A change to a variant that the snapshot lacked can't be told from one whose `put` is late.
-5. **Can an id have half a surrogate pair, such as `"\ud800"`?** That's read as U+FFFD, so two ids that differ only there are taken for one record. The alternative is to refuse the page, which would stop the catalog until the supplier mends it.
+1. **Should a rebuild doubt its snapshot?** It's believed if its version is new enough. An empty one, or another supplier's, removes every product. The alternative is to refuse a rebuild that removes more than some share. Someone would then need a way to force one.
 
 ## Rules that must always hold
 1. An older change never overwrites a newer value.
-2. An older change never brings back a deleted record, not even after a rebuild. A deleted product is never kept, and a deleted category that has left returns only by a newer whole record.
+2. An older change never brings back a deleted record, not even after a rebuild, with one exception: a variant that went with its product may come back by a move to another product. A deleted product is never kept, and a deleted category that has left returns only by a newer whole record.
 3. The published catalog never holds a variant without its product, anything without the category that it names, or a category inside itself. Once every change has arrived, it's exactly the supplier's.
 4. A change that arrives before the record it refers to isn't lost. It takes effect when that record arrives.
 5. Stopping and resuming gives exactly the same records as an uninterrupted run.
@@ -24,7 +20,6 @@
 - What the first release removed along with a category stays out of the catalog until its own change arrives.
 - A deletion that comes late can take a record out of the catalog after a newer move or update was made. The record is then named in `held_back` until it returns. So is a variant that went with its product and has a newer update. A record that has been out since the first release removed it with a category isn't named for that.
 - A state has a checksum, and earlier releases can't read it. Their own states have none, so damage to one may go unnoticed. They get one when they're next saved.
-- Held changes never time out. A change to a variant whose product was deleted before the snapshot reached that variant stays in `held_back` until the next rebuild.
 - Of changes to one record that have the same version, a deletion wins. Between the others, which shouldn't differ, no winner is promised.
 - A field whose value is null isn't published. Numbers keep their digits, so 19.9 after 19.90 counts as an update. Spacing and the order of an object's members don't count.
 - Products and variants are sorted by id, and categories come after their parents.

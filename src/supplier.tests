@@ -38,6 +38,12 @@ test "a value keeps its digits, but not its layout" {
   expect action is :update(fields) and fields["a"] == `{"y":[90071992547409931,"A"],"z":19.90}`
 }
 
+test "half a surrogate pair in an id is read as the replacement character" {
+  change = `{"op":"delete","kind":"product","version":2,"id":"a` + each(`\ud800`, `\udc01`) + `"}`
+  page = feed_page_from(200, `{"position":"2","has_more":false,"changes":[` + change + `]}`)
+  expect page.changes[0].key.id == "a\u{fffd}"
+}
+
 test "a change that can't be understood is refused" {
   members = each(
     `"op":"archive"`,
