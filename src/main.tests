@@ -292,6 +292,51 @@ test "a category that a rebuild's snapshot lacks stays until its product can lea
   })
 }
 
+// ## Bad snapshots
+
+const range: List<(Int, Event)> = [
+  (1, :put("c1", none, 0)),
+  (2, :put("p1", "c1", 10)),
+  (3, :put("p2", "c1", 20)),
+  (4, :put("p3", "c1", 30)),
+  (5, :put("p4", "c1", 40)),
+  (6, :put("v1", "p1", 11)),
+  (7, :put("v2", "p2", 21)),
+  (8, :put("v3", "p3", 31)),
+  (9, :put("v4", "p4", 41)),
+]
+
+// The scene begins at edition 1, which has the whole range.
+fn with_range(scene: fn()) {
+  with_supplier(() => {
+    Peers.script_snapshot(9, range)
+    expect edition_after([]).size == 9
+    scene()
+  })
+}
+
+// Runs with these changes in the feed, expects nothing to be published, and returns the message.
+fn refusal_after(changes: [(Int, Event)]) -> Text {
+  (catalog, lists) = (read_file("shop/catalog.json"), list_files())
+  Peers.script_feed(changes)
+  run = run_command("shop")
+  expect read_file("shop/catalog.json") == catalog and list_files() == lists
+  expect run.exit_code == 1 and run.stdout == "" and run.stderr.contains("--accept-removals")
+  run.stderr
+}
+
+test "an empty snapshot is refused, and the next run takes a fresh one" {
+  with_range(() => {
+    expire_with_snapshot(9, [])
+    expect refusal_after([]).contains("4 of 4 products and 4 of 4 variants")
+
+    var recovered = copy range
+    recovered[1] = (10, :put("p1", "c1", 12))
+    Peers.script_snapshot(10, recovered)
+    expect edition_after([]) == [`updated p1 in c1 {"price":12}`] and latest_edition() == 2
+  })
+}
+
 // ## Folders from the first release
 // Each of these states was saved by that release, and began with the four records above.
 
