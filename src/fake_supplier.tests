@@ -151,6 +151,32 @@ pub fn FakeSupplier.script_snapshot(edit self, version: Int, records: [(Int, Eve
   @script.push(FakeResponse { body: "\{{start},\"records\":{list_json(records)}\}" })
 }
 
+// Scripts a snapshot and the feed after it, in small pages. The last of each may be empty.
+pub fn FakeSupplier.script_pages(
+  edit self,
+  version: Int,
+  records: [(Int, Event)],
+  changes: [(Int, Event)],
+) {
+  for at in 0..=records.size by page_size {
+    next = if at + page_size <= records.size { "\"{at}\"" } else { "null" }
+    start = "\"version\":{version},\"position\":\"start\",\"next\":{next}"
+    page = list_json(records[at..].first_items(page_size))
+    @script.push(FakeResponse { body: "\{{start},\"records\":{page}\}" })
+  }
+
+  for at in 0..=changes.size by page_size {
+    progress = "\"position\":\"{version}+{at}\",\"has_more\":{at + page_size <= changes.size}"
+    page = list_json(changes[at..].first_items(page_size))
+    @script.push(FakeResponse { body: "\{{progress},\"changes\":{page}\}" })
+  }
+}
+
+// Puts a 403 before one of the scripted replies.
+pub fn FakeSupplier.interrupt_script(edit self, pick: Int) {
+  @script.insert(pick % @script.size, FakeResponse { status: 403 })
+}
+
 pub fn FakeSupplier.script_expiry(edit self) { @script.push(FakeResponse { status: 410 }) }
 
 pub fn FakeSupplier.list_parents_first(edit self, is_on: Bool) { @are_parents_first = is_on }

@@ -337,6 +337,100 @@ test "an empty snapshot is refused, and the next run takes a fresh one" {
   })
 }
 
+// Here a variant's id is "v", its product's id and a size, and every product is in c1.
+fn product_of(id: Str) -> Text? {
+  if id[0] == 'v' { Text(id[1..id.size - 1]) } else { none }
+}
+
+fn put_of(id: Text) -> Event { :put(id, product_of(id) else "c1", 0) }
+
+fn snapshot_of(stock: [Text]) -> List<(Int, Event)> { [c1] + stock.map(id => (2, put_of(id))) }
+
+// Up to six products, with up to three variants each.
+fn any_stock(edit rng: random.Rng) -> List<Text> {
+  var stock = List<Text>()
+  for number in 0..rng.below(7) {
+    stock.push("p{number}")
+    for size in 0..rng.below(4) { stock.push("vp{number}{size}") }
+  }
+
+  stock
+}
+
+// Scripts a snapshot at this version that lacks any part of the stock, and a feed of any puts and
+// deletions. Returns the ids that they leave on sale.
+fn script_bad_rebuild(version: Int, stock: [Text], edit rng: random.Rng) -> List<Text> {
+  odds = rng.below(5)
+  listed = stock.filter(_ => rng.below(4) < odds)
+  choices = stock + ["p7", "vp70", "p8"]
+  var left = copy listed, changes = List<(Int, Event)>()
+  for step in 1..=rng.below(6) {
+    id = choices[rng.below(choices.size)]
+    if rng.below(2) == 0 {
+      changes.push((version + step, put_of(id)))
+      left.push_unique(id)
+    } else {
+      changes.push((version + step, :delete(id)))
+      left.retain(other => other != id and product_of(other) != id)
+    }
+  }
+
+  Peers.script_pages(version, snapshot_of(listed), changes)
+  left.filter(id => left.has(product_of(id) else id)).sorted()
+}
+
+// How many of the ids with this letter are gone, and how many there were.
+fn loss_of(letter: u8, before: [Text], after: [Text]) -> (Int, Int) {
+  had = before.filter(id => id[0] == letter)
+  (had.count(id => not after.has(id)), had.size)
+}
+
+fn on_sale() -> List<Text> {
+  published().filter(line => line[0] != 'c').map(line => Text(line.cut(' ').0))
+}
+
+test "however a rebuild is cut short or stopped, it's published just if half is left" (seed: u64) {
+  var rng = random.new(seed)
+  with_supplier(() => {
+    stock = any_stock(edit rng).sorted()
+    for folder in ["shop", "spared"] {
+      Peers.script_pages(2, snapshot_of(stock), [])
+      expect run_command(folder).exit_code == 0
+    }
+
+    Peers.script_expiry()
+    left = script_bad_rebuild(2 + 1000 * rng.below(2), stock, edit rng)
+    stops = rng.below(4)
+    for _ in 0..stops { Peers.interrupt_script(rng.below(100)) }
+    for _ in 0..stops { expect run_command("shop").stderr.contains("403") }
+
+    run = run_command("shop")
+    (products_lost, products) = loss_of('p', stock, left)
+    (variants_lost, variants) = loss_of('v', stock, left)
+    if products_lost <= products / 2 and variants_lost <= variants / 2 {
+      expect run.exit_code == 0 and on_sale() == left
+      return
+    }
+
+    expect on_sale() == stock and latest_edition() == 1 and read_file("shop/changes/2.json") is none
+    expect run.exit_code == 1
+    expect run.stderr.contains(
+      " {products_lost} of {products} products and {variants_lost} of {variants} variants"
+    )
+
+    // Once the supplier has recovered, the folder is just like one that never saw the outage.
+    for folder in ["shop", "spared"] {
+      if folder == "spared" { Peers.script_expiry() }
+      Peers.script_pages(2, snapshot_of(stock), [(3, put_of("p9"))])
+      expect run_command(folder).exit_code == 0
+    }
+
+    for name in ["catalog.json", "changes/2.json", "state"] {
+      expect read_file_bytes("shop/{name}") == read_file_bytes("spared/{name}")
+    }
+  })
+}
+
 // ## Folders from the first release
 // Each of these states was saved by that release, and began with the four records above.
 
