@@ -1,16 +1,15 @@
 # Notes
 
-## Open questions
-1. **Should a rebuild doubt its snapshot?** It's believed if its version is new enough. An empty one, or another supplier's, removes every product. The alternative is to refuse a rebuild that removes more than some share. Someone would then need a way to force one.
-
 ## Rules that must always hold
 1. An older change never overwrites a newer value.
 2. An older change never brings back a deleted record, not even after a rebuild, with one exception: a variant that went with its product may come back by a move to another product. A deleted product is never kept, and a deleted category that has left returns only by a newer whole record.
-3. The published catalog never holds a variant without its product, anything without the category that it names, or a category inside itself. Once every change has arrived, it's exactly the supplier's.
+3. The published catalog never holds a variant without its product, anything without the category that it names, or a category inside itself. An edition that's made once every change has arrived is exactly the supplier's catalog.
 4. A change that arrives before the record it refers to isn't lost. It takes effect when that record arrives.
 5. Stopping and resuming gives exactly the same records as an uninterrupted run.
 6. A list of changes turns the previous catalog into the new one, and lists nothing that stayed the same. Once it's published, it never changes.
 7. A published product leaves the catalog only when its own deletion has arrived, or a rebuild's snapshot lacks it.
+8. Without `--accept-removals`, no rebuild removes more than half of the published products or of the published variants, however many runs it's spread over and wherever they're stopped. No other edition is limited.
+9. A refused rebuild leaves no trace. The next edition is just what it would have been if that snapshot had never been read.
 
 ## Other rules
 - A move is held if its new parent isn't in the catalog, or if it would put a category inside itself. A new record stays out of the catalog meanwhile. The fields of a `put` don't wait for its parent if the record is already in the catalog.

@@ -51,6 +51,18 @@ pub fn Edition.next(self, replica: Replica) -> Edition {
   }
 }
 
+// Of one kind of record, how many an edition removes, and how many the previous one had.
+pub data Loss { removed: Size, out_of: Size }
+
+pub fn Edition.loss_of(self, kind: Kind, previous: Edition) -> Loss {
+  Loss {
+    removed: @changes.count(change => change.outcome is :removed and change.key.kind == kind),
+    out_of: previous.catalog.records.count((key, _) => key.kind == kind),
+  }
+}
+
+pub fn Loss.is_over_half(self) -> Bool { @removed * 2 > @out_of }
+
 pub fn Edition.summary(self) -> Text {
   counts = Outcome.all.map(outcome => {
     "{@changes.count(change => change.outcome == outcome)} {outcome.name}"

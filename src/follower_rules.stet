@@ -21,10 +21,11 @@ fn Follower.after(self, reply: Reply) -> Follower? {
   follower
 }
 
-fn Follower.after_edition(self) -> Follower? {
+// It's none if the feed hasn't been reached, or the rebuild is refused.
+fn Follower.after_edition(self, accepts_removals: Bool) -> Follower? {
   if @progress is not :in_feed(_) { return none }
   var follower = copy self
-  follower.make_edition()
+  follower.make_edition(accepts_removals) catch _ { return none }
   follower
 }
 
@@ -72,11 +73,12 @@ pub proof fn a_product_leaves_only_if_reported_gone(
   start: Follower,
   replies: [Reply],
   end: Follower,
+  accepts_removals: Bool,
   key: Key,
 ) {
   require start.has_just_published(), start.leads_to(end, replies)
   require key.kind is :product, start.edition.catalog.records.has(key)
-  claim if end.after_edition() returns some(next) {
+  claim if end.after_edition(accepts_removals) returns some(next) {
     next.edition.catalog.records.has(key) or is_reported_gone(key, replies)
   }
 

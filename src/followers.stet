@@ -4,7 +4,7 @@ part follower_rules, proofs/followers
 import bytes { Bytes }
 import error
 import ./catalogs
-import ./editions { Edition }
+import ./editions { Edition, Loss }
 import ./records { Key }
 import ./replicas { Replica }
 import ./supplier { Expired, FeedPage, SnapshotPage, SnapshotStart, Supplier, Token }
@@ -21,12 +21,17 @@ pub type Reply =
   | feed_page(FeedPage)
   | expired
 
+// What a rebuild would have removed, if it hadn't been refused.
+pub data TooManyRemovals { products: Loss, variants: Loss }
+
 // This is all that one run leaves for the next. A page's changes and the step past it are taken
 // together, so it can be saved whenever a call ends, even one that failed.
 pub type Follower {
   progress: Progress = :unstarted,
   replica: Replica = Replica.new(0),
   pub readonly edition: Edition = Edition.new(),
+  // Whether the replica is from a snapshot that no edition has been made of yet.
+  is_rebuilding: Bool = false,
 }
   claim every method {
     if (old self).is_sound() { @is_sound() }
@@ -148,6 +153,7 @@ fn Follower.take_in(edit self, reply: Reply) {
     :snapshot_start(start) => {
       // The old entries have to go, since the feed will never report what was deleted in the gap.
       @replica = Replica.new(start.version)
+      @is_rebuilding = true
       proof replicas.a_new_replica_is_sound(start.version, @edition.catalog)
       @take_snapshot_page(start.page, start.position)
     }
@@ -183,9 +189,10 @@ fn Follower.take_snapshot_page(edit self, page: SnapshotPage, position: Token) {
 }
 
 // Moves are released only here, so that where a run was stopped can't affect which ones are made.
-pub fn Follower.make_edition(edit self) {
+// A rebuild that's refused is forgotten, and the follower is left to take a fresh snapshot.
+pub fn Follower.make_edition(edit self, accepts_removals: Bool) {
   require @progress is :in_feed(_)
-  claim if (old self).is_sound() { @has_just_published() }
+  claim if succeeds and (old self).is_sound() { @has_just_published() }
 
   // A published category or product stays for as long as it stands.
   claim every key, _ in old @edition.catalog.records {
@@ -196,33 +203,55 @@ pub fn Follower.make_edition(edit self) {
 
   // Whatever is gone is retired, and stays so in later editions.
   claim every key: Key {
-    if (old self).is_sound() and (old @replica).gone_as_of(key) is some(version) {
+    if succeeds and (old self).is_sound() and (old @replica).gone_as_of(key) is some(version) {
       @has_retired(key, version)
     }
   }
 
   // No change is lost here, and each move that can be made has been.
-  claim @replica.has_only_moved(old @replica)
-  claim @replica.holds_only_blocked_moves(@edition.catalog)
+  claim if succeeds { @replica.has_only_moved(old @replica) }
+  claim if succeeds { @replica.holds_only_blocked_moves(@edition.catalog) }
 
   // The edition is that of the replica, once those moves are made.
-  claim @replica.revives_nothing(@edition.catalog.records, old @edition.catalog)
-  claim @replica.has_current_fields(@edition.catalog.records)
-  claim @replica.has_current_places(@edition.catalog.records, old @edition.catalog)
-  claim @replica.has_no_leftover_variant(@edition.catalog.records)
-  claim @replica.leaves_nothing_out(@edition.catalog)
-  claim @replica.names_what_waits(@edition.held_back, @edition.catalog)
+  claim if succeeds {
+    @replica.revives_nothing(@edition.catalog.records, old @edition.catalog)
+  }
+
+  claim if succeeds { @replica.has_current_fields(@edition.catalog.records) }
+  claim if succeeds {
+    @replica.has_current_places(@edition.catalog.records, old @edition.catalog)
+  }
+
+  claim if succeeds { @replica.has_no_leftover_variant(@edition.catalog.records) }
+  claim if succeeds { @replica.leaves_nothing_out(@edition.catalog) }
+  claim if succeeds {
+    @replica.names_what_waits(@edition.held_back, @edition.catalog)
+  }
+
   claim @edition.newest_version == @replica.newest_version
 
   // It follows the previous edition.
-  claim @edition.number == old @edition.number + 1
-  claim catalogs.are_net_changes(@edition.changes, old @edition.catalog, @edition.catalog)
-  claim catalogs.are_safe_in_order(@edition.changes, old @edition.catalog, @edition.catalog)
+  claim if succeeds {
+    @edition.number == old @edition.number + 1
+      and catalogs.are_net_changes(@edition.changes, old @edition.catalog, @edition.catalog)
+      and catalogs.are_safe_in_order(@edition.changes, old @edition.catalog, @edition.catalog)
+  }
 
   claim before replicas.found_a_loop() { not (old self).is_sound() }
 
   @replica.release_moves(@edition.catalog)
-  @edition = @edition.next(@replica)
+  next = @edition.next(@replica)
+  if @is_rebuilding and not accepts_removals {
+    products = next.loss_of(:product, @edition)
+    variants = next.loss_of(:variant, @edition)
+    if products.is_over_half() or variants.is_over_half() {
+      @forget_rebuild()
+      fail TooManyRemovals { products, variants }
+    }
+  }
+
+  @edition = next
+  @is_rebuilding = false
   proof replicas.what_stands_is_kept(old @replica, @replica, old @edition.catalog, @edition.catalog)
   proof replicas.an_edition_keeps_it_sound(
     old @replica,
@@ -230,4 +259,11 @@ pub fn Follower.make_edition(edit self) {
     old @edition.catalog,
     @edition.catalog,
   )
+}
+
+fn Follower.forget_rebuild(edit self) {
+  @progress = :unstarted
+  @replica = Replica.new(@edition.newest_version)
+  @is_rebuilding = false
+  proof replicas.a_new_replica_is_sound(@edition.newest_version, @edition.catalog)
 }

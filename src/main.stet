@@ -1,4 +1,4 @@
-// follow-catalog FOLDER
+// follow-catalog [--accept-removals] FOLDER
 //
 // Brings the catalog in FOLDER up to date with the supplier at SUPPLIER_URL, and publishes it as a
 // new edition.
@@ -8,13 +8,14 @@ import io
 import json
 import system
 import ./folders { Folder }
-import ./followers { Follower }
+import ./followers { Follower, TooManyRemovals }
 import ./supplier { Supplier }
 
 // Brings a local catalog up to date with the supplier at SUPPLIER_URL. If the supplier needs a
 // bearer token, set SUPPLIER_TOKEN.
 data Options {
-  folder: cli.File,  // where the catalog is kept
+  folder: cli.File,       // where the catalog is kept
+  accept_removals: Bool,  // publish a rebuild even if it removes most products or variants
 }
 
 Options is cli.Cli { folder as "FOLDER" }
@@ -28,9 +29,9 @@ table Problem | exit_code: u8 {
 // A save writes the whole state, so one after every page would make a large catalog very slow.
 const save_interval = 10s
 
-fn follow(source: Supplier, path: Path) {
+fn follow(source: Supplier, path: Path, accepts_removals: Bool) {
   // A run that's stopped short makes no edition, and no run makes two.
-  claim before Follower.make_edition(_) { Follower.catch_up returned _ }
+  claim before Follower.make_edition(_, _) { Follower.catch_up returned _ }
   claim Follower.make_edition.calls.size <= 1
 
   folder = folders.open(path)
@@ -40,7 +41,11 @@ fn follow(source: Supplier, path: Path) {
   if folder.is_behind(follower.edition) { folder.publish(follower) }
 
   catch_up(edit follower, source, folder)
-  follower.make_edition()
+  follower.make_edition(accepts_removals) catch e {
+    folder.save(follower)  // Otherwise the next run could resume the rebuild that was refused.
+    fail e
+  }
+
   folder.publish(follower)
   Console.print(follower.edition.summary())
 }
@@ -61,10 +66,18 @@ fn report(problem: Problem, message: Str) -> u8 {
   io.report(problem.exit_code, "follow-catalog: {system.unquoted_line(message)}")
 }
 
+fn refusal_message(removals: TooManyRemovals) -> Text {
+  TooManyRemovals { products, variants } = removals
+  "the rebuild was refused, since it would remove "
+    + "{products.removed} of {products.out_of} products and "
+    + "{variants.removed} of {variants.out_of} variants. "
+    + "The next run takes a fresh snapshot. If they're really gone, run it with --accept-removals."
+}
+
 fn main() -> u8 {
   options = cli.read<Options>("follow-catalog") catch e { return cli.report(e) }
   source = supplier.from_settings() catch e { return report(:settings, "{e}") }
-  follow(source, options.folder.path()) catch e {
+  follow(source, options.folder.path(), options.accept_removals) catch e {
     return match e {
       io.Error(failure) => report(:folder, "{failure}")
       folders.Refusal(refusal) => report(:folder, refusal.message)
@@ -72,6 +85,7 @@ fn main() -> u8 {
         report(:supplier, "can't follow the supplier: {failure.operator_message()}")
       }
       json.Error(failure) => report(:supplier, "can't read the supplier's reply: {failure}")
+      TooManyRemovals(removals) => report(:supplier, refusal_message(removals))
     }
   }
 

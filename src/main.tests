@@ -27,7 +27,9 @@ fn with_supplier(scene: fn()) {
   })
 }
 
-fn run_to_end() { expect run_command("shop").exit_code == 0 }
+const accept: Str = "--accept-removals"
+
+fn run_to_end(option: Str = "") { expect run_command("{option} shop").exit_code == 0 }
 
 fn read_json(path: Str) -> json.Doc { json.parse(read_file(path) else panic("{path} is missing")) }
 
@@ -202,9 +204,9 @@ fn held_back_in(edition: Int) -> List<Text> {
 }
 
 // Runs with these changes in the feed, and returns what the edition changes and holds back.
-fn edition_after(changes: [(Int, Event)]) -> List<Text> {
+fn edition_after(changes: [(Int, Event)], option: Str = "") -> List<Text> {
   Peers.script_feed(changes)
-  run_to_end()
+  run_to_end(option)
   edition = latest_edition()
   changes_in(edition) + held_back_in(edition).map(id => "held {id}")
 }
@@ -238,7 +240,7 @@ test "a category's deletion waits for the deletion that emptied it, or for a reb
     expect edition_after([(6, :delete("c1"))]) == ["held c1"]
     edition = if each(false, true) {
       expire_with_snapshot(6, [c2])
-      edition_after([])
+      edition_after([], accept)
     } else {
       edition_after([(5, :delete("p1"))])
     }
@@ -321,7 +323,7 @@ fn refusal_after(changes: [(Int, Event)]) -> Text {
   Peers.script_feed(changes)
   run = run_command("shop")
   expect read_file("shop/catalog.json") == catalog and list_files() == lists
-  expect run.exit_code == 1 and run.stdout == "" and run.stderr.contains("--accept-removals")
+  expect run.exit_code == 1 and run.stdout == "" and run.stderr.contains(accept)
   run.stderr
 }
 
@@ -334,6 +336,124 @@ test "an empty snapshot is refused, and the next run takes a fresh one" {
     recovered[1] = (10, :put("p1", "c1", 12))
     Peers.script_snapshot(10, recovered)
     expect edition_after([]) == [`updated p1 in c1 {"price":12}`] and latest_edition() == 2
+  })
+}
+
+// The records of the range that have these ids, and c1.
+fn part_of_range(listed: [Str]) -> List<(Int, Event)> {
+  range.filter(((_, event)) => event is :put(id, _, _) and (id == "c1" or listed.has(id)))
+}
+
+fn removals_of(gone: [Str]) -> List<Text> {
+  gone.flat_map(id => range.filter_map(((_, event)) => match event {
+    :put(each_id, some(parent), price) if each_id == id =>
+      some("removed {id} in {parent} \{\"price\":{price}\}")
+    else => none
+  }))
+}
+
+test "a snapshot that ends before its variants is refused every time, unless it's accepted" {
+  with_range(() => {
+    short = part_of_range(["p1", "p2", "p3", "p4", "v1"])
+    Peers.script_expiry()
+    for _ in 0..2 {
+      Peers.script_snapshot(9, short)
+      expect refusal_after([]).contains("0 of 4 products and 3 of 4 variants")
+    }
+
+    Peers.script_snapshot(9, short)
+    expect edition_after([], accept) == removals_of(["v4", "v3", "v2"]) and latest_edition() == 2
+  })
+}
+
+test "a rebuild may remove exactly half, and what the feed puts back isn't counted" {
+  with_range(() => {
+    edition = if each(false, true) {
+      expire_with_snapshot(9, part_of_range(["p1", "v1"]))
+      edition_after([(10, :put("p2", "c1", 20)), (11, :put("v2", "p2", 21))])
+    } else {
+      expire_with_snapshot(9, part_of_range(["p1", "p2", "v1", "v2"]))
+      edition_after([])
+    }
+
+    expect edition == removals_of(["v4", "v3", "p4", "p3"])
+  })
+}
+
+test "added records don't make up for those that a rebuild removes" {
+  with_range(() => {
+    expire_with_snapshot(9, part_of_range(["p1", "v1"]))
+    var additions = List<(Int, Event)>()
+    for n in 5..15 {
+      additions.extend([(2 * n, :put("p{n}", "c1", 0)), (2 * n + 1, :put("v{n}", "p{n}", 0))])
+    }
+
+    expect refusal_after(additions).contains("3 of 4 products and 3 of 4 variants")
+  })
+}
+
+test "what the feed deletes at the end of a rebuild is counted" {
+  with_range(() => {
+    expire_with_snapshot(9, range)
+    expect refusal_after([(10, :delete("p1")), (11, :delete("p2")), (12, :delete("p3"))])
+      .contains("3 of 4 products and 3 of 4 variants")
+  })
+}
+
+test "a refused snapshot's version is forgotten, but the catalog's isn't" {
+  with_range(() => {
+    expire_with_snapshot(1000, [])
+    _ = refusal_after([])
+
+    Peers.script_snapshot(8, range[..8])
+    run = run_command("{each("", accept)} shop")
+    expect run.exit_code == 1 and run.stderr.contains("older than the catalog")
+
+    Peers.script_snapshot(9, range)
+    expect edition_after([]).is_empty() and latest_edition() == 2
+  })
+}
+
+test "only the option of the run that ends a rebuild counts" {
+  with_range(() => {
+    is_first_accepting = each(true, false)
+    expire_with_snapshot(9, [])
+    Peers.play([:refuse])
+    run = run_command(if is_first_accepting { "{accept} shop" } else { "shop" })
+    expect run.exit_code == 1 and run.stderr.contains("403")
+
+    if is_first_accepting {
+      _ = refusal_after([])
+    } else {
+      expect edition_after([], accept).size == 9
+    }
+  })
+}
+
+const clearance: List<(Int, Event)> = [
+  (10, :delete("p1")),
+  (11, :delete("p2")),
+  (12, :delete("p3")),
+  (13, :delete("p4")),
+]
+
+test "an edition that ends no rebuild may remove everything, even right after one" {
+  with_range(() => {
+    if each(false, true) {
+      expire_with_snapshot(9, range)
+      expect edition_after([]).is_empty()
+    }
+
+    expect edition_after(clearance, each("", accept))
+      == removals_of(["v4", "v3", "v2", "v1", "p4", "p3", "p2", "p1"])
+  })
+}
+
+test "a rebuild may remove most of the categories" {
+  with_range(() => {
+    expect edition_after([(10, :put("c2", none, 0)), (11, :put("c3", none, 0))]).size == 2
+    expire_with_snapshot(11, range)
+    expect edition_after([]) == [`removed c3 in top {"price":0}`, `removed c2 in top {"price":0}`]
   })
 }
 
@@ -786,7 +906,7 @@ test "however late changes come, every edition is sound, and the last is the tru
       Peers.play(story.events(15))
       if story.rng.below(4) == 0 { Peers.play([:expire]) }
       Peers.schedule(story.events(4))
-      run_to_end()
+      run_to_end(accept)
 
       // This run has the supplier to itself, so it has to see every deletion that's in the feed.
       Peers.schedule([])
@@ -813,10 +933,10 @@ type Auditor {
 }
 
 // One of `edits` is made after each reply.
-fn Auditor.run_and_check(edit self, edits: [Event] = []) {
+fn Auditor.run_and_check(edit self, edits: [Event] = [], option: Str = "") {
   before = copy @reader
   Peers.schedule(edits)
-  run_to_end()
+  run_to_end(option)
   @reader.catch_up()
   reports = Peers.take_reports()
   @doomed.extend(ids.filter(id => reports.say_gone(id)))
@@ -908,7 +1028,7 @@ test "however a rebuild's snapshot is edited, nothing leaves until it's reported
 
       Peers.play(story.events(10) + [:expire, :lag(true)])
       Peers.list_parents_first(story.rng.below(4) != 0)
-      auditor.run_and_check(List.filled_by(5, _ => Event.several(story.events(10))))
+      auditor.run_and_check(List.filled_by(5, _ => Event.several(story.events(10))), accept)
     }
 
     Peers.calm_down()
@@ -925,12 +1045,12 @@ test "a run that's stopped after every page publishes the same bytes as one that
     for edition in 1..=3 {
       Peers.play(story.events(15))
       if story.rng.below(4) == 0 { Peers.play([:expire]) }
-      run_to_end()
+      run_to_end(accept)
 
       // If the first call only finds that the position has expired, that's progress too.
       loop {
         Peers.schedule([:refuse])
-        run = run_command("stopped")
+        run = run_command("{accept} stopped")
         if run.exit_code == 0 { break }
         expect run.exit_code == 1 and run.stderr.contains("403")
       }
