@@ -18,7 +18,9 @@
 - A product or a variant whose id is used again, after its deletion or a snapshot that lacked it, counts as new, so it's removed if its new parent is late.
 - What the first release removed along with a category stays out of the catalog until its own change arrives.
 - A deletion that comes late can take a record out of the catalog after a newer move or update was made. The record is then named in `held_back` until it returns. So is a variant that went with its product and has a newer update. A record that has been out since the first release removed it with a category isn't named for that.
-- A state has a checksum, and earlier releases can't read it. Their own states have none, so damage to one may go unnoticed. They get one when they're next saved.
+- Earlier releases can't read a state that this one has saved. The oldest saved theirs with no checksum, so damage to one may go unnoticed. They get one when they're next saved.
+- A rebuild that an earlier release began is limited too. Its state doesn't say that one is under way, so that's assumed if no record has been given a place since the snapshot, and the snapshot is as new as the edition. In the rare case that its last edition came from a rebuild in which every move was held, the next edition is limited as well.
+- If a run with `--accept-removals` is stopped while it writes its edition, the next run finishes that edition, with or without the option.
 - Of changes to one record that have the same version, a deletion wins. Between the others, which shouldn't differ, no winner is promised.
 - A field whose value is null isn't published. Numbers keep their digits, so 19.9 after 19.90 counts as an update. Spacing and the order of an object's members don't count.
 - Products and variants are sorted by id, and categories come after their parents.

@@ -37,7 +37,26 @@ pub type Follower {
     if (old self).is_sound() { @is_sound() }
   }
 
-pub Follower is Bytes { is_saved = true }
+pub Follower is Bytes {
+  is_saved = true
+  version = 2
+
+  // A rebuild's snapshot is never older than the edition, and only an edition gives records places.
+  fn upgrade(take old: FollowerV1) -> Follower {
+    is_rebuilding = old.replica.snapshot_version >= old.edition.newest_version
+      and not old.replica.has_placed_anything()
+    Follower { progress: old.progress, replica: old.replica, edition: old.edition, is_rebuilding }
+  }
+}
+
+// What releases saved before rebuilds were limited.
+data FollowerV1 {
+  progress: Progress = :unstarted,
+  replica: Replica = Replica.new(0),
+  edition: Edition = Edition.new(),
+}
+
+pub FollowerV1 is Bytes
 
 // A new follower is sound, and every method keeps it so.
 pub spec fn Follower.is_sound(self) -> Bool { @replica.is_sound(@edition.catalog) }

@@ -551,6 +551,39 @@ test "however a rebuild is cut short or stopped, it's published just if half is 
   })
 }
 
+// ## Folders from the release before the limit
+// Each of these states was saved by that release, and doesn't say whether a rebuild is under way.
+
+// Edition 1 has the whole range.
+const whole_range_state: [u8] = embed "old_states/whole_range"
+
+// Then the position expired, and a run was cut off after an empty snapshot at the same version.
+const empty_snapshot_state: [u8] = embed "old_states/empty_snapshot"
+
+// Edition 1 has c1 and the four products. A run was cut off after the feed had deleted them all.
+const mid_clearance_state: [u8] = embed "old_states/mid_clearance"
+
+test "a rebuild that an earlier release began is limited too" {
+  with_supplier(() => {
+    write_file("shop/state", each(empty_snapshot_state, mid_rebuild_state))
+    Peers.script_feed([(10, :delete("p1"))])
+    run = run_command("shop")
+    expect run.exit_code == 1 and run.stderr.contains(accept) and latest_edition() == 1
+
+    Peers.script_snapshot(9, range)
+    _ = edition_after([])
+    expect latest_edition() == 2 and on_sale().size == 8
+  })
+}
+
+test "following the feed from an earlier release's state isn't taken for a rebuild" {
+  with_supplier(() => {
+    write_file("shop/state", each(whole_range_state, mid_clearance_state))
+    _ = edition_after(clearance)
+    expect latest_edition() == 2 and on_sale().is_empty()
+  })
+}
+
 // ## Folders from the first release
 // Each of these states was saved by that release, and began with the four records above.
 
@@ -607,7 +640,7 @@ test "whatever follows a state of the first release, a product leaves only by it
         else => none
       })
 
-      for line in edition_after(changes) {
+      for line in edition_after(changes, accept) {
         ["removed", id, ..] = line.words().list() else continue
         expect id[0] != 'p' or changes.any(((_, event)) => event == :delete(id))
       }

@@ -93,6 +93,12 @@ pub fn Replica.apply_from_feed(edit self, change: Change) {
   @apply_from_snapshot(change)
 }
 
+// Whether any record has ever made a move. A deletion clears its place, but not
+// `outlasts_category`.
+pub fn Replica.has_placed_anything(self) -> Bool {
+  @entries.any((_, entry) => entry.place is not none or entry.outlasts_category)
+}
+
 // Makes each record's newest move take effect, of those that can. The rest go on waiting.
 pub fn Replica.release_moves(edit self, published: Catalog) {
   claim every key: Key { @gone_as_of(key) == (old self).gone_as_of(key) }
