@@ -166,6 +166,26 @@ pub spec fn are_net_changes(changes: [NetChange], before: Catalog, after: Catalo
   }
 }
 
+pub spec fn Catalog.count_of(self, kind: Kind) -> Int {
+  @records.count((key, _) => key.kind == kind)
+}
+
+// How many records of this kind are here, and not in `after`.
+pub spec fn Catalog.count_lost(self, kind: Kind, after: Catalog) -> Int {
+  @records.count((key, _) => key.kind == kind and not after.records.has(key))
+}
+
+pub spec fn count_removals(changes: [NetChange], kind: Kind) -> Int {
+  changes.count(change => change.outcome is :removed and change.key.kind == kind)
+}
+
+// The list has as many removals of each kind as there are records lost.
+pub spec fn has_each_removal_once(changes: [NetChange], before: Catalog, after: Catalog) -> Bool {
+  every kind: Kind {
+    count_removals(changes, kind) == before.count_lost(kind, after)
+  }
+}
+
 // What a copy of `before` has for this key once the changes have been applied to it in order.
 pub spec fn applied(changes: [NetChange], before: Catalog, key: Key) -> Record? {
   last = changes.last() else return before.records.get(key)
@@ -191,6 +211,7 @@ pub spec fn are_safe_in_order(changes: [NetChange], before: Catalog, after: Cata
 pub fn net_changes(before: Catalog, after: Catalog) -> List<NetChange> {
   claim are_net_changes(result, before, after)
   claim are_safe_in_order(result, before, after)
+  claim has_each_removal_once(result, before, after)
 
   arrivals = after.records.filter_map((key, record) => match before.records.get(key) {
     none => some(NetChange { outcome: :added, key, record })
@@ -207,6 +228,19 @@ pub fn net_changes(before: Catalog, after: Catalog) -> List<NetChange> {
     every i in 0..j {
       rank(removals[i].key, before, after) > rank(removals[j].key, before, after)
     }
+  }
+
+  prove has_each_removal_once(removals, before, after) by {
+    removals_are_counted(before.records.entry_list(), after)
+    prove removals == removals_from(before.records.entry_list(), after)
+    prove every kind: Kind {
+      before.count_lost(kind, after) == before.records.entry_list()
+        .count(entry => entry.key.kind == kind and not after.records.has(entry.key))
+    }
+  }
+
+  prove has_each_removal_once(arrivals + removals.reversed(), before, after) by {
+    only_removals_count(arrivals, removals)
   }
 
   changes = arrivals + removals.reversed()

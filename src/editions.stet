@@ -23,6 +23,7 @@ pub fn Edition.next(self, replica: Replica) -> Edition {
   claim result.number == @number + 1
   claim catalogs.are_net_changes(result.changes, @catalog, result.catalog)
   claim catalogs.are_safe_in_order(result.changes, @catalog, result.catalog)
+  claim catalogs.has_each_removal_once(result.changes, @catalog, result.catalog)
   claim replica.revives_nothing(result.catalog.records, @catalog)
   claim replica.has_current_fields(result.catalog.records)
   claim replica.has_current_places(result.catalog.records, @catalog)

@@ -121,3 +121,55 @@ pub proof fn only_a_newer_record_undoes_a_deletion(
     if start.after_all(earlier) is some(before) { stays_retired(before, last, key, version) }
   }
 }
+
+// ## How much a rebuild may remove
+
+spec fn keeps_half(before: Catalog, after: Catalog) -> Bool {
+  2 * before.count_lost(:product, after) <= before.count_of(:product)
+    and 2 * before.count_lost(:variant, after) <= before.count_of(:variant)
+}
+
+spec fn has_snapshot(replies: [Reply]) -> Bool { replies.any(reply => reply is :snapshot_start(_)) }
+
+// The replies may be spread over any number of runs, as `stopping_changes_nothing` shows.
+pub proof fn a_rebuild_keeps_half(start: Follower, replies: [Reply], end: Follower) {
+  require start.leads_to(end, replies), has_snapshot(replies)
+  claim if end.after_edition(false) returns some(next) {
+    keeps_half(start.edition.catalog, next.edition.catalog)
+  }
+
+  replies_only_begin_rebuilds(start, replies)
+}
+
+pub proof fn only_a_rebuild_is_refused(start: Follower, replies: [Reply], end: Follower) {
+  require not start.is_rebuilding, start.leads_to(end, replies), not has_snapshot(replies)
+  claim end.after_refusal() is none
+
+  replies_only_begin_rebuilds(start, replies)
+}
+
+// It's none unless a run without the option would be refused here.
+fn Follower.after_refusal(self) -> Follower? {
+  if @progress is not :in_feed(_) { return none }
+  var follower = copy self
+  follower.make_edition(false) catch _ { return follower }
+  none
+}
+
+// Whatever was read since `start`, the next snapshot is taken as if the position had only just
+// expired. From there on the two followers are the same.
+pub proof fn a_refused_rebuild_leaves_no_trace(
+  start: Follower,
+  replies: [Reply],
+  end: Follower,
+  fresh: SnapshotStart,
+) {
+  require start.leads_to(end, replies)
+  claim if end.after_refusal() returns some(refused)
+      and start.after(:expired) returns some(spared) {
+    refused.progress is :unstarted
+      and identical(refused.after(:snapshot_start(fresh)), spared.after(:snapshot_start(fresh)))
+  }
+
+  replies_only_begin_rebuilds(start, replies)
+}

@@ -3,7 +3,7 @@ part follower_rules, proofs/followers
 
 import bytes { Bytes }
 import error
-import ./catalogs
+import ./catalogs { Catalog }
 import ./editions { Edition, Loss }
 import ./records { Key }
 import ./replicas { Replica }
@@ -153,6 +153,7 @@ fn Follower.ask(self, source: Supplier) -> Reply {
 fn Follower.take_in(edit self, reply: Reply) {
   proved require @expects(reply)
   claim identical(@edition, old @edition)
+  claim @is_rebuilding == (old @is_rebuilding or reply is :snapshot_start(_))
 
   // Every change in the page reaches its record, and the next page is the one after it.
   claim match reply {
@@ -212,6 +213,22 @@ fn Follower.take_snapshot_page(edit self, page: SnapshotPage, position: Token) {
 pub fn Follower.make_edition(edit self, accepts_removals: Bool) {
   require @progress is :in_feed(_)
   claim if succeeds and (old self).is_sound() { @has_just_published() }
+
+  // It's refused just if it would end a rebuild, and lose more than half, and that isn't accepted.
+  claim if succeeds and old @is_rebuilding and not accepts_removals {
+    keeps_half(old @edition.catalog, @edition.catalog)
+  }
+
+  claim if fails { old @is_rebuilding and not accepts_removals }
+  claim if fails {
+    last Edition.next returned refused and not keeps_half(@edition.catalog, refused.catalog)
+  }
+
+  claim if fails {
+    @progress is :unstarted and identical(@edition, old @edition)
+  }
+
+  claim not @is_rebuilding
 
   // A published category or product stays for as long as it stands.
   claim every key, _ in old @edition.catalog.records {

@@ -33,6 +33,11 @@ fn follow(source: Supplier, path: Path, accepts_removals: Bool) {
   // A run that's stopped short makes no edition, and no run makes two.
   claim before Follower.make_edition(_, _) { Follower.catch_up returned _ }
   claim Follower.make_edition.calls.size <= 1
+  claim before Follower.make_edition(_, is_accepted) { is_accepted == accepts_removals }
+
+  // A refusal is saved, and nothing is published after it.
+  claim before Folder.publish(_, _) { Follower.make_edition never failed }
+  claim after Follower.make_edition(_, _) failed _ { Folder.save called }
 
   folder = folders.open(path)
   var follower = folder.load()
@@ -75,6 +80,10 @@ fn refusal_message(removals: TooManyRemovals) -> Text {
 }
 
 fn main() -> u8 {
+  claim before follow(_, _, accepts_removals) {
+    any cli.read<Options>(_, _, _, _, _) returned read { read.accept_removals == accepts_removals }
+  }
+
   options = cli.read<Options>("follow-catalog") catch e { return cli.report(e) }
   source = supplier.from_settings() catch e { return report(:settings, "{e}") }
   follow(source, options.folder.path(), options.accept_removals) catch e {

@@ -89,3 +89,27 @@ proof fn parent_is_there(
     }
   }
 }
+
+proof fn only_removals_count(arrivals: [NetChange], removals: [NetChange]) {
+  require every change in arrivals { change.outcome is not :removed }
+  claim every kind: Kind {
+    count_removals(arrivals + removals.reversed(), kind) == count_removals(removals, kind)
+  }
+}
+
+spec fn removals_from(entries: [MapEntry<Key, Record>], after: Catalog) -> [NetChange] {
+  entries.filter_map(entry => if after.records.has(entry.key) {
+    none
+  } else {
+    NetChange { outcome: :removed, key: entry.key, record: entry.value }
+  })
+}
+
+proof fn removals_are_counted(entries: [MapEntry<Key, Record>], after: Catalog) {
+  claim every kind: Kind {
+    count_removals(removals_from(entries, after), kind)
+      == entries.count(entry => entry.key.kind == kind and not after.records.has(entry.key))
+  }
+
+  if entries.size > 0 { removals_are_counted(entries[..entries.size - 1], after) }
+}

@@ -38,3 +38,14 @@ proof fn stands_after_reply(before: Follower, reply: Reply, key: Key) {
       })
   }
 }
+
+proof fn replies_only_begin_rebuilds(start: Follower, replies: [Reply]) {
+  claim if start.after_all(replies) is some(end) {
+    identical(end.edition, start.edition)
+      and end.is_rebuilding == (start.is_rebuilding or has_snapshot(replies))
+  }
+
+  if replies.size > 0 {
+    replies_only_begin_rebuilds(start, replies[..replies.size - 1])
+  }
+}
