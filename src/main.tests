@@ -1141,6 +1141,56 @@ test "whatever fails in a later run or a rebuild, the next one recovers" {
   })
 }
 
+// The supplier drops every product, and the position expires.
+fn with_dropped_range(scene: fn()) {
+  with_supplier(() => {
+    run_to_end()
+    Peers.play([:delete("p1"), :delete("p2"), :put("c3", none, 0), :expire])
+    set_peer("supplier", :slow(6s))
+    scene()
+  })
+}
+
+test "whatever fails in a rebuild that removes too much, it's never published" {
+  with_dropped_range(() => {
+    before = published()
+    run = simulate(() => run_command("shop"))
+    power_loss()
+    expect run.exit_code != 0
+
+    since = checkpoint()
+    expect run_command("shop").stderr.contains("2 of 2 products and 2 of 2 variants")
+    expect published() == before and read_file("shop/changes/2.json") is none
+
+    // A refusal that was reported is never resumed: both pages of the snapshot are read again.
+    if run.stderr.contains(accept) { expect since.outgoing_calls("GET /snapshot").size == 2 }
+
+    Peers.play(first_stock)
+    run_to_end()
+    expect changes_in(2) == [`added c3 in top {"price":0}`]
+  })
+}
+
+test "whatever fails in an accepted rebuild, a run without the option only finishes its edition" {
+  with_dropped_range(() => {
+    before = published()
+    _ = simulate(() => run_command("{accept} shop"))
+    list = read_file("shop/changes/2.json")
+    power_loss()
+
+    run = run_command("shop")
+    if run.exit_code == 0 {
+      expect latest_edition() >= 3 and published() == Peers.lines()
+      expect list is none or read_file("shop/changes/2.json") == list
+    } else {
+      expect run.stderr.contains(accept) and published() == before and list is none
+    }
+
+    var reader = Reader {}
+    reader.catch_up()
+  })
+}
+
 test "runs that start together don't spoil each other's editions" {
   with_supplier(() => {
     run_to_end()

@@ -1,7 +1,7 @@
 #!/usr/bin/env python3
 # Has the built program follow a large catalog over a real socket, through edits, a kill, a
-# rebuild and a reorganization. An argument sets the number of products, each of which has three
-# variants.
+# rebuild, a reorganization and bad snapshots. An argument sets the number of products, each of
+# which has three variants.
 import json
 import os
 import subprocess
@@ -32,9 +32,9 @@ def true_catalog():
     return {key: contents(row) for key, row in supplier.rows.items()}
 
 
-def run_and_check(edition, expected=None):
+def run_and_check(edition, expected=None, options=()):
     started = time.monotonic()
-    subprocess.run(command, check=True)
+    subprocess.run([command[0], *options, *command[1:]], check=True)
     print(f"It took {time.monotonic() - started:.1f} s.", flush=True)
 
     catalog = read("catalog")
@@ -85,3 +85,31 @@ assert {"kind": "category", "id": "c1"} in read("changes/4")["held_back"]
 supplier.feed.append(creation)
 run_and_check(5)
 assert [change["id"] for change in read("changes/5")["changes"] if change["change"] == "removed"] == ["c1"]
+
+# The position expires during an outage. One snapshot is empty, and the next has no variants.
+supplier.keys = list(supplier.rows)
+whole = supplier.keys
+products, variants = (sum(key[0] == kind for key in whole) for kind in ["product", "variant"])
+without_variants = [key for key in whole if key[0] != "variant"]
+
+
+def expire():
+    supplier.announce("update", "category", "c0", fields={})
+    supplier.oldest_position = len(supplier.feed)
+
+
+expire()
+for supplier.keys, lost_products in [([], products), (without_variants, 0)]:
+    run = subprocess.run(command, stderr=subprocess.PIPE, text=True)
+    assert run.returncode == 1 and not os.path.exists("shop/changes/6.json")
+    assert f" {lost_products} of {products} products and {variants} of {variants} variants" in run.stderr
+
+# The first run after the outage finds that nothing has changed.
+supplier.keys = whole
+run_and_check(6)
+assert read("changes/6")["changes"] == []
+
+# Then the supplier really drops its variants.
+supplier.rows = {key: supplier.rows[key] for key in without_variants}
+expire()
+run_and_check(7, options=["--accept-removals"])
