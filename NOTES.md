@@ -1,15 +1,19 @@
 # Notes
 
 ## Rules that must always hold
+The *full catalog* is what would be published with no choice of categories. Wherever these notes say when a record stays, leaves or returns, they speak of it.
+
 1. An older change never overwrites a newer value.
 2. An older change never brings back a deleted record, not even after a rebuild, with one exception: a variant that went with its product may come back by a move to another product. A deleted product is never kept, and a deleted category that has left returns only by a newer whole record.
-3. The published catalog never holds a variant without its product, anything without the category that it names, or a category inside itself. An edition that's made once every change has arrived is exactly the supplier's catalog.
+3. Whatever the choice, the published catalog never holds a variant without its product, anything without the category that it names, or a category inside itself. The full catalog of an edition that's made once every change has arrived is exactly the supplier's catalog.
 4. A change that arrives before the record it refers to isn't lost. It takes effect when that record arrives.
-5. Stopping and resuming gives exactly the same records as an uninterrupted run.
-6. A list of changes turns the previous catalog into the new one, and lists nothing that stayed the same. Once it's published, it never changes.
-7. A published product leaves the catalog only when its own deletion has arrived, or a rebuild's snapshot lacks it.
-8. Without `--accept-removals`, no rebuild removes more than half of the published products or of the published variants, however many runs it's spread over and wherever they're stopped. No other edition is limited.
+5. Stopping anywhere, and running again with the same options, gives exactly the same records as an uninterrupted run.
+6. A list of changes turns the previous published catalog into the new one, and lists nothing that stayed the same. Once it's published, it never changes.
+7. A product leaves the full catalog only when its own deletion has arrived, or a rebuild's snapshot lacks it.
+8. Without `--accept-removals`, no rebuild removes more than half of the products or of the variants, either from the full catalog or from the published one, however many runs it's spread over and wherever they're stopped. What a new choice removes counts too. No other edition is limited.
 9. A refused rebuild leaves no trace. The next edition is just what it would have been if that snapshot had never been read.
+10. Every edition is exactly the chosen part of the full catalog, whatever was chosen before. No choice affects the full catalog, so nothing is lost or goes stale while it's left out.
+11. A choice takes effect only with its run's edition. A run that makes none leaves the old choice in force, and one that names an unknown category is like one that was stopped after the feed's last page.
 
 ## Other rules
 - A move is held if its new parent isn't in the catalog, or if it would put a category inside itself. A new record stays out of the catalog meanwhile. The fields of a `put` don't wait for its parent if the record is already in the catalog.
@@ -20,7 +24,10 @@
 - A deletion that comes late can take a record out of the catalog after a newer move or update was made. The record is then named in `held_back` until it returns. So is a variant that went with its product and has a newer update. A record that has been out since the first release removed it with a category isn't named for that.
 - Earlier releases can't read a state that this one has saved. The oldest saved theirs with no checksum, so damage to one may go unnoticed. They get one when they're next saved.
 - A rebuild that an earlier release began is limited too. Its state doesn't say that one is under way, so that's assumed if no record has been given a place since the snapshot, and the snapshot is as new as the edition. In the rare case that its last edition came from a rebuild in which every move was held, the next edition is limited as well.
-- If a run with `--accept-removals` is stopped while it writes its edition, the next run finishes that edition, with or without the option.
+- If a run with `--accept-removals` or a new choice is stopped while it writes its edition, the next run finishes that edition, whatever its own options are. That choice is then the remembered one, and `--categories` already describes that edition.
+- A deleted category that's still kept in the full catalog can be chosen, and one that's still held back from it can't.
+- A missing category is warned of by each run that publishes with a choice that names it. A run that fails, or whose new choice drops it, gives no warning.
+- `--categories` doesn't wait for a run or keep one out. Like a run, it exits with 3 if the state is damaged, or is older than what's published.
 - Of changes to one record that have the same version, a deletion wins. Between the others, which shouldn't differ, no winner is promised.
 - A field whose value is null isn't published. Numbers keep their digits, so 19.9 after 19.90 counts as an update. Spacing and the order of an object's members don't count.
 - Products and variants are sorted by id, and categories come after their parents.
