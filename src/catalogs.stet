@@ -121,6 +121,23 @@ fn Catalog.add_all(edit self, kind: Kind, candidates: Map<Key, Record>) {
   }
 }
 
+// Just the wanted records and those above them, unaltered and in the same order.
+pub fn Catalog.part_with(self, take wanted: Set<Key>) -> Catalog {
+  for at in reverse 0..@records.size {
+    key = @records.key_at(at)
+    if wanted.has(key) and @records.value_at(at).parent is some(id) {
+      wanted.add(key.parent_key(id))
+    }
+  }
+
+  var kept = Catalog.new()
+  for key, record in @records {
+    if wanted.has(key) { _ = kept.add(key, record) }
+  }
+
+  kept
+}
+
 // Whether the record's parent is here, or it needs none.
 pub spec fn Catalog.has_room_for(self, key: Key, parent: Id?) -> Bool {
   if parent is some(id) { @records.has(key.parent_key(id)) } else { key.kind is not :variant }
