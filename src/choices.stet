@@ -10,6 +10,8 @@ pub data Choice { rules: Map<Id, Rule> = Map() }
 
 pub Choice is Bytes
 
+pub fn Choice.is_everything(self) -> Bool { @rules.is_empty() }
+
 // The records that are in, and the categories above them.
 pub fn Choice.part_of(self, full: Catalog) -> Catalog {
   is_top_in = not @rules.any((_, rule) => rule is :only)

@@ -2,28 +2,38 @@
 import bytes { Bytes }
 import json
 import ./catalogs { Catalog, NetChange, Outcome, Record }
+import ./choices { Choice }
 import ./records { Key, Kind, VersionOrZero }
 import ./replicas { Replica }
 
 // Edition 0 is the empty catalog before the first run, and is never published.
 pub type Edition {
   pub readonly number: Size = 0,
+  // The full catalog, whatever is chosen. The two lists below are about the chosen part.
   pub readonly catalog: Catalog = Catalog.new(),
   pub readonly changes: List<NetChange> = [],
   pub readonly held_back: List<Key> = [],
   // The newest version that had been received. A rebuild mustn't start from anything older.
   pub readonly newest_version: VersionOrZero = 0,
+  pub readonly choice: Choice = Choice {},
+  // It's none if everything is chosen, so that the catalog isn't held twice.
+  subset: Catalog? = none,
 }
 
 pub Edition is Bytes
 
 pub fn Edition.new() -> Edition { Edition {} }
 
-pub fn Edition.next(self, replica: Replica) -> Edition {
+// What catalog.json shows.
+pub fn Edition.chosen_part(self) -> read Catalog {
+  if @subset is some(subset) { subset } else { @catalog }
+}
+
+pub fn Edition.next(self, replica: Replica, choice: Choice) -> Edition {
   claim result.number == @number + 1
-  claim catalogs.are_net_changes(result.changes, @catalog, result.catalog)
-  claim catalogs.are_safe_in_order(result.changes, @catalog, result.catalog)
-  claim catalogs.has_each_removal_once(result.changes, @catalog, result.catalog)
+  claim catalogs.are_net_changes(result.changes, @chosen_part(), result.chosen_part())
+  claim catalogs.are_safe_in_order(result.changes, @chosen_part(), result.chosen_part())
+  claim catalogs.has_each_removal_once(result.changes, @chosen_part(), result.chosen_part())
   claim replica.revives_nothing(result.catalog.records, @catalog)
   claim replica.has_current_fields(result.catalog.records)
   claim replica.has_current_places(result.catalog.records, @catalog)
@@ -38,18 +48,30 @@ pub fn Edition.next(self, replica: Replica) -> Edition {
   }
 
   claim replica.has_all_rooted(result.catalog, @catalog)
-  claim replica.names_what_waits(result.held_back, result.catalog)
+  claim replica.names_what_waits(result.held_back + result.left_out(), result.catalog)
   claim result.newest_version == replica.newest_version
 
   catalog = replica.catalog(@catalog)
-  changes = catalogs.net_changes(@catalog, catalog)
-  Edition {
+  var next = Edition {
     number: @number + 1,
+    subset: if choice.is_everything() { none } else { choice.part_of(catalog) },
     catalog,
-    changes,
-    held_back: replica.held_back(catalog),
     newest_version: replica.newest_version,
+    choice,
   }
+
+  next.changes = catalogs.net_changes(@chosen_part(), next.chosen_part())
+  next.held_back = replica.held_back(next.catalog).filter(key => not next.leaves_out(key))
+  next
+}
+
+fn Edition.leaves_out(self, key: Key) -> Bool {
+  @catalog.records.has(key) and not @chosen_part().records.has(key)
+}
+
+// The records that the full catalog has, and the chosen part doesn't.
+pub spec fn Edition.left_out(self) -> [Key] {
+  @catalog.records.keys().filter(key => not @chosen_part().records.has(key))
 }
 
 // Of one kind of record, how many an edition removes, and how many the previous one had.
@@ -58,7 +80,7 @@ pub data Loss { removed: Size, out_of: Size }
 pub fn Edition.loss_of(self, kind: Kind, previous: Edition) -> Loss {
   Loss {
     removed: @changes.count(change => change.outcome is :removed and change.key.kind == kind),
-    out_of: previous.catalog.records.count((key, _) => key.kind == kind),
+    out_of: previous.chosen_part().records.count((key, _) => key.kind == kind),
   }
 }
 
@@ -69,7 +91,7 @@ pub fn Edition.summary(self) -> Text {
     "{@changes.count(change => change.outcome == outcome)} {outcome.name}"
   })
 
-  records = @catalog.records.size.with_noun("record", "records")
+  records = @chosen_part().records.size.with_noun("record", "records")
   "Edition {@number} has {records}: {counts.join(", ")}, {@held_back.size} held back."
 }
 
@@ -77,7 +99,7 @@ pub fn Edition.summary(self) -> Text {
 pub fn Edition.write_catalog<E>(self, add: fn([u8]) fails E) {
   add("\{\"edition\":{@number}")
   for kind in Kind.all {
-    lines = @catalog.records.filter_map((key, record) => {
+    lines = @chosen_part().records.filter_map((key, record) => {
       if key.kind == kind {
         "\{\"id\":{json.quote(key.id)},{record_members(record)}\}"
       } else {

@@ -16,7 +16,7 @@ fn edition_of(changes: [Change]) -> Edition {
   var replica = Replica.new(0)
   for change in changes { replica.apply_from_feed(change) }
   replica.release_moves(Catalog.new())
-  Edition.new().next(replica)
+  Edition.new().next(replica, Choice {})
 }
 
 test "an edition is written with a line for each record" {

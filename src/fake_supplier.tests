@@ -1,9 +1,11 @@
 // A supplier for the tests, which uses none of the program's code. Its rows are the truth that a
-// catalog is compared with. The first letter of an id gives its kind.
+// catalog is compared with. An id such as p1 is a product's, and one that begins with v is a
+// variant's.
 import server/scenarios { FakeResponse, PeerRequest, Peers }
 
 pub type Event =
   | put(id: Text, parent: Text?, price: Int)
+  | put_bare(id: Text, parent: Text?)  // with no fields, and only in a script
   | update(id: Text, field: Text, value: Int?)
   | move(id: Text, parent: Text?)
   | delete(id: Text)
@@ -77,6 +79,7 @@ pub fn FakeSupplier.play(edit self, events: [Event]) {
         _ = @deletions.swap_remove(id)
         @rows[id] = Row { version: @version, parent, fields: Map.of_pairs([("price", price)]) }
       }
+      :put_bare(_, _) => panic("this event is only for scripts")
       :update(id, field, value) => if @rows.has(id) {
         @announce(event)
         edit row = @rows[id]
@@ -294,6 +297,7 @@ fn change_json(version: Int, event: Event) -> Text {
     :put(id, parent, price) => {
       ("put", id, `,"parent":` + quoted(parent) + `,"fields":{"price":` + "{price}\}")
     }
+    :put_bare(id, parent) => ("put", id, `,"parent":` + quoted(parent) + `,"fields":{}`)
     :update(id, field, value) => {
       sent = if value is some(number) { "{number}" } else { "null" }
       ("update", id, ",\"fields\":\{\"{field}\":{sent}\}")
@@ -314,10 +318,10 @@ fn quoted(id: Text?) -> Text {
   if id is some(text) { "\"{text}\"" } else { "null" }
 }
 
-table kind_of_letter(letter: u8) -> Str {
-  'c'  => "category"
-  'p'  => "product"
-  else => "variant"
+fn kind_of(id: Str) -> Text {
+  match id.bytes {
+    ['p', '0'..='9', ..] => "product"
+    ['v', ..] => "variant"
+    else => "category"
+  }
 }
-
-fn kind_of(id: Str) -> Text { kind_of_letter(id[0]) }

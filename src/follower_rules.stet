@@ -22,10 +22,10 @@ fn Follower.after(self, reply: Reply) -> Follower? {
 }
 
 // It's none if the feed hasn't been reached, or the rebuild is refused.
-fn Follower.after_edition(self, accepts_removals: Bool) -> Follower? {
+fn Follower.after_edition(self, accepts_removals: Bool, choice: Choice?) -> Follower? {
   if @progress is not :in_feed(_) { return none }
   var follower = copy self
-  follower.make_edition(accepts_removals) catch _ { return none }
+  follower.make_edition(accepts_removals, choice) catch _ { return none }
   follower
 }
 
@@ -74,11 +74,12 @@ pub proof fn a_product_leaves_only_if_reported_gone(
   replies: [Reply],
   end: Follower,
   accepts_removals: Bool,
+  choice: Choice?,
   key: Key,
 ) {
   require start.has_just_published(), start.leads_to(end, replies)
   require key.kind is :product, start.edition.catalog.records.has(key)
-  claim if end.after_edition(accepts_removals) returns some(next) {
+  claim if end.after_edition(accepts_removals, choice) returns some(next) {
     next.edition.catalog.records.has(key) or is_reported_gone(key, replies)
   }
 
@@ -132,27 +133,37 @@ spec fn keeps_half(before: Catalog, after: Catalog) -> Bool {
 spec fn has_snapshot(replies: [Reply]) -> Bool { replies.any(reply => reply is :snapshot_start(_)) }
 
 // The replies may be spread over any number of runs, as `stopping_changes_nothing` shows.
-pub proof fn a_rebuild_keeps_half(start: Follower, replies: [Reply], end: Follower) {
+pub proof fn a_rebuild_keeps_half(
+  start: Follower,
+  replies: [Reply],
+  end: Follower,
+  choice: Choice?,
+) {
   require start.leads_to(end, replies), has_snapshot(replies)
-  claim if end.after_edition(false) returns some(next) {
+  claim if end.after_edition(false, choice) returns some(next) {
     keeps_half(start.edition.catalog, next.edition.catalog)
   }
 
   replies_only_begin_rebuilds(start, replies)
 }
 
-pub proof fn only_a_rebuild_is_refused(start: Follower, replies: [Reply], end: Follower) {
+pub proof fn only_a_rebuild_is_refused(
+  start: Follower,
+  replies: [Reply],
+  end: Follower,
+  choice: Choice?,
+) {
   require not start.is_rebuilding, start.leads_to(end, replies), not has_snapshot(replies)
-  claim end.after_refusal() is none
+  claim end.after_refusal(choice) is none
 
   replies_only_begin_rebuilds(start, replies)
 }
 
 // It's none unless a run without the option would be refused here.
-fn Follower.after_refusal(self) -> Follower? {
+fn Follower.after_refusal(self, choice: Choice?) -> Follower? {
   if @progress is not :in_feed(_) { return none }
   var follower = copy self
-  follower.make_edition(false) catch _ { return follower }
+  follower.make_edition(false, choice) catch _ { return follower }
   none
 }
 
@@ -162,10 +173,11 @@ pub proof fn a_refused_rebuild_leaves_no_trace(
   start: Follower,
   replies: [Reply],
   end: Follower,
+  choice: Choice?,
   fresh: SnapshotStart,
 ) {
   require start.leads_to(end, replies)
-  claim if end.after_refusal() returns some(refused)
+  claim if end.after_refusal(choice) returns some(refused)
       and start.after(:expired) returns some(spared) {
     refused.progress is :unstarted
       and identical(refused.after(:snapshot_start(fresh)), spared.after(:snapshot_start(fresh)))

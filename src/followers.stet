@@ -4,6 +4,7 @@ part follower_rules, proofs/followers
 import bytes { Bytes }
 import error
 import ./catalogs { Catalog }
+import ./choices { Choice }
 import ./editions { Edition, Loss }
 import ./records { Key }
 import ./replicas { Replica }
@@ -210,7 +211,7 @@ fn Follower.take_snapshot_page(edit self, page: SnapshotPage, position: Token) {
 
 // Moves are released only here, so that where a run was stopped can't affect which ones are made.
 // A rebuild that's refused is forgotten, and the follower is left to take a fresh snapshot.
-pub fn Follower.make_edition(edit self, accepts_removals: Bool) {
+pub fn Follower.make_edition(edit self, accepts_removals: Bool, new_choice: Choice?) {
   require @progress is :in_feed(_)
   claim if succeeds and (old self).is_sound() { @has_just_published() }
 
@@ -261,22 +262,23 @@ pub fn Follower.make_edition(edit self, accepts_removals: Bool) {
   claim if succeeds { @replica.has_no_leftover_variant(@edition.catalog.records) }
   claim if succeeds { @replica.leaves_nothing_out(@edition.catalog) }
   claim if succeeds {
-    @replica.names_what_waits(@edition.held_back, @edition.catalog)
+    @replica.names_what_waits(@edition.held_back + @edition.left_out(), @edition.catalog)
   }
 
   claim @edition.newest_version == @replica.newest_version
 
   // It follows the previous edition.
   claim if succeeds {
+    before = (old @edition).chosen_part()
     @edition.number == old @edition.number + 1
-      and catalogs.are_net_changes(@edition.changes, old @edition.catalog, @edition.catalog)
-      and catalogs.are_safe_in_order(@edition.changes, old @edition.catalog, @edition.catalog)
+      and catalogs.are_net_changes(@edition.changes, before, @edition.chosen_part())
+      and catalogs.are_safe_in_order(@edition.changes, before, @edition.chosen_part())
   }
 
   claim before replicas.found_a_loop() { not (old self).is_sound() }
 
   @replica.release_moves(@edition.catalog)
-  next = @edition.next(@replica)
+  next = @edition.next(@replica, new_choice else @edition.choice)
   if @is_rebuilding and not accepts_removals {
     products = next.loss_of(:product, @edition)
     variants = next.loss_of(:variant, @edition)

@@ -1,24 +1,55 @@
-// follow-catalog [--accept-removals] FOLDER
+// follow-catalog [--accept-removals] [--only ID]... [--except ID]... [--everything] FOLDER
 //
-// Brings the catalog in FOLDER up to date with the supplier at SUPPLIER_URL, and publishes it as a
-// new edition.
+// Brings the catalog in FOLDER up to date with the supplier at SUPPLIER_URL, and publishes the
+// chosen part of it as a new edition.
 import cli
 import error
 import io
 import json
 import system
+import ./choices { Choice, Rule }
 import ./folders { Folder }
 import ./followers { Follower, TooManyRemovals }
+import ./records { Id }
 import ./supplier { Supplier }
 
 // Brings a local catalog up to date with the supplier at SUPPLIER_URL. If the supplier needs a
-// bearer token, set SUPPLIER_TOKEN.
+// bearer token, set SUPPLIER_TOKEN. A choice of categories is remembered until another replaces it.
 data Options {
-  folder: cli.File,       // where the catalog is kept
-  accept_removals: Bool,  // publish a rebuild even if it removes most products or variants
+  folder: cli.File,           // where the catalog is kept
+  accept_removals: Bool,      // publish a rebuild even if it removes most products or variants
+  only: List<cli.AnyText>,    // publish this category, and leave out what isn't chosen
+  except: List<cli.AnyText>,  // leave out this category
+  everything: Bool,           // forget the choice, and publish every category
+}
+  where not everything or (only.is_empty() and except.is_empty()),
+    "--everything can't be given with --only or --except"
+
+Options is cli.Cli {
+  folder as "FOLDER", only as "--only ID", except as "--except ID"
 }
 
-Options is cli.Cli { folder as "FOLDER" }
+// It's none if the run gives no choice, and so keeps the remembered one.
+fn Options.choice(self) -> Choice? {
+  var rules = Map<Id, Rule>()
+  for (rule, words) in [(Rule.only, @only), (Rule.except, @except)] {
+    for word in words {
+      id = id_of(word.text()) else fail invalid("--{rule.name} needs the id of a category")
+      if rules.get_or_insert(id, rule) != rule {
+        fail invalid("--only and --except both name {json.quote(id)}")
+      }
+    }
+  }
+
+  if rules.is_empty() and not @everything { none } else { Choice { rules } }
+}
+
+// An argument has some characters escaped, as a file's name does, but an id doesn't.
+fn id_of(argument: Str) -> Id? { Id.of(try system.raw_name_bytes(argument).into_text()) }
+
+fn invalid(message: Str) -> cli.Error {
+  cli.invalid("follow-catalog", system.unquoted_line(message))
+}
 
 table Problem | exit_code: u8 {
   supplier    | 1
@@ -29,15 +60,15 @@ table Problem | exit_code: u8 {
 // A save writes the whole state, so one after every page would make a large catalog very slow.
 const save_interval = 10s
 
-fn follow(source: Supplier, path: Path, accepts_removals: Bool) {
+fn follow(source: Supplier, path: Path, accepts_removals: Bool, choice: Choice?) {
   // A run that's stopped short makes no edition, and no run makes two.
-  claim before Follower.make_edition(_, _) { Follower.catch_up returned _ }
+  claim before Follower.make_edition(_, _, _) { Follower.catch_up returned _ }
   claim Follower.make_edition.calls.size <= 1
-  claim before Follower.make_edition(_, is_accepted) { is_accepted == accepts_removals }
+  claim before Follower.make_edition(_, is_accepted, _) { is_accepted == accepts_removals }
 
   // A refusal is saved, and nothing is published after it.
   claim before Folder.publish(_, _) { Follower.make_edition never failed }
-  claim after Follower.make_edition(_, _) failed _ { Folder.save called }
+  claim after Follower.make_edition(_, _, _) failed _ { Folder.save called }
 
   folder = folders.open(path)
   var follower = folder.load()
@@ -46,7 +77,7 @@ fn follow(source: Supplier, path: Path, accepts_removals: Bool) {
   if folder.is_behind(follower.edition) { folder.publish(follower) }
 
   catch_up(edit follower, source, folder)
-  follower.make_edition(accepts_removals) catch e {
+  follower.make_edition(accepts_removals, choice) catch e {
     folder.save(follower)  // Otherwise the next run could resume the rebuild that was refused.
     fail e
   }
@@ -80,13 +111,14 @@ fn refusal_message(removals: TooManyRemovals) -> Text {
 }
 
 fn main() -> u8 {
-  claim before follow(_, _, accepts_removals) {
+  claim before follow(_, _, accepts_removals, _) {
     any cli.read<Options>(_, _, _, _, _) returned read { read.accept_removals == accepts_removals }
   }
 
   options = cli.read<Options>("follow-catalog") catch e { return cli.report(e) }
+  choice = options.choice() catch e { return cli.report(e) }
   source = supplier.from_settings() catch e { return report(:settings, "{e}") }
-  follow(source, options.folder.path(), options.accept_removals) catch e {
+  follow(source, options.folder.path(), options.accept_removals, choice) catch e {
     return match e {
       io.Error(failure) => report(:folder, "{failure}")
       folders.Refusal(refusal) => report(:folder, refusal.message)

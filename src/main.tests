@@ -1,6 +1,7 @@
 // These tests run the real main against a fake supplier, on a simulated disk and network.
 import json
 import random
+import system
 import tasks
 import server/scenarios {
   Behavior, CommandResult, Peers, checkpoint, peer_address, read_file, read_file_bytes, run_command,
@@ -548,6 +549,148 @@ test "however a rebuild is cut short or stopped, it's published just if half is 
     for name in ["catalog.json", "changes/2.json", "state"] {
       expect read_file_bytes("shop/{name}") == read_file_bytes("spared/{name}")
     }
+  })
+}
+
+// ## Choosing categories
+
+const wardrobe: List<(Int, Event)> = [
+  (1, :put_bare("wear", none)),
+  (2, :put_bare("toys", none)),
+  (3, :put_bare("shirts", "wear")),
+  (4, :put_bare("hats", "wear")),
+  (5, :put_bare("silk", "shirts")),
+  (6, :put_bare("p1", "shirts")),
+  (7, :put_bare("p2", "silk")),
+  (8, :put_bare("p3", "hats")),
+  (9, :put_bare("p4", "toys")),
+  (10, :put_bare("p5", "wear")),
+  (11, :put_bare("p6", none)),
+  (12, :put_bare("v1", "p1")),
+  (13, :put_bare("v2", "p2")),
+  (14, :put_bare("v3", "p3")),
+  (15, :put_bare("v4", "p4")),
+  (16, :put_bare("v5", "p5")),
+  (17, :put_bare("v6", "p6")),
+]
+
+fn published_ids() -> Text { published().map(line => Text(line.cut(' ').0)).join(" ") }
+
+// The scene begins at edition 1, which was made with `--only shirts`.
+fn with_shirts(scene: fn()) {
+  with_supplier(() => {
+    Peers.script_snapshot(17, wardrobe)
+    Peers.script_feed([])
+    summary = "Edition 1 has 7 records: 7 added, 0 updated, 0 removed, 0 held back.\n"
+    expect run_command("--only shirts shop") == CommandResult { stdout: summary }
+    expect published_ids() == "p1 p2 shirts silk v1 v2 wear"
+    scene()
+  })
+}
+
+test "the nearest category that's named decides, and the categories above are published too" {
+  (options, expected) = each(
+    ("--except shirts", "hats p3 p4 p5 p6 toys v3 v4 v5 v6 wear"),
+    ("--only wear --except shirts --only silk", "hats p2 p3 p5 shirts silk v2 v3 v5 wear"),
+    ("--only toys --only hats --only toys", "hats p3 p4 toys v3 v4 wear"),
+  )
+  with_supplier(() => {
+    Peers.script_snapshot(17, wardrobe)
+    _ = edition_after([], options)
+    expect published_ids() == expected
+  })
+}
+
+test "what enters is added as it is now, and what leaves is removed as it was published" {
+  with_shirts(() => {
+    expect edition_after([(18, :update("v4", "price", 7))]).is_empty()
+    expect edition_after([(19, :move("toys", "silk")), (20, :move("p1", "hats"))]) == [
+      `added toys in silk {}`,
+      `added p4 in toys {}`,
+      `added v4 in p4 {"price":7}`,
+      `removed v1 in p1 {}`,
+      `removed p1 in shirts {}`,
+    ]
+  })
+}
+
+test "a chosen category that moves brings in its new parent, without what else is in that" {
+  with_shirts(() => {
+    expect edition_after([(18, :move("shirts", "toys"))])
+      == [`added toys in top {}`, `updated shirts in toys {}`, `removed wear in top {}`]
+  })
+}
+
+const shirts_to_hats: List<Text> = [
+  `added hats in wear {}`,
+  `added p3 in hats {}`,
+  `added v3 in p3 {}`,
+  `removed v2 in p2 {}`,
+  `removed v1 in p1 {}`,
+  `removed p2 in silk {}`,
+  `removed p1 in shirts {}`,
+  `removed silk in shirts {}`,
+  `removed shirts in wear {}`,
+]
+
+test "a new choice replaces the old one with no snapshot, and is remembered" {
+  with_shirts(() => {
+    since = checkpoint()
+    expect edition_after([], "--only hats") == shirts_to_hats
+    expect edition_after([]).is_empty()
+
+    rest = edition_after([], "--everything")
+    expect rest.size == 13 and rest.all(line => line.starts_with("added"))
+    expect edition_after([]).is_empty() and published().size == 17
+    expect since.outgoing_calls("GET /snapshot").is_empty()
+  })
+}
+
+test "what's held back isn't named if the full catalog has it and the edition doesn't" {
+  with_shirts(() => {
+    expect edition_after([
+      (19, :move("p1", "polo")),
+      (20, :move("p3", "polo")),
+      (21, :put_bare("p7", "polo")),
+    ]) == ["held p1", "held p7"]
+    expect edition_after([(18, :put_bare("polo", "shirts"))]) == [
+      `added polo in shirts {}`,
+      `updated p1 in polo {}`,
+      `added p3 in polo {}`,
+      `added p7 in polo {}`,
+      `added v3 in p3 {}`,
+    ]
+  })
+}
+
+test "options that contradict each other are refused before anything is read" {
+  (options, named) = each(
+    ("--only hats --except hats", "hats"),
+    ("--everything --only hats", "--everything"),
+    ("--except hats --everything", "--everything"),
+    ("--only ''", "--only"),
+  )
+  with_shirts(() => {
+    since = checkpoint()
+    run = run_command("{options} shop")
+    expect run.exit_code == 2 and run.stderr.contains(named)
+    expect since.outgoing_calls("GET").is_empty() and latest_edition() == 1
+  })
+}
+
+test "a run that makes no edition leaves the old choice in force" {
+  with_shirts(() => {
+    Peers.play([:refuse])
+    expect run_command("--only hats shop").exit_code == 1
+    expect edition_after([]).is_empty() and latest_edition() == 2
+  })
+}
+
+test "any id can be chosen" {
+  id = each("-north", "--everything", "a=b c", "Größe", "\u{10fe80}")
+  with_shirts(() => {
+    _ = edition_after([(18, :put_bare(id, none))], "--only '{system.decode_file_name(id)}'")
+    expect published() == ["{id} in top \{\}"]
   })
 }
 

@@ -1,5 +1,6 @@
 // Everything that has been received from the supplier since a snapshot began, and the rules for
-// which of it can be published. In those, `published` is the catalog of the previous edition.
+// which of it can be published. In those, `published` is the full catalog of the previous edition.
+// Nothing here depends on which categories are chosen.
 part replica_rules, proofs/replicas, proofs/moves, proofs/loops
 
 import bytes { Bytes }
