@@ -84,6 +84,15 @@ pub fn Edition.loss_of(self, kind: Kind, previous: Edition) -> Loss {
   }
 }
 
+// The same for the full catalog, which has no list of changes.
+pub fn Edition.full_loss_of(self, kind: Kind, previous: Edition) -> Loss {
+  before = previous.catalog.records
+  Loss {
+    removed: before.count((key, _) => key.kind == kind and not @catalog.records.has(key)),
+    out_of: before.count((key, _) => key.kind == kind),
+  }
+}
+
 pub fn Loss.is_over_half(self) -> Bool { @removed * 2 > @out_of }
 
 pub fn Edition.summary(self) -> Text {

@@ -23,7 +23,9 @@ pub type Reply =
   | expired
 
 // What a rebuild would have removed, if it hadn't been refused.
-pub data TooManyRemovals { products: Loss, variants: Loss }
+pub data TooManyRemovals { scope: Scope, products: Loss, variants: Loss }
+
+pub type Scope = full_catalog | chosen_part
 
 // This is all that one run leaves for the next. A page's changes and the step past it are taken
 // together, so it can be saved whenever a call ends, even one that failed.
@@ -280,12 +282,8 @@ pub fn Follower.make_edition(edit self, accepts_removals: Bool, new_choice: Choi
   @replica.release_moves(@edition.catalog)
   next = @edition.next(@replica, new_choice else @edition.choice)
   if @is_rebuilding and not accepts_removals {
-    products = next.loss_of(:product, @edition)
-    variants = next.loss_of(:variant, @edition)
-    if products.is_over_half() or variants.is_over_half() {
-      @forget_rebuild()
-      fail TooManyRemovals { products, variants }
-    }
+    @limit_removals(:full_catalog, next)
+    @limit_removals(:chosen_part, next)
   }
 
   @edition = next
@@ -297,6 +295,18 @@ pub fn Follower.make_edition(edit self, accepts_removals: Bool, new_choice: Choi
     old @edition.catalog,
     @edition.catalog,
   )
+}
+
+fn Follower.limit_removals(edit self, scope: Scope, next: Edition) {
+  (products, variants) = match scope {
+    :full_catalog => (next.full_loss_of(:product, @edition), next.full_loss_of(:variant, @edition))
+    :chosen_part => (next.loss_of(:product, @edition), next.loss_of(:variant, @edition))
+  }
+
+  if products.is_over_half() or variants.is_over_half() {
+    @forget_rebuild()
+    fail TooManyRemovals { scope, products, variants }
+  }
 }
 
 fn Follower.forget_rebuild(edit self) {

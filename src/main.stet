@@ -103,11 +103,16 @@ fn report(problem: Problem, message: Str) -> u8 {
 }
 
 fn refusal_message(removals: TooManyRemovals) -> Text {
-  TooManyRemovals { products, variants } = removals
+  TooManyRemovals { scope, products, variants } = removals
+  (place, condition) = match scope {
+    :full_catalog => ("", "they're really gone")
+    :chosen_part => (" from the published catalog", "they should leave it")
+  }
+
   "the rebuild was refused, since it would remove "
     + "{products.removed} of {products.out_of} products and "
-    + "{variants.removed} of {variants.out_of} variants. "
-    + "The next run takes a fresh snapshot. If they're really gone, run it with --accept-removals."
+    + "{variants.removed} of {variants.out_of} variants{place}. "
+    + "The next run takes a fresh snapshot. If {condition}, run it with --accept-removals."
 }
 
 fn main() -> u8 {

@@ -319,10 +319,10 @@ fn with_range(scene: fn()) {
 }
 
 // Runs with these changes in the feed, expects nothing to be published, and returns the message.
-fn refusal_after(changes: [(Int, Event)]) -> Text {
+fn refusal_after(changes: [(Int, Event)], option: Str = "") -> Text {
   (catalog, lists) = (read_file("shop/catalog.json"), list_files())
   Peers.script_feed(changes)
-  run = run_command("shop")
+  run = run_command("{option} shop")
   expect read_file("shop/catalog.json") == catalog and list_files() == lists
   expect run.exit_code == 1 and run.stdout == "" and run.stderr.contains(accept)
   run.stderr
@@ -691,6 +691,47 @@ test "any id can be chosen" {
   with_shirts(() => {
     _ = edition_after([(18, :put_bare(id, none))], "--only '{system.decode_file_name(id)}'")
     expect published() == ["{id} in top \{\}"]
+  })
+}
+
+fn wardrobe_without(gone: Str) -> List<(Int, Event)> {
+  wardrobe.filter(((_, event)) => event is :put_bare(id, _) and not gone.words().has(id))
+}
+
+test "a rebuild is limited for the full catalog, and then for the published list" {
+  with_shirts(() => {
+    Peers.script_expiry()
+    for (gone, options, counts) in [
+      ("p1 p2 v1 v2", "", "2 of 2 products and 2 of 2 variants from the published catalog."),
+      ("p3 p4 p5 p6 v3 v4 v5 v6", "", "4 of 6 products and 4 of 6 variants."),
+      ("p1 p2 p3 p4 v1 v2 v3 v4 v5", "", "4 of 6 products and 5 of 6 variants."),
+      ("v1 v2", "--everything", "0 of 2 products and 2 of 2 variants from"),
+      ("", "--only hats", "2 of 2 products and 2 of 2 variants from"),
+    ] {
+      Peers.script_snapshot(17, wardrobe_without(gone))
+      expect refusal_after([], options).contains(counts)
+    }
+
+    Peers.script_snapshot(17, wardrobe)
+    if each(true, false) {
+      expect edition_after([], "--only hats {accept}") == shirts_to_hats
+    } else {
+      expect edition_after([]).is_empty()
+    }
+
+    expect latest_edition() == 2
+  })
+}
+
+test "a rebuild may remove half of each catalog, and accepting its removals lifts both limits" {
+  with_shirts(() => {
+    if each(true, false) {
+      expire_with_snapshot(17, wardrobe_without("p3 p4 p5 v3 v4 v5"))
+      expect edition_after([], "--only silk") == [`removed v1 in p1 {}`, `removed p1 in shirts {}`]
+    } else {
+      expire_with_snapshot(17, wardrobe_without("p1 p2 p3 p4 v1 v2 v3 v4"))
+      expect edition_after([], accept).size == 4
+    }
   })
 }
 
