@@ -12,6 +12,10 @@ pub Choice is Bytes
 
 pub fn Choice.is_everything(self) -> Bool { @rules.is_empty() }
 
+pub fn Choice.ids_not_in(self, other: Choice) -> List<Id> {
+  @rules.keys().filter(id => not other.rules.has(id))
+}
+
 // The records that are in, and the categories above them.
 pub fn Choice.part_of(self, full: Catalog) -> Catalog {
   is_top_in = not @rules.any((_, rule) => rule is :only)

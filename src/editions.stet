@@ -3,7 +3,7 @@ import bytes { Bytes }
 import json
 import ./catalogs { Catalog, NetChange, Outcome, Record }
 import ./choices { Choice }
-import ./records { Key, Kind, VersionOrZero }
+import ./records { Id, Key, Kind, VersionOrZero }
 import ./replicas { Replica }
 
 // Edition 0 is the empty catalog before the first run, and is never published.
@@ -72,6 +72,11 @@ fn Edition.leaves_out(self, key: Key) -> Bool {
 // The records that the full catalog has, and the chosen part doesn't.
 pub spec fn Edition.left_out(self) -> [Key] {
   @catalog.records.keys().filter(key => not @chosen_part().records.has(key))
+}
+
+// The ids that the choice names, and that aren't categories in the full catalog.
+pub fn Edition.missing_categories(self) -> List<Id> {
+  @choice.rules.keys().filter(id => not @catalog.records.has(Key { kind: :category, id }))
 }
 
 // Of one kind of record, how many an edition removes, and how many the previous one had.

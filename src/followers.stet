@@ -6,7 +6,7 @@ import error
 import ./catalogs { Catalog }
 import ./choices { Choice }
 import ./editions { Edition, Loss }
-import ./records { Key }
+import ./records { Id, Key }
 import ./replicas { Replica }
 import ./supplier { Expired, FeedPage, SnapshotPage, SnapshotStart, Supplier, Token }
 
@@ -26,6 +26,9 @@ pub type Reply =
 pub data TooManyRemovals { scope: Scope, products: Loss, variants: Loss }
 
 pub type Scope = full_catalog | chosen_part
+
+// The ids that a new choice names by mistake.
+pub data UnknownCategories { ids: List<Id> }
 
 // This is all that one run leaves for the next. A page's changes and the step past it are taken
 // together, so it can be saved whenever a call ends, even one that failed.
@@ -212,7 +215,8 @@ fn Follower.take_snapshot_page(edit self, page: SnapshotPage, position: Token) {
 }
 
 // Moves are released only here, so that where a run was stopped can't affect which ones are made.
-// A rebuild that's refused is forgotten, and the follower is left to take a fresh snapshot.
+// A rebuild that's refused is forgotten, and the follower is left to take a fresh snapshot. A
+// choice with an unknown id changes nothing. With no new choice, the last edition's is used.
 pub fn Follower.make_edition(edit self, accepts_removals: Bool, new_choice: Choice?) {
   require @progress is :in_feed(_)
   claim if succeeds and (old self).is_sound() { @has_just_published() }
@@ -279,12 +283,26 @@ pub fn Follower.make_edition(edit self, accepts_removals: Bool, new_choice: Choi
 
   claim before replicas.found_a_loop() { not (old self).is_sound() }
 
+  choice = new_choice else @edition.choice
+  new_ids = choice.ids_not_in(@edition.choice)
+  is_limited = @is_rebuilding and not accepts_removals
+
+  // Whether an id is known can depend on the moves, which have to be taken back if it isn't. The
+  // copy is large, so it's only made if there's an id to check.
+  unmoved = if new_ids.is_empty() { none } else { some(copy @replica) }
   @replica.release_moves(@edition.catalog)
-  next = @edition.next(@replica, new_choice else @edition.choice)
-  if @is_rebuilding and not accepts_removals {
-    @limit_removals(:full_catalog, next)
-    @limit_removals(:chosen_part, next)
+  next = @edition.next(@replica, choice)
+
+  if is_limited { @limit_removals(:full_catalog, next) }
+  if take unmoved is some(replica) {
+    unknown = next.missing_categories().filter(id => new_ids.has(id))
+    if not unknown.is_empty() {
+      @replica = replica
+      fail UnknownCategories { ids: unknown }
+    }
   }
+
+  if is_limited { @limit_removals(:chosen_part, next) }
 
   @edition = next
   @is_rebuilding = false

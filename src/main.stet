@@ -9,7 +9,7 @@ import json
 import system
 import ./choices { Choice, Rule }
 import ./folders { Folder }
-import ./followers { Follower, TooManyRemovals }
+import ./followers { Follower, TooManyRemovals, UnknownCategories }
 import ./records { Id }
 import ./supplier { Supplier }
 
@@ -78,8 +78,14 @@ fn follow(source: Supplier, path: Path, accepts_removals: Bool, choice: Choice?)
 
   catch_up(edit follower, source, folder)
   follower.make_edition(accepts_removals, choice) catch e {
-    folder.save(follower)  // Otherwise the next run could resume the rebuild that was refused.
+    // After an unknown id, this keeps the progress. After too many removals, it keeps the next run
+    // from resuming the rebuild.
+    folder.save(follower)
     fail e
+  }
+
+  for id in follower.edition.missing_categories() {
+    say("the choice names {json.quote(id)}, but the supplier no longer has that category")
   }
 
   folder.publish(follower)
@@ -98,8 +104,11 @@ fn catch_up(edit follower: Follower, source: Supplier, folder: Folder) {
   }
 }
 
+fn say(message: Str) { Log.line("follow-catalog: {system.unquoted_line(message)}") }
+
 fn report(problem: Problem, message: Str) -> u8 {
-  io.report(problem.exit_code, "follow-catalog: {system.unquoted_line(message)}")
+  say(message)
+  problem.exit_code
 }
 
 fn refusal_message(removals: TooManyRemovals) -> Text {
@@ -132,6 +141,10 @@ fn main() -> u8 {
       }
       json.Error(failure) => report(:supplier, "can't read the supplier's reply: {failure}")
       TooManyRemovals(removals) => report(:supplier, refusal_message(removals))
+      UnknownCategories(unknown) => {
+        names = unknown.ids.map(id => json.quote(id)).join(" or ")
+        report(:settings, "the catalog has no category with the id {names}")
+      }
     }
   }
 

@@ -735,6 +735,99 @@ test "a rebuild may remove half of each catalog, and accepting its removals lift
   })
 }
 
+// Runs with these changes in the feed, expects the choice to be refused, and returns the message.
+fn mistake_after(changes: [(Int, Event)], options: Str) -> Text {
+  (catalog, lists) = (read_file("shop/catalog.json"), list_files())
+  Peers.script_feed(changes)
+  run = run_command("{options} shop")
+  expect read_file("shop/catalog.json") == catalog and list_files() == lists
+  expect run.exit_code == 2 and run.stdout == ""
+  run.stderr
+}
+
+test "a new id that isn't a category is named, and the progress is saved but not the choice" {
+  (options, names) = each(
+    ("--only shrits", `"shrits"`),
+    ("--only hats --except p1", `"p1"`),
+    ("--only shrits --only wear --except htas", `"shrits" or "htas"`),
+    ("--only polo", `"polo"`),
+  )
+  with_shirts(() => {
+    feed: List<(Int, Event)> = [(18, :update("v1", "price", 7)), (20, :put_bare("polo", "late"))]
+    expect mistake_after(feed, options)
+      == "follow-catalog: the catalog has no category with the id {names}\n"
+    expect edition_after([]) == [`updated v1 in p1 {"price":7}`, "held polo"]
+  })
+}
+
+test "a category can be chosen in the run that brings it, but not in the one that removes it" {
+  with_shirts(() => {
+    expect edition_after([(18, :put_bare("polo", "hats"))], "--only shirts --only polo")
+      == [`added hats in wear {}`, `added polo in hats {}`]
+    expect mistake_after([(19, :delete("p4")), (20, :delete("toys"))], "--except toys")
+      .contains("toys")
+  })
+}
+
+test "a run with an unknown id makes no moves, which could keep later ones from being made" {
+  with_shirts(() => {
+    // Of two moves that would make a loop, hats' is made first.
+    _ = mistake_after([(20, :move("shirts", "hats"))], "--only shrits")
+    expect edition_after([(18, :move("hats", "shirts"))])
+      == [`added hats in shirts {}`, `added p3 in hats {}`, `added v3 in p3 {}`, "held shirts"]
+  })
+}
+
+test "in a rebuild, ids are checked between the two limits, and a mistake doesn't end it" {
+  with_shirts(() => {
+    expire_with_snapshot(17, [])
+    expect refusal_after([], "--only shrits").contains("6 of 6 products")
+
+    Peers.script_snapshot(17, wardrobe_without("p1 p2 v1 v2"))
+    expect mistake_after([], "--only shrits").contains("shrits")
+    expect refusal_after([]).contains("2 of 2 products")
+  })
+}
+
+test "a remembered category that's gone is warned of by each run, and counts again if it returns" {
+  options = each("", "--only shirts")
+  with_shirts(() => {
+    Peers.script_feed([
+      (18, :move("p1", "hats")),
+      (19, :move("silk", "hats")),
+      (20, :delete("shirts")),
+    ])
+    Peers.script_feed([])
+    for _ in 0..2 {
+      run = run_command("{options} shop")
+      expect run.exit_code == 0 and run.stderr.lines().size == 1 and run.stderr.contains("shirts")
+    }
+
+    expect changes_in(2).size == 7 and published().is_empty()
+
+    Peers.script_feed([(21, :put_bare("shirts", "wear"))])
+    run = run_command("shop")
+    expect run.exit_code == 0 and run.stderr == ""
+    expect changes_in(4) == [`added wear in top {}`, `added shirts in wear {}`]
+  })
+}
+
+test "a category that's gone may change options, but is unknown once a choice has dropped it" {
+  with_shirts(() => {
+    Peers.script_feed([
+      (18, :move("p1", "hats")),
+      (19, :move("silk", "hats")),
+      (20, :delete("shirts")),
+    ])
+    run = run_command("--except shirts shop")
+    expect run.exit_code == 0 and run.stderr.contains("shirts") and published().size == 16
+
+    Peers.script_feed([])
+    expect run_command("--everything shop").stderr == ""
+    expect mistake_after([], "--except shirts").contains("shirts")
+  })
+}
+
 // ## Folders from the release before the limit
 // Each of these states was saved by that release, and doesn't say whether a rebuild is under way.
 
