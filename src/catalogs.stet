@@ -161,6 +161,25 @@ fn Catalog.add(edit self, key: Key, record: Record) -> Bool {
   has_place
 }
 
+// How many products are at any depth below each category. One that has none may be left out.
+pub fn Catalog.product_counts(self) -> Map<Id, Int> {
+  // Children come after their parents, so each count is complete before it's passed up.
+  var counts = Map<Id, Int>()
+  for at in reverse 0..@records.size {
+    key = @records.key_at(at)
+    parent = @records.value_at(at).parent else continue
+    count = match key.kind {
+      :category => counts.get(key.id) else 0
+      :product => 1
+      :variant => continue
+    }
+
+    counts.get_or_insert(parent, 0) += count
+  }
+
+  counts
+}
+
 pub type Outcome = added | updated | removed
 
 // `record` is the new one, or for a removal, the one that was removed.

@@ -134,6 +134,18 @@ pub fn Edition.write_changes<E>(self, add: fn([u8]) fails E) {
   add("\}\n")
 }
 
+// A line for each category in the full catalog, parents first.
+pub fn Edition.category_lines(self) -> List<Text> {
+  products = @catalog.product_counts()
+  published = @chosen_part().product_counts()
+  @catalog.records.filter_map((key, record) => {
+    if key.kind is not :category { return none }
+    counts =
+      "\"products\":{products.get(key.id) else 0},\"published\":{published.get(key.id) else 0}"
+    "\{\"id\":{json.quote(key.id)},{record_members(record)},{counts}\}"
+  })
+}
+
 fn write_list<E>(name: Str, items: [Text], add: fn([u8]) fails E) {
   add(",\n\"{name}\":[")
   for index, item in items {

@@ -14,6 +14,7 @@ pub table Refusal | message: Str {
   damaged_state   | "the file named state is damaged, or is from a newer release"
   foreign_catalog | "catalog.json wasn't published from the state that's in this folder"
   newer_list      | "the state is missing, or is older than a list in the folder named changes"
+  no_edition      | "the folder has no edition"
 }
 
 pub fn open(path: Path) -> Folder {
@@ -33,8 +34,22 @@ pub fn Folder.load(self) -> Follower {
   // A file that can't be decoded is never taken for a missing one.
   claim if last io.read returned saved and states.decode(saved) is none { fails }
 
-  saved = io.read("{@path}/state") catch io.Error { reason: :missing, .. } { return Follower.new() }
+  read_state(@path)
+}
+
+fn read_state(path: Path) -> Follower {
+  saved = io.read("{path}/state") catch io.Error { reason: :missing, .. } { return Follower.new() }
   states.decode(saved) else fail Refusal.damaged_state
+}
+
+// This takes no lock, so that it never makes a run give way. A run saves the state before it
+// publishes, so reading the state last can't make it seem older than the files.
+pub fn last_edition(path: Path) -> Edition {
+  published = read_published(path)
+  edition = read_state(path).edition
+  published.check_against(edition)
+  if edition.number == 0 { fail Refusal.no_edition }
+  edition
 }
 
 pub fn Folder.save(self, follower: Follower) {
@@ -49,24 +64,33 @@ pub fn Folder.save(self, follower: Follower) {
 
 data CatalogHeader is Json { edition: Size }
 
-// Says whether the edition has yet to be published in full. A list or a catalog that's ahead of it
-// means that the state was lost or restored, and going on would replace lists that readers have
-// used.
+// Says whether the edition has yet to be published in full.
 pub fn Folder.is_behind(self, edition: Edition) -> Bool {
-  if @listed_editions().any(number => number > edition.number) { fail Refusal.newer_list }
+  published = read_published(@path)
+  published.check_against(edition)
+  published.catalog < edition.number
+}
 
-  contents = io.read("{@path}/catalog.json") catch io.Error { reason: :missing, .. } {
-    return edition.number > 0
+// The editions whose files are here. Readers may have deleted any of the lists. With no
+// catalog.json, `catalog` is 0.
+data Published { lists: List<Int>, catalog: Size }
+
+fn read_published(path: Path) -> Published {
+  names = io.list_names("{path}/changes") catch io.Error { reason: :missing, .. } { List<Text>() }
+  lists = names.filter_map(name => name.strip_suffix(".json")?.parse_digits(10))
+  contents = io.read("{path}/catalog.json") catch io.Error { reason: :missing, .. } {
+    return Published { lists, catalog: 0 }
   }
 
   header = json.decode<CatalogHeader>(contents) catch _ { fail Refusal.foreign_catalog }
-  if header.edition > edition.number { fail Refusal.foreign_catalog }
-  header.edition < edition.number
+  Published { lists, catalog: header.edition }
 }
 
-// The editions whose lists are here. Readers may have deleted any of them.
-fn Folder.listed_editions(self) -> List<Int> {
-  io.list_names("{@path}/changes").filter_map(name => name.strip_suffix(".json")?.parse_digits(10))
+// A list or a catalog that's ahead of the state's edition means that the state was lost or
+// restored, and going on would replace lists that readers have used.
+fn Published.check_against(self, edition: Edition) {
+  if @lists.any(number => number > edition.number) { fail Refusal.newer_list }
+  if @catalog > edition.number { fail Refusal.foreign_catalog }
 }
 
 // The state comes first, so that a run that's stopped here is finished with the same edition. The

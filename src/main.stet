@@ -1,7 +1,8 @@
 // follow-catalog [--accept-removals] [--only ID]... [--except ID]... [--everything] FOLDER
+// follow-catalog --categories FOLDER
 //
 // Brings the catalog in FOLDER up to date with the supplier at SUPPLIER_URL, and publishes the
-// chosen part of it as a new edition.
+// chosen part of it as a new edition. The second form only lists the last edition's categories.
 import cli
 import error
 import io
@@ -21,9 +22,13 @@ data Options {
   only: List<cli.AnyText>,    // publish this category, and leave out what isn't chosen
   except: List<cli.AnyText>,  // leave out this category
   everything: Bool,           // forget the choice, and publish every category
+  categories: Bool,           // just list the last edition's categories, with their ids
 }
   where not everything or (only.is_empty() and except.is_empty()),
-    "--everything can't be given with --only or --except"
+    "--everything can't be given with --only or --except",
+    not categories
+      or (only.is_empty() and except.is_empty() and not everything and not accept_removals),
+    "--categories can't be given with another option"
 
 Options is cli.Cli {
   folder as "FOLDER", only as "--only ID", except as "--except ID"
@@ -104,6 +109,18 @@ fn catch_up(edit follower: Follower, source: Supplier, folder: Folder) {
   }
 }
 
+fn list_categories(path: Path) -> u8 {
+  edition = folders.last_edition(path) catch e {
+    return match e {
+      io.Error(failure) => report(:folder, "{failure}")
+      folders.Refusal(refusal) => report(:folder, refusal.message)
+    }
+  }
+
+  for line in edition.category_lines() { Console.print(line) }
+  0
+}
+
 fn say(message: Str) { Log.line("follow-catalog: {system.unquoted_line(message)}") }
 
 fn report(problem: Problem, message: Str) -> u8 {
@@ -130,6 +147,8 @@ fn main() -> u8 {
   }
 
   options = cli.read<Options>("follow-catalog") catch e { return cli.report(e) }
+  if options.categories { return list_categories(options.folder.path()) }
+
   choice = options.choice() catch e { return cli.report(e) }
   source = supplier.from_settings() catch e { return report(:settings, "{e}") }
   follow(source, options.folder.path(), options.accept_removals, choice) catch e {
