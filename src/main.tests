@@ -39,8 +39,8 @@ fn line_of(record: json.Node) -> Text {
   "{record.at("id").text()} in {record.at("parent").opt_text() else "top"} {record.at("fields").json()}"
 }
 
-fn published() -> List<Text> {
-  catalog = read_json("shop/catalog.json")
+fn published(folder: Str = "shop") -> List<Text> {
+  catalog = read_json("{folder}/catalog.json")
   var lines = List<Text>()
   for list in ["categories", "products", "variants"] {
     for record in catalog.at(list).items() { lines.push(line_of(record)) }
@@ -197,8 +197,8 @@ fn with_script(scene: fn()) {
 
 fn latest_edition() -> Int { read_json("shop/catalog.json").at("edition").int() }
 
-fn held_back_in(edition: Int) -> List<Text> {
-  list = read_json("shop/changes/{edition}.json")
+fn held_back_in(edition: Int, folder: Str = "shop") -> List<Text> {
+  list = read_json("{folder}/changes/{edition}.json")
   var held = List<Text>()
   for key in list.at("held_back").items() { held.push(key.at("id").text()) }
   held
@@ -574,7 +574,7 @@ const wardrobe: List<(Int, Event)> = [
   (17, :put_bare("v6", "p6")),
 ]
 
-fn published_ids() -> Text { published().map(line => Text(line.cut(' ').0)).join(" ") }
+fn published_ids() -> Text { published().map(line => id_in(line)).join(" ") }
 
 // The scene begins at edition 1, which was made with `--only shirts`.
 fn with_shirts(scene: fn()) {
@@ -825,6 +825,18 @@ test "a category that's gone may change options, but is unknown once a choice ha
     Peers.script_feed([])
     expect run_command("--everything shop").stderr == ""
     expect mistake_after([], "--except shirts").contains("shirts")
+  })
+}
+
+// The release before choices saved this, with the whole wardrobe in edition 1.
+const wardrobe_state: [u8] = embed "old_states/wardrobe"
+
+test "an earlier release's folder has the empty choice, and can be given another" {
+  with_supplier(() => {
+    write_file("shop/state", wardrobe_state)
+    expect edition_after([]).is_empty() and published().size == 17
+    expect edition_after([], "--except toys")
+      == [`removed v4 in p4 {}`, `removed p4 in toys {}`, `removed toys in top {}`]
   })
 }
 
@@ -1456,6 +1468,121 @@ test "a run that's stopped after every page publishes the same bytes as one that
   })
 }
 
+// ## Generated choices
+// The folder named full is never given a choice, so it publishes the full catalog.
+
+// Each id that a choice names, and its option.
+type Picks = Map<Text, Text>
+
+// It's none for a run that gives no choice. The supplier never has c5.
+fn any_picks(edit rng: random.Rng) -> Picks? {
+  if rng.below(3) == 0 { return none }
+  var picks: Picks = Map()
+  for _ in 0..rng.below(4) {
+    id = if rng.below(20) == 0 { "c5" } else { "c{1 + rng.below(4)}" }
+    picks[id] = if rng.below(2) == 0 { "--only" } else { "--except" }
+  }
+
+  picks
+}
+
+fn options_for(picks: Picks?) -> Text {
+  given = picks else return ""
+  if given.is_empty() {
+    "--everything"
+  } else {
+    given.map((id, option) => "{option} {id}").join(" ")
+  }
+}
+
+fn id_in(line: Str) -> Text { line.cut(' ').0 }
+
+// The id, its parent, and so on up to the top level.
+fn way_up(id: Str, lines: [Text]) -> List<Text> {
+  line = lines.first_where(line => id_in(line) == id) else return []
+  [Text(id)] + way_up(line.words().list()[2], lines)
+}
+
+fn chosen_lines(picks: Picks, full: [Text]) -> List<Text> {
+  shown = full.flat_map(line => {
+    way = way_up(id_in(line), full)
+    is_in = match way.first_where(id => picks.has(id)) {
+      some(id) => picks[id] == "--only"
+      none => not picks.values().has("--only")
+    }
+
+    if is_in { way } else { List<Text>() }
+  })
+
+  full.filter(line => shown.has(id_in(line)))
+}
+
+fn products_below(category: Str, lines: [Text]) -> Int {
+  lines.count(line => line[0] == 'p' and way_up(id_in(line), lines).has(category))
+}
+
+fn check_categories(full: [Text], shown: [Text]) {
+  var listed = List<Text>()
+  for text in run_command("--categories shop").stdout.lines() {
+    document = json.parse(text)
+    id = document.at("id").text()
+    expect document.at("products").int() == products_below(id, full)
+    expect document.at("published").int() == products_below(id, shown)
+    expect way_up(id, listed).is_empty()
+    listed.push(line_of(document.root()))
+    expect way_up(id, listed) == way_up(id, full)
+  }
+
+  expect listed.sorted() == full.filter(line => line[0] == 'c')
+}
+
+fn run_with_stops(options: Str, stops: Int) -> CommandResult {
+  for _ in 0..stops {
+    Peers.schedule([:refuse])
+    run = run_command("{options} shop")
+    Peers.stop_refusing()
+    if not run.stderr.contains("403") { return run }
+  }
+
+  run_command("{options} shop")
+}
+
+test "whatever was chosen before, each edition is the chosen part of the full catalog" (seed: u64) {
+  var story = Storyteller { rng: random.new(seed) }
+  with_supplier(() => {
+    var reader = Reader {}, remembered: Picks = Map()
+    for edition in 1..=6 {
+      Peers.play(story.events(12))
+      if story.rng.below(5) == 0 { Peers.play([:expire]) }
+      expect run_command("{accept} full").exit_code == 0
+      full = published("full")
+      full_ids = full.map(line => id_in(line))
+
+      picks = any_picks(edit story.rng)
+      var run = run_with_stops("{accept} {options_for(picks)}", story.rng.below(3))
+      choice = picks else remembered
+      unknown = choice.keys().filter(id => not remembered.has(id) and not full_ids.has(id))
+      if unknown.is_empty() {
+        remembered = choice
+      } else {
+        expect run.exit_code == 2 and unknown.all(id => run.stderr.contains(id))
+        run = run_command("{accept} shop")
+      }
+
+      shown = chosen_lines(remembered, full)
+      expect run.exit_code == 0 and latest_edition() == edition and published() == shown
+      expect held_back_in(edition) == held_back_in(edition, "full")
+        .filter(id => not full_ids.has(id) or shown.any(line => id_in(line) == id))
+      for id in ids {
+        expect run.stderr.contains(id) == (remembered.has(id) and not full_ids.has(id))
+      }
+
+      reader.catch_up()
+      check_categories(full, shown)
+    }
+  })
+}
+
 // ## Kills, power cuts, disk errors and lost replies
 
 // Disturbs one run, and then checks that readers are never misled and that the next run recovers.
@@ -1545,6 +1672,28 @@ test "whatever fails in an accepted rebuild, a run without the option only finis
     } else {
       expect run.stderr.contains(accept) and published() == before and list is none
     }
+
+    var reader = Reader {}
+    reader.catch_up()
+  })
+}
+
+test "whatever fails in a run with a new choice, the choice comes just with its edition" {
+  is_repeated = each(true, false)
+  with_supplier(() => {
+    run_to_end("--except c2")
+    Peers.play([:update("v2", "price", 22), :put("p3", "c2", 30), :move("p1", none)])
+    set_peer("supplier", :slow(6s))
+    _ = simulate(() => run_command("--only c2 shop"))
+    list = read_file("shop/changes/2.json")
+    power_loss()
+
+    // Without the option, a run goes by the choice of whichever edition came before its own.
+    run_to_end(if is_repeated { "--only c2" } else { "" })
+    is_chosen = is_repeated or latest_edition() == 3
+    option = if is_chosen { "--only" } else { "--except" }
+    expect published() == chosen_lines(Map.of_pairs([("c2", option)]), Peers.lines())
+    expect list is none or read_file("shop/changes/2.json") == list
 
     var reader = Reader {}
     reader.catch_up()
