@@ -1,7 +1,8 @@
 #!/usr/bin/env python3
 # Has the built program follow a large catalog over a real socket, through edits, a kill, a
-# rebuild, a reorganization and bad snapshots. An argument sets the number of products, each of
-# which has three variants.
+# rebuild, a reorganization, bad snapshots and choices of categories. An argument sets the number of
+# products, each of which has three variants.
+import collections
 import json
 import os
 import subprocess
@@ -86,6 +87,52 @@ supplier.feed.append(creation)
 run_and_check(5)
 assert [change["id"] for change in read("changes/5")["changes"] if change["change"] == "removed"] == ["c1"]
 
+
+def way_up(key):
+    while key[1] is not None:
+        yield key
+        key = "product" if key[0] == "variant" else "category", supplier.rows[key]["parent"]
+
+
+def chosen_part(choice):
+    """Each of these choices has an --only, so what's in no named category is out."""
+    shown = set()
+    for key in supplier.rows:
+        way = list(way_up(key))
+        if next((choice[id] for kind, id in way if kind == "category" and id in choice), None) == "--only":
+            shown.update(way)
+    return {key: contents(supplier.rows[key]) for key in shown}
+
+
+def products_below(keys):
+    return collections.Counter(above for key in keys if key[0] == "product" for above in way_up(key))
+
+
+# The shop chooses some categories.
+choice = {"c2": "--only", "c20": "--except", "c200": "--only", "c31": "--only"}
+run_and_check(6, chosen_part(choice), [word for id, option in choice.items() for word in (option, id)])
+
+# The supplier moves categories in and out of them. A mistaken choice only delays that edition.
+supplier.edit(1000)
+for id, parent in [("c4", "c21"), ("c22", "c5"), ("c31", "c60")]:
+    supplier.rows["category", id]["parent"] = parent
+    supplier.announce("move", "category", id, parent=parent)
+assert subprocess.run([*command, "--only", "c1"]).returncode == 2
+run_and_check(7, chosen_part(choice))
+
+# Listing the categories needs no settings, and makes no folder.
+listing = subprocess.run([command[0], "--categories", "shop"], env={}, stdout=subprocess.PIPE, check=True)
+listed = {("category", line["id"]): line for line in map(json.loads, listing.stdout.splitlines())}
+in_full, in_shop = products_below(supplier.rows), products_below(mirror)
+assert {key: (line["products"], line["published"]) for key, line in listed.items()} == {
+    key: (in_full[key], in_shop[key]) for key in supplier.rows if key[0] == "category"
+}
+assert subprocess.run([command[0], "--categories", "none"], env={}).returncode == 3
+assert not os.path.exists("none")
+
+# What was left out comes back as it is now.
+run_and_check(8, options=["--everything"])
+
 # The position expires during an outage. One snapshot is empty, and the next has no variants.
 supplier.keys = list(supplier.rows)
 whole = supplier.keys
@@ -101,15 +148,15 @@ def expire():
 expire()
 for supplier.keys, lost_products in [([], products), (without_variants, 0)]:
     run = subprocess.run(command, stderr=subprocess.PIPE, text=True)
-    assert run.returncode == 1 and not os.path.exists("shop/changes/6.json")
+    assert run.returncode == 1 and not os.path.exists("shop/changes/9.json")
     assert f" {lost_products} of {products} products and {variants} of {variants} variants" in run.stderr
 
 # The first run after the outage finds that nothing has changed.
 supplier.keys = whole
-run_and_check(6)
-assert read("changes/6")["changes"] == []
+run_and_check(9)
+assert read("changes/9")["changes"] == []
 
 # Then the supplier really drops its variants.
 supplier.rows = {key: supplier.rows[key] for key in without_variants}
 expire()
-run_and_check(7, options=["--accept-removals"])
+run_and_check(10, options=["--accept-removals"])
