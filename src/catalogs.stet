@@ -121,18 +121,67 @@ fn Catalog.add_all(edit self, kind: Kind, candidates: Map<Key, Record>) {
   }
 }
 
+// Whether going up from `key`, beginning with itself, leads to `ancestor`.
+pub spec fn Catalog.leads_up_to(self, key: Key, ancestor: Key) -> Bool {
+  decreases @records.position(key) else 0
+
+  if key == ancestor { return true }
+  id = @records.get(key)?.parent else return false
+  @leads_up_to(key.parent_key(id), ancestor)
+}
+
 // Just the wanted records and those above them, unaltered and in the same order.
 pub fn Catalog.part_with(self, take wanted: Set<Key>) -> Catalog {
+  claim every key, record in result.records { @records.get(key) == record }
+  claim every key, _ in @records {
+    result.records.has(key) == any below in old wanted { @leads_up_to(below, key) }
+  }
+
   for at in reverse 0..@records.size {
+    invariant every each in old wanted { wanted.has(each) }
+    invariant every each in wanted {
+      any below in old wanted { @leads_up_to(below, each) }
+    }
+
+    invariant every done in at..@records.size {
+      if wanted.has(@records.key_at(done)) and @records.value_at(done).parent is some(id) {
+        wanted.has(@records.key_at(done).parent_key(id))
+      }
+    }
+
     key = @records.key_at(at)
     if wanted.has(key) and @records.value_at(at).parent is some(id) {
+      prove every below: Key {
+        if @leads_up_to(below, key) { @leads_up_to(below, key.parent_key(id)) }
+      } by {
+        leads_on_up(self, below, key, id)
+      }
+
       wanted.add(key.parent_key(id))
     }
   }
 
+  prove @has_parents_in(wanted)
   var kept = Catalog.new()
-  for key, record in @records {
-    if wanted.has(key) { _ = kept.add(key, record) }
+  for at in 0..@records.size {
+    invariant every each, record in kept.records {
+      @records.get(each) == record and wanted.has(each)
+    }
+
+    invariant every done in 0..at {
+      if wanted.has(@records.key_at(done)) { kept.records.has(@records.key_at(done)) }
+    }
+
+    key = @records.key_at(at)
+    if wanted.has(key) { _ = kept.add(key, @records.value_at(at)) }
+  }
+
+  prove every below in old wanted {
+    every key: Key {
+      if @leads_up_to(below, key) { wanted.has(key) }
+    }
+  } by {
+    ancestors_are_in(self, wanted, below, key)
   }
 
   kept

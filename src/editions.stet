@@ -31,6 +31,13 @@ pub fn Edition.chosen_part(self) -> read Catalog {
 
 pub fn Edition.next(self, replica: Replica, choice: Choice) -> Edition {
   claim result.number == @number + 1
+  claim identical(result.choice, choice) and choice.is_part(result.chosen_part(), result.catalog)
+  claim identical(result.catalog, replica.catalog(@catalog))
+  claim every key: Key {
+    result.held_back.has(key)
+      == (replica.held_back(result.catalog).has(key) and not result.left_out().has(key))
+  }
+
   claim catalogs.are_net_changes(result.changes, @chosen_part(), result.chosen_part())
   claim catalogs.are_safe_in_order(result.changes, @chosen_part(), result.chosen_part())
   claim catalogs.has_each_removal_once(result.changes, @chosen_part(), result.chosen_part())
@@ -52,6 +59,7 @@ pub fn Edition.next(self, replica: Replica, choice: Choice) -> Edition {
   claim result.newest_version == replica.newest_version
 
   catalog = replica.catalog(@catalog)
+  proof choices.the_empty_choice_takes_everything(choice, catalog)
   var next = Edition {
     number: @number + 1,
     subset: if choice.is_everything() { none } else { choice.part_of(catalog) },
@@ -71,11 +79,20 @@ fn Edition.leaves_out(self, key: Key) -> Bool {
 
 // The records that the full catalog has, and the chosen part doesn't.
 pub spec fn Edition.left_out(self) -> [Key] {
+  claim every key: Key {
+    result.has(key) == (@catalog.records.has(key) and not @chosen_part().records.has(key))
+  }
+
   @catalog.records.keys().filter(key => not @chosen_part().records.has(key))
 }
 
 // The ids that the choice names, and that aren't categories in the full catalog.
 pub fn Edition.missing_categories(self) -> List<Id> {
+  claim every id: Id {
+    result.has(id)
+      == (@choice.rules.has(id) and not @catalog.records.has(Key { kind: :category, id }))
+  }
+
   @choice.rules.keys().filter(id => not @catalog.records.has(Key { kind: :category, id }))
 }
 
@@ -83,6 +100,9 @@ pub fn Edition.missing_categories(self) -> List<Id> {
 pub data Loss { removed: Size, out_of: Size }
 
 pub fn Edition.loss_of(self, kind: Kind, previous: Edition) -> Loss {
+  claim result.removed == catalogs.count_removals(@changes, kind)
+  claim result.out_of == previous.chosen_part().count_of(kind)
+
   Loss {
     removed: @changes.count(change => change.outcome is :removed and change.key.kind == kind),
     out_of: previous.chosen_part().records.count((key, _) => key.kind == kind),
@@ -91,6 +111,9 @@ pub fn Edition.loss_of(self, kind: Kind, previous: Edition) -> Loss {
 
 // The same for the full catalog, which has no list of changes.
 pub fn Edition.full_loss_of(self, kind: Kind, previous: Edition) -> Loss {
+  claim result.removed == previous.catalog.count_lost(kind, @catalog)
+  claim result.out_of == previous.catalog.count_of(kind)
+
   before = previous.catalog.records
   Loss {
     removed: before.count((key, _) => key.kind == kind and not @catalog.records.has(key)),

@@ -45,6 +45,8 @@ fn read_state(path: Path) -> Follower {
 // This takes no lock, so that it never makes a run give way. A run saves the state before it
 // publishes, so reading the state last can't make it seem older than the files.
 pub fn last_edition(path: Path) -> Edition {
+  claim never uses files except [io.read, io.list_names]
+
   published = read_published(path)
   edition = read_state(path).edition
   published.check_against(edition)

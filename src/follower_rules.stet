@@ -21,7 +21,7 @@ fn Follower.after(self, reply: Reply) -> Follower? {
   follower
 }
 
-// It's none if the feed hasn't been reached, or the rebuild is refused.
+// It's none if the feed hasn't been reached, or the rebuild or the choice is refused.
 fn Follower.after_edition(self, accepts_removals: Bool, choice: Choice?) -> Follower? {
   if @progress is not :in_feed(_) { return none }
   var follower = copy self
@@ -68,7 +68,8 @@ spec fn is_reported_gone(key: Key, replies: [Reply]) -> Bool {
   }
 }
 
-// A published product is in the next edition, unless the replies in between report it gone.
+// A product is in the next edition's full catalog too, unless the replies in between report it
+// gone.
 pub proof fn a_product_leaves_only_if_reported_gone(
   start: Follower,
   replies: [Reply],
@@ -130,6 +131,11 @@ spec fn keeps_half(before: Catalog, after: Catalog) -> Bool {
     and 2 * before.count_lost(:variant, after) <= before.count_of(:variant)
 }
 
+spec fn both_keep_half(before: Edition, after: Edition) -> Bool {
+  keeps_half(before.catalog, after.catalog)
+    and keeps_half(before.chosen_part(), after.chosen_part())
+}
+
 spec fn has_snapshot(replies: [Reply]) -> Bool { replies.any(reply => reply is :snapshot_start(_)) }
 
 // The replies may be spread over any number of runs, as `stopping_changes_nothing` shows.
@@ -141,7 +147,7 @@ pub proof fn a_rebuild_keeps_half(
 ) {
   require start.leads_to(end, replies), has_snapshot(replies)
   claim if end.after_edition(false, choice) returns some(next) {
-    keeps_half(start.edition.catalog, next.edition.catalog)
+    both_keep_half(start.edition, next.edition)
   }
 
   replies_only_begin_rebuilds(start, replies)
@@ -159,11 +165,14 @@ pub proof fn only_a_rebuild_is_refused(
   replies_only_begin_rebuilds(start, replies)
 }
 
-// It's none unless a run without the option would be refused here.
+// It's none unless a run without the option would be refused here for its removals.
 fn Follower.after_refusal(self, choice: Choice?) -> Follower? {
   if @progress is not :in_feed(_) { return none }
   var follower = copy self
-  follower.make_edition(false, choice) catch _ { return follower }
+  follower.make_edition(false, choice) catch e {
+    return if e is TooManyRemovals(_) { follower } else { none }
+  }
+
   none
 }
 
@@ -184,4 +193,41 @@ pub proof fn a_refused_rebuild_leaves_no_trace(
   }
 
   replies_only_begin_rebuilds(start, replies)
+}
+
+// ## What a choice may do
+
+spec fn has_unknown_id(before: Edition, after: Edition) -> Bool {
+  any id, _ in after.choice.rules {
+    not before.choice.rules.has(id) and not after.catalog.records.has(Key { kind: :category, id })
+  }
+}
+
+// Whether the two differ at most in what they've chosen, and so in what they've published.
+spec fn Follower.follows_like(self, other: Follower) -> Bool {
+  @progress == other.progress
+    and @is_rebuilding == other.is_rebuilding
+    and identical(@replica, other.replica)
+    and identical(@edition.catalog, other.edition.catalog)
+    and @edition.newest_version == other.edition.newest_version
+}
+
+// Nothing is lost or goes stale while it's left out. Two shops that get the same replies, and make
+// their editions at the same points, have the same full catalog whatever they choose.
+pub proof fn no_choice_affects_the_full_catalog(
+  one: Follower,
+  other: Follower,
+  reply: Reply,
+  options: (Bool, Choice?),
+  other_options: (Bool, Choice?),
+) {
+  require one.follows_like(other)
+  claim if one.after(reply) returns some(next) and other.after(reply) returns some(other_next) {
+    next.follows_like(other_next)
+  }
+
+  claim if one.after_edition(options.0, options.1) returns some(next)
+      and other.after_edition(other_options.0, other_options.1) returns some(other_next) {
+    next.follows_like(other_next)
+  }
 }

@@ -221,23 +221,46 @@ pub fn Follower.make_edition(edit self, accepts_removals: Bool, new_choice: Choi
   require @progress is :in_feed(_)
   claim if succeeds and (old self).is_sound() { @has_just_published() }
 
-  // It's refused just if it would end a rebuild, and lose more than half, and that isn't accepted.
+  // It's refused for its removals just if it would end a rebuild, and lose more than half of the
+  // full catalog or of the chosen part, and that isn't accepted.
   claim if succeeds and old @is_rebuilding and not accepts_removals {
-    keeps_half(old @edition.catalog, @edition.catalog)
+    both_keep_half(old @edition, @edition)
   }
 
-  claim if fails { old @is_rebuilding and not accepts_removals }
-  claim if fails {
-    last Edition.next returned refused and not keeps_half(@edition.catalog, refused.catalog)
+  claim if fails TooManyRemovals(_) { old @is_rebuilding and not accepts_removals }
+  claim if fails TooManyRemovals(_) {
+    last Edition.next returned refused and not both_keep_half(@edition, refused)
   }
 
-  claim if fails {
+  claim if fails TooManyRemovals(_) {
     @progress is :unstarted and identical(@edition, old @edition)
   }
 
-  claim not @is_rebuilding
+  claim fails UnknownCategories(_) or not @is_rebuilding
 
-  // A published category or product stays for as long as it stands.
+  // It's refused for its choice just if a new id isn't in the full catalog, and then nothing
+  // changes.
+  claim if succeeds { not has_unknown_id(old @edition, @edition) }
+  claim if fails UnknownCategories(_) {
+    last Edition.next returned refused and has_unknown_id(@edition, refused)
+  }
+
+  claim if fails UnknownCategories(_) { identical(self, old self) }
+
+  // The edition is the chosen part of the full catalog, by this run's choice or else the last one.
+  claim before Edition.next(_, _, used) { identical(used, new_choice else old @edition.choice) }
+  claim if succeeds {
+    identical(@edition.choice, new_choice else old @edition.choice)
+      and @edition.choice.is_part(@edition.chosen_part(), @edition.catalog)
+  }
+
+  // The choice has no say in the replica or the full catalog.
+  claim if succeeds {
+    identical((old @replica).after_moves(old @edition.catalog), @replica)
+      and identical(@edition.catalog, @replica.catalog(old @edition.catalog))
+  }
+
+  // A category or a product stays in the full catalog for as long as it stands.
   claim every key, _ in old @edition.catalog.records {
     if (old self).is_sound() and key.kind is not :variant and (old @replica).stands(key) {
       @edition.catalog.records.has(key)
@@ -271,7 +294,7 @@ pub fn Follower.make_edition(edit self, accepts_removals: Bool, new_choice: Choi
     @replica.names_what_waits(@edition.held_back + @edition.left_out(), @edition.catalog)
   }
 
-  claim @edition.newest_version == @replica.newest_version
+  claim fails UnknownCategories(_) or @edition.newest_version == @replica.newest_version
 
   // It follows the previous edition.
   claim if succeeds {
@@ -306,6 +329,7 @@ pub fn Follower.make_edition(edit self, accepts_removals: Bool, new_choice: Choi
 
   @edition = next
   @is_rebuilding = false
+  proof replicas.a_listed_product_stands(@replica, old @edition.catalog, @edition.catalog)
   proof replicas.what_stands_is_kept(old @replica, @replica, old @edition.catalog, @edition.catalog)
   proof replicas.an_edition_keeps_it_sound(
     old @replica,
@@ -316,6 +340,18 @@ pub fn Follower.make_edition(edit self, accepts_removals: Bool, new_choice: Choi
 }
 
 fn Follower.limit_removals(edit self, scope: Scope, next: Edition) {
+  proved require catalogs.has_each_removal_once(
+    next.changes,
+    @edition.chosen_part(),
+    next.chosen_part(),
+  )
+  claim succeeds == match scope {
+    :full_catalog => keeps_half(old @edition.catalog, next.catalog)
+    :chosen_part => keeps_half((old @edition).chosen_part(), next.chosen_part())
+  }
+
+  claim if succeeds { identical(self, old self) }
+
   (products, variants) = match scope {
     :full_catalog => (next.full_loss_of(:product, @edition), next.full_loss_of(:variant, @edition))
     :chosen_part => (next.loss_of(:product, @edition), next.loss_of(:variant, @edition))

@@ -70,6 +70,7 @@ fn follow(source: Supplier, path: Path, accepts_removals: Bool, choice: Choice?)
   claim before Follower.make_edition(_, _, _) { Follower.catch_up returned _ }
   claim Follower.make_edition.calls.size <= 1
   claim before Follower.make_edition(_, is_accepted, _) { is_accepted == accepts_removals }
+  claim before Follower.make_edition(_, _, given) { identical(given, choice) }
 
   // A refusal is saved, and nothing is published after it.
   claim before Folder.publish(_, _) { Follower.make_edition never failed }
@@ -110,6 +111,8 @@ fn catch_up(edit follower: Follower, source: Supplier, folder: Folder) {
 }
 
 fn list_categories(path: Path) -> u8 {
+  claim never uses files except [folders.last_edition]
+
   edition = folders.last_edition(path) catch e {
     return match e {
       io.Error(failure) => report(:folder, "{failure}")
@@ -144,6 +147,10 @@ fn refusal_message(removals: TooManyRemovals) -> Text {
 fn main() -> u8 {
   claim before follow(_, _, accepts_removals, _) {
     any cli.read<Options>(_, _, _, _, _) returned read { read.accept_removals == accepts_removals }
+  }
+
+  claim before follow(_, _, _, choice) {
+    last Options.choice returned given and identical(given, choice)
   }
 
   options = cli.read<Options>("follow-catalog") catch e { return cli.report(e) }

@@ -115,6 +115,12 @@ pub proof fn pages_add_up(start: Replica, middle: Replica, first: [Change], rest
 
 // ## Making moves
 
+pub fn Replica.after_moves(self, published: Catalog) -> Replica {
+  var replica = copy self
+  replica.release_moves(published)
+  replica
+}
+
 // Whether this is `before` with some of its held moves made, and nothing else changed.
 pub spec fn Replica.has_only_moved(self, before: Replica) -> Bool {
   @snapshot_version == before.snapshot_version

@@ -1,6 +1,9 @@
 // The bytes of the file named state: a marker, the follower, and a CRC-32 of both.
 import bytes
 import crc
+import ./catalogs { Catalog }
+import ./editions { Edition }
+import ./replicas { Replica }
 import ./followers { Follower }
 
 const marker: [u8] = "follow-catalog state\n"
@@ -31,6 +34,26 @@ pub fn decode(file: [u8]) -> Follower? {
   }
 
   proof maps_go_by_entries()
+
+  // Taking the follower a part at a time saves a long search.
+  prove every got: Catalog {
+    every value: Catalog {
+      if bytes.is_copy(got, value) { identical(got, value) }
+    }
+  }
+
+  prove every got: Edition {
+    every value: Edition {
+      if bytes.is_copy(got, value) { identical(got, value) }
+    }
+  }
+
+  prove every got: Replica {
+    every value: Replica {
+      if bytes.is_copy(got, value) { identical(got, value) }
+    }
+  }
+
   bytes.try_decode<Follower>(try body_of(file))
 }
 

@@ -113,3 +113,29 @@ proof fn removals_are_counted(entries: [MapEntry<Key, Record>], after: Catalog) 
 
   if entries.size > 0 { removals_are_counted(entries[..entries.size - 1], after) }
 }
+
+proof fn leads_on_up(catalog: Catalog, below: Key, key: Key, parent: Id) {
+  require catalog.leads_up_to(below, key), catalog.records.get(key)?.parent == parent
+  claim catalog.leads_up_to(below, key.parent_key(parent))
+  decreases catalog.records.position(below) else 0
+
+  if below != key and catalog.records.get(below)?.parent is some(id) {
+    leads_on_up(catalog, below.parent_key(id), key, parent)
+  }
+}
+
+spec fn Catalog.has_parents_in(self, keys: Set<Key>) -> Bool {
+  every key, record in @records {
+    if keys.has(key) and record.parent is some(id) { keys.has(key.parent_key(id)) }
+  }
+}
+
+proof fn ancestors_are_in(catalog: Catalog, keys: Set<Key>, below: Key, key: Key) {
+  require catalog.has_parents_in(keys), keys.has(below)
+  claim if catalog.leads_up_to(below, key) { keys.has(key) }
+  decreases catalog.records.position(below) else 0
+
+  if catalog.records.get(below)?.parent is some(id) {
+    ancestors_are_in(catalog, keys, below.parent_key(id), key)
+  }
+}

@@ -33,3 +33,11 @@ spec fn Replica.has_category(
   candidates.has(Key { kind: :category, id })
     or not published.records.has(Key { kind: :category, id })
 }
+
+pub proof fn a_listed_product_stands(replica: Replica, published: Catalog, catalog: Catalog) {
+  require every key, record in catalog.records {
+    replica.parent_of(key, published) == some(record.parent)
+  }
+
+  claim every key, _ in catalog.records { key.kind is not :product or replica.stands(key) }
+}
