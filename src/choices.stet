@@ -72,20 +72,8 @@ pub proof fn the_empty_choice_takes_everything(choice: Choice, full: Catalog) {
   claim if choice.is_everything() { choice.is_part(full, full) }
 
   if choice.is_everything() {
-    prove every key, _ in full.records {
-      choice.is_in(key, full) and full.leads_up_to(key, key)
-    } by {
-      nothing_is_out(choice, key, full)
-    }
+    prove every key, _ in full.records { choice.is_in(key, full) and full.leads_up_to(key, key) }
   }
-}
-
-proof fn nothing_is_out(choice: Choice, key: Key, full: Catalog) {
-  require choice.is_everything()
-  claim choice.is_in(key, full)
-  decreases full.records.position(key) else 0
-
-  if full.records.get(key)?.parent is some(id) { nothing_is_out(choice, key.parent_key(id), full) }
 }
 
 // A shop sells all that's in, and nothing that's out: only categories are published for the sake of
@@ -94,7 +82,6 @@ pub proof fn just_what_is_in_is_sold(choice: Choice, shown: Catalog, full: Catal
   require choice.is_part(shown, full), key.kind is not :category, full.records.has(key)
   claim shown.records.has(key) == choice.is_in(key, full)
 
-  prove full.leads_up_to(key, key)
   prove every below, _ in full.records {
     if full.leads_up_to(below, key) { choice.is_in(below, full) == choice.is_in(key, full) }
   } by {
