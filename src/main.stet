@@ -91,7 +91,7 @@ fn follow(source: Supplier, path: Path, accepts_removals: Bool, choice: Choice?)
   }
 
   for id in follower.edition.missing_categories() {
-    say("the choice names {json.quote(id)}, but the supplier no longer has that category")
+    say("the choice names {json.quote(id)}, but the catalog no longer has that category")
   }
 
   folder.publish(follower)
