@@ -1,5 +1,8 @@
 # Notes
 
+## Open question
+- Should a refused `--rebuild` bring back a partly read snapshot that it replaced? The ticket doesn't say. For now it doesn't: the fresh snapshot starts that same rebuild over, and rule 9 forgets all of it. Keeping each one would add a copy of the catalog to the state for every stopped run.
+
 ## Rules that must always hold
 The *full catalog* is what would be published with no choice of categories. Wherever these notes say when a record stays, leaves or returns, they speak of it.
 
@@ -11,9 +14,11 @@ The *full catalog* is what would be published with no choice of categories. Wher
 6. A list of changes turns the previous published catalog into the new one, and lists nothing that stayed the same. Once it's published, it never changes.
 7. A product leaves the full catalog only when its own deletion has arrived, or a rebuild's snapshot lacks it.
 8. Without `--accept-removals`, no rebuild removes more than half of the products or of the variants, either from the full catalog or from the published one, however many runs it's spread over and wherever they're stopped. What a new choice removes counts too. No other edition is limited.
-9. A refused rebuild leaves no trace. The next edition is just what it would have been if that snapshot had never been read.
+9. A refused rebuild leaves no trace. The next edition is just what it would have been if that snapshot had never been read. So if `--rebuild` left a position in the feed, the folder goes back to it, with every change that it had read or held.
 10. Every edition is exactly the chosen part of the full catalog, whatever was chosen before. No choice affects the full catalog, so nothing is lost or goes stale while it's left out.
 11. A choice takes effect only with its run's edition. A run that makes none leaves the old choice in force, and one that names an unknown category is like one that was stopped after the feed's last page.
+12. If its snapshot is whole and every change has arrived, the edition that `--rebuild` publishes is exactly the chosen part of the supplier's catalog, whatever earlier snapshots lacked.
+13. No rebuild makes readers start over. The editions go on in number, and rule 6 holds of each list.
 
 ## Other rules
 - A move is held if its new parent isn't in the catalog, or if it would put a category inside itself. A new record stays out of the catalog meanwhile. The fields of a `put` don't wait for its parent if the record is already in the catalog.
@@ -34,7 +39,7 @@ The *full catalog* is what would be published with no choice of categories. Wher
 - A run that finds no changes still publishes an edition, with an empty list.
 - A page is refused whole if it has an unknown kind or operation, a missing member, more than 256 MiB, or a value that's nested over 100 levels or so. But a whole category or product may leave out `parent`, and is then at the top level. An `update` that has a `parent`, even a null one, is refused too, and so is a `move` that has `fields`, a field that's named twice, or null in place of an empty list. Unknown members are ignored.
 - A call is tried up to five times, for a minute each, after a lost reply or the status 429, 500, 502, 503 or 504. A `Retry-After` is obeyed, but one that asks for many minutes ends the run. So does a reply that gave no length and was cut off. Redirects aren't followed.
-- Progress is saved every 10 seconds, and when the supplier fails. After a kill, the pages since the last save are read again.
-- A run begins at most one snapshot. If that expires too, the run fails and the next starts over.
+- Progress is saved every 10 seconds, and when the supplier fails. After a kill, the pages since the last save are read again. A run with `--rebuild` that's killed before its first save has begun no rebuild.
+- A run begins at most one snapshot. If that expires, the run fails and the next starts over, with or without `--rebuild`. If the rebuild is then refused, the folder still goes back to any position that `--rebuild` left.
 - A rebuild fails, and the old catalog stays, for as long as the supplier's snapshot is older than a version that an edition has already seen. If the supplier has restarted its numbering, use a new folder.
 - If catalog.json is missing, the next run writes it and its list of changes again. If the state is damaged, or is missing or older than catalog.json or any list of changes, the run refuses to go on. To start over, use a new folder, and have readers begin again from its catalog.
