@@ -142,15 +142,27 @@ fn FakeSupplier.announce(edit self, event: Event) {
   if @is_lagging { @late.push(change) } else { @feed.push(change) }
 }
 
-// Scripts a reply that has the rest of the feed. Each change is given with its version.
-pub fn FakeSupplier.script_feed(edit self, changes: [(Int, Event)]) {
-  body = `{"position":"end","has_more":false,"changes":` + list_json(changes) + `}`
-  @script.push(FakeResponse { body })
+pub fn FakeSupplier.script_reply(edit self, body: Text) { @script.push(FakeResponse { body }) }
+
+// Scripts a page of the feed. Each change is given with its version.
+pub fn FakeSupplier.script_feed(
+  edit self,
+  changes: [(Int, Event)],
+  position: Str = "end",
+  has_more: Bool = false,
+) {
+  progress = "\"position\":\"{position}\",\"has_more\":{has_more}"
+  @script.push(FakeResponse { body: "\{{progress},\"changes\":{list_json(changes)}\}" })
 }
 
-// Scripts a snapshot of one page. Each record is given as a put.
-pub fn FakeSupplier.script_snapshot(edit self, version: Int, records: [(Int, Event)]) {
-  start = "\"version\":{version},\"position\":\"start\",\"next\":null"
+// Scripts a page of a snapshot. Each record is given as a put.
+pub fn FakeSupplier.script_snapshot(
+  edit self,
+  version: Int,
+  records: [(Int, Event)],
+  next: Text? = none,
+) {
+  start = "\"version\":{version},\"position\":\"start\",\"next\":{quoted(next)}"
   @script.push(FakeResponse { body: "\{{start},\"records\":{list_json(records)}\}" })
 }
 

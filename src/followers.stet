@@ -75,8 +75,14 @@ pub fn Follower.new() -> Follower {
 }
 
 // Reads pages until the feed has no more, and starts over if the saved position has expired.
-// Between pages it calls `on_progress`.
-pub fn Follower.catch_up<E>(edit self, source: Supplier, on_progress: fn(Follower) fails E) {
+// With `starts_over`, it begins at a fresh snapshot wherever it was. Between pages it calls
+// `on_progress`.
+pub fn Follower.catch_up<E>(
+  edit self,
+  source: Supplier,
+  starts_over: Bool,
+  on_progress: fn(Follower) fails E,
+) {
   // However it ends, it has taken in each reply whole, and has done nothing else.
   claim (old self).leads_to(self, replies())
   claim if succeeds { @progress is :in_feed(_) }
@@ -84,16 +90,24 @@ pub fn Follower.catch_up<E>(edit self, source: Supplier, on_progress: fn(Followe
     replies().last() is some(:feed_page(page)) and not page.has_more
   }
 
-  claim before Follower.ask(asking, _) { (old self).leads_to(asking, replies()) }
+  claim before Follower.ask(asking, _, _) { (old self).leads_to(asking, replies()) }
 
+  // It asks for the page after its position, except at first if it's to start over.
+  claim before Follower.ask(asking, _, from) {
+    from == if starts_over and replies().is_empty() { Progress.unstarted } else { asking.progress }
+  }
+
+  // The saved progress stands until the snapshot's first page has arrived.
+  var next = if starts_over { Progress.unstarted } else { @progress }
   var visited = Set<Progress>()
   loop {
     invariant (old self).leads_to(self, replies())
     invariant if (old self).is_sound() { @is_sound() }
 
-    if not visited.add(@progress) { fail error.other("its pages go around in a circle") }
-    reply = @ask(source)
+    if not visited.add(next) { fail error.other("its pages go around in a circle") }
+    reply = @ask(source, next)
     @take_in(reply)
+    next = @progress
     match reply {
       :expired => {
         // Starting over again could go on forever.
@@ -114,20 +128,21 @@ spec fn replies() -> [Reply] { Follower.ask.calls.filter_map(call => call.result
 
 fn Follower.expects(self, reply: Reply) -> Bool {
   match reply {
-    :snapshot_start(start) => @progress is :unstarted and start.version >= @edition.newest_version
+    :snapshot_start(start) => start.version >= @edition.newest_version
     :snapshot_page(_, position) => @progress is :in_snapshot(_, saved) and saved == position
     :feed_page(_) => @progress is :in_feed(_)
     :expired => true
   }
 }
 
-fn Follower.ask(self, source: Supplier) -> Reply {
+fn Follower.ask(self, source: Supplier, from: Progress) -> Reply {
+  proved require from is :unstarted or from == @progress
   claim if succeeds { @expects(result) }
 
-  // It asks for the page after the saved position, and returns that page as it came.
-  claim before Supplier.feed_page(_, position) { @progress == :in_feed(position) }
+  // It asks for the page after `from`, and returns that page as it came.
+  claim before Supplier.feed_page(_, position) { from == :in_feed(position) }
   claim before Supplier.snapshot_page(_, cursor) {
-    @progress is :in_snapshot(saved, _) and saved == cursor
+    from is :in_snapshot(saved, _) and saved == cursor
   }
 
   claim if succeeds {
@@ -140,7 +155,7 @@ fn Follower.ask(self, source: Supplier) -> Reply {
     }
   }
 
-  match @progress {
+  match from {
     :unstarted => {
       start = source.start_snapshot()
       if start.version < @edition.newest_version {

@@ -1,4 +1,5 @@
-// follow-catalog [--accept-removals] [--only ID]... [--except ID]... [--everything] FOLDER
+// follow-catalog [--rebuild] [--accept-removals] [--only ID]... [--except ID]... [--everything]
+//   FOLDER
 // follow-catalog --categories FOLDER
 //
 // Brings the catalog in FOLDER up to date with the supplier at SUPPLIER_URL, and publishes the
@@ -16,8 +17,11 @@ import ./supplier { Supplier }
 
 // Brings a local catalog up to date with the supplier at SUPPLIER_URL. If the supplier needs a
 // bearer token, set SUPPLIER_TOKEN. A choice of categories is remembered until another replaces it.
+// Use --rebuild if an invalid change in the feed fails every run, or if the catalog lacks records
+// that the supplier has. To go on with a rebuild that was stopped, run without it.
 data Options {
   folder: cli.File,           // where the catalog is kept
+  rebuild: Bool,              // begin a fresh snapshot, instead of going on from the saved position
   accept_removals: Bool,      // publish a rebuild even if it removes most products or variants
   only: List<cli.AnyText>,    // publish this category, and leave out what isn't chosen
   except: List<cli.AnyText>,  // leave out this category
@@ -27,7 +31,7 @@ data Options {
   where not everything or (only.is_empty() and except.is_empty()),
     "--everything can't be given with --only or --except",
     not categories
-      or (only.is_empty() and except.is_empty() and not everything and not accept_removals),
+      or (only.is_empty() and except.is_empty() and not (everything or accept_removals or rebuild)),
     "--categories can't be given with another option"
 
 Options is cli.Cli {
@@ -65,7 +69,13 @@ table Problem | exit_code: u8 {
 // A save writes the whole state, so one after every page would make a large catalog very slow.
 const save_interval = 10s
 
-fn follow(source: Supplier, path: Path, accepts_removals: Bool, choice: Choice?) {
+fn follow(
+  source: Supplier,
+  path: Path,
+  starts_over: Bool,
+  accepts_removals: Bool,
+  choice: Choice?,
+) {
   // A run that's stopped short makes no edition, and no run makes two.
   claim before Follower.make_edition(_, _, _) { Follower.catch_up returned _ }
   claim Follower.make_edition.calls.size <= 1
@@ -82,7 +92,7 @@ fn follow(source: Supplier, path: Path, accepts_removals: Bool, choice: Choice?)
   // Readers may have seen part of the last edition, so it's finished just as it was.
   if folder.is_behind(follower.edition) { folder.publish(follower) }
 
-  catch_up(edit follower, source, folder)
+  catch_up(edit follower, source, folder, starts_over)
   follower.make_edition(accepts_removals, choice) catch e {
     // After an unknown id, this keeps the progress. After too many removals, it keeps the next run
     // from resuming the rebuild.
@@ -99,12 +109,16 @@ fn follow(source: Supplier, path: Path, accepts_removals: Bool, choice: Choice?)
 }
 
 // Saves the progress from time to time, and if the supplier fails.
-fn catch_up(edit follower: Follower, source: Supplier, folder: Folder) {
+fn catch_up(edit follower: Follower, source: Supplier, folder: Folder, starts_over: Bool) {
   var saved_at = Clock.monotonic()
-  follower.catch_up(source, so_far => if Clock.monotonic() - saved_at >= save_interval {
-    folder.save(so_far)
-    saved_at = Clock.monotonic()
-  }) catch e {
+  follower.catch_up(
+    source,
+    starts_over,
+    so_far => if Clock.monotonic() - saved_at >= save_interval {
+      folder.save(so_far)
+      saved_at = Clock.monotonic()
+    },
+  ) catch e {
     if e is not io.Error(_) { folder.save(follower) }
     fail e
   }
@@ -145,11 +159,11 @@ fn refusal_message(removals: TooManyRemovals) -> Text {
 }
 
 fn main() -> u8 {
-  claim before follow(_, _, accepts_removals, _) {
+  claim before follow(_, _, _, accepts_removals, _) {
     any cli.read<Options>(_, _, _, _, _) returned read { read.accept_removals == accepts_removals }
   }
 
-  claim before follow(_, _, _, choice) {
+  claim before follow(_, _, _, _, choice) {
     last Options.choice returned given and identical(given, choice)
   }
 
@@ -158,7 +172,7 @@ fn main() -> u8 {
 
   choice = options.choice() catch e { return cli.report(e) }
   source = supplier.from_settings() catch e { return report(:settings, "{e}") }
-  follow(source, options.folder.path(), options.accept_removals, choice) catch e {
+  follow(source, options.folder.path(), options.rebuild, options.accept_removals, choice) catch e {
     return match e {
       io.Error(failure) => report(:folder, "{failure}")
       folders.Refusal(refusal) => report(:folder, refusal.message)

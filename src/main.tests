@@ -4,8 +4,9 @@ import random
 import system
 import tasks
 import server/scenarios {
-  Behavior, CommandResult, Peers, checkpoint, peer_address, read_file, read_file_bytes, run_command,
-  set_peer, set_peer_behavior, remove_file, start_command, wait, write_file, power_loss,
+  Behavior, Checkpoint, CommandResult, Peers, checkpoint, peer_address, read_file, read_file_bytes,
+  run_command, set_peer, set_peer_behavior, remove_file, start_command, wait, write_file,
+  power_loss,
 }
 import ./fake_supplier { Event, FakeSupplier, Reports }
 
@@ -29,6 +30,7 @@ fn with_supplier(scene: fn()) {
 }
 
 const accept: Str = "--accept-removals"
+const rebuild: Str = "--rebuild"
 
 fn run_to_end(option: Str = "") { expect run_command("{option} shop").exit_code == 0 }
 
@@ -840,6 +842,173 @@ test "an earlier release's folder has the empty choice, and can be given another
   })
 }
 
+// ## Rebuilding when the shop asks
+
+// The scene begins at edition 1, which has the whole wardrobe. The saved position is "saved".
+fn with_wardrobe(scene: fn()) {
+  with_supplier(() => {
+    Peers.script_snapshot(17, wardrobe)
+    Peers.script_feed([], "saved")
+    run_to_end()
+    scene()
+  })
+}
+
+fn requests(since: Checkpoint) -> List<Text> {
+  since.outgoing_calls("GET").map(call => Text(call.text.words().list()[1]))
+}
+
+test "a rebuild skips the saved position, and the next run goes on from where it ended" {
+  with_wardrobe(() => {
+    since = checkpoint()
+    Peers.script_snapshot(17, wardrobe)
+    Peers.script_feed([])
+    summary = "Edition 2 has 17 records: 0 added, 0 updated, 0 removed, 0 held back.\n"
+    expect run_command("{rebuild} shop") == CommandResult { stdout: summary }
+    expect changes_in(2).is_empty() and requests(since) == ["/snapshot", "/changes?after=start"]
+
+    later = checkpoint()
+    expect edition_after([]).is_empty() and requests(later) == ["/changes?after=end"]
+  })
+}
+
+test "a rebuild's snapshot may give the saved position again" {
+  with_supplier(() => {
+    run_to_end()
+    run_to_end(rebuild)
+    expect changes_in(2).is_empty()
+  })
+}
+
+test "a rebuild adds what a short snapshot lacked" {
+  with_supplier(() => {
+    Peers.script_snapshot(17, wardrobe_without("p3 v3"))
+    expect edition_after([]).size == 15
+    Peers.script_snapshot(17, wardrobe)
+    expect edition_after([], rebuild) == [`added p3 in hats {}`, `added v3 in p3 {}`]
+  })
+}
+
+test "a rebuild gets past an invalid change" {
+  with_wardrobe(() => {
+    change = `{"op":"archive","kind":"product","id":"p4","version":18}`
+    Peers.script_reply(`{"position":"end","has_more":false,"changes":[` + change + "]\}")
+    run = run_command("shop")
+    expect run.exit_code == 1 and run.stderr.contains("can't read the supplier's reply")
+
+    Peers.script_snapshot(19, wardrobe_without("p4 v4"))
+    expect edition_after([(20, :update("v1", "price", 7))], rebuild)
+      == [`updated v1 in p1 {"price":7}`, `removed v4 in p4 {}`, `removed p4 in toys {}`]
+    expect latest_edition() == 2
+  })
+}
+
+test "a rebuild goes by the remembered choice, unless it's given another" {
+  with_shirts(() => {
+    added: List<(Int, Event)> = [(18, :put_bare("p7", "silk")), (19, :put_bare("p8", "hats"))]
+    Peers.script_snapshot(19, wardrobe + added)
+    if each(true, false) {
+      expect edition_after([], rebuild) == [`added p7 in silk {}`]
+    } else {
+      list = edition_after([], "{rebuild} --everything")
+      expect list.size == 12 and list.all(line => line.starts_with("added"))
+    }
+  })
+}
+
+const most_of_wardrobe: Str = "p2 p3 p4 p5 p6 v2 v3 v4 v5 v6"
+
+test "a rebuild that's asked for removes most of the catalog only if that's accepted" {
+  with_wardrobe(() => {
+    if each(false, true) {
+      Peers.script_snapshot(22, wardrobe_without(most_of_wardrobe))
+      expect refusal_after([], rebuild).contains("5 of 6 products and 5 of 6 variants")
+    }
+
+    Peers.script_snapshot(22, wardrobe_without(most_of_wardrobe))
+    list = edition_after([], "{rebuild} {accept}")
+    expect list.size == 10 and list.all(line => line.starts_with("removed"))
+    expect published_ids() == "hats p1 shirts silk toys v1 wear" and latest_edition() == 2
+  })
+}
+
+// Runs until the scripted replies are used up, and is then refused.
+fn run_until_cut_off(options: Str = "") {
+  Peers.play([:refuse])
+  run = run_command("{options} shop")
+  expect run.exit_code == 1 and run.stderr.contains("403")
+}
+
+test "a stopped rebuild is resumed without the option, and begun again with it" {
+  with_wardrobe(() => {
+    Peers.script_snapshot(17, wardrobe[..9], next: "second")
+    run_until_cut_off(rebuild)
+
+    since = checkpoint()
+    option = each("", rebuild)
+    var expected: List<Text> = ["/snapshot?cursor=second", "/changes?after=start"]
+    if option == rebuild {
+      Peers.script_snapshot(17, wardrobe[..9], next: "second")
+      expected.insert(0, "/snapshot")
+    }
+
+    Peers.script_snapshot(17, wardrobe[9..])
+    expect edition_after([], option).is_empty() and latest_edition() == 2
+    expect requests(since) == expected
+  })
+}
+
+test "a rebuild is begun again even if the feed after its snapshot was partly read" {
+  with_wardrobe(() => {
+    Peers.script_snapshot(17, wardrobe_without("p3 v3"))
+    Peers.script_feed([(18, :delete("p4"))], has_more: true)
+    run_until_cut_off(rebuild)
+
+    Peers.script_snapshot(17, wardrobe)
+    expect edition_after([], rebuild).is_empty()
+  })
+}
+
+test "no rebuild has begun if the first page doesn't come, is invalid or is too old" {
+  with_wardrobe(() => {
+    match each(0..4) {
+      0 => Peers.play([:refuse])
+      1 => Peers.script_expiry()
+      2 => Peers.script_reply("<html>")
+      else => Peers.script_snapshot(16, wardrobe[..16])
+    }
+
+    state = saved_state()
+    expect run_command("{rebuild} shop").exit_code == 1 and saved_state() == state
+
+    since = checkpoint()
+    expect edition_after([]).is_empty() and latest_edition() == 2
+    expect requests(since) == ["/changes?after=saved"]
+  })
+}
+
+test "a rebuild gives up if its own snapshot expires, and the next run takes another" {
+  with_wardrobe(() => {
+    Peers.script_snapshot(17, wardrobe, next: if each(true, false) { "second" } else { none })
+    Peers.script_expiry()
+    stderr = "follow-catalog: can't follow the supplier: "
+      + "its snapshot expired while it was being read\n"
+    expect run_command("{rebuild} shop") == CommandResult { exit_code: 1, stderr }
+
+    Peers.script_snapshot(17, wardrobe)
+    expect edition_after([]).is_empty()
+  })
+}
+
+test "in a new folder, a rebuild is just a first run" {
+  with_supplier(() => {
+    since = checkpoint()
+    Peers.script_snapshot(17, wardrobe)
+    expect edition_after([], rebuild).size == 17 and latest_edition() == 1
+    expect requests(since) == ["/snapshot", "/changes?after=start"]
+  })
+}
+
 // ## Finding ids
 
 test "the categories of the last edition's full catalog are listed, with their products" {
@@ -873,10 +1042,12 @@ test "categories are listed with no supplier settings, and from an earlier relea
 }
 
 test "categories aren't listed with another option" {
-  option = each(accept, "--everything", "--only hats", "--except hats")
+  option = each(accept, rebuild, "--everything", "--only hats", "--except hats")
   with_shirts(() => {
+    since = checkpoint()
     run = run_command("--categories {option} shop")
     expect run.exit_code == 2 and run.stdout == "" and run.stderr.contains("another option")
+    expect since.outgoing_calls("GET").is_empty()
   })
 }
 
