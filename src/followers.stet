@@ -22,13 +22,18 @@ pub type Reply =
   | feed_page(FeedPage)
   | expired
 
-// What a rebuild would have removed, if it hadn't been refused.
-pub data TooManyRemovals { scope: Scope, products: Loss, variants: Loss }
+// What a rebuild would have removed, if it hadn't been refused. The next run takes a fresh
+// snapshot, unless the follower is back in the feed.
+pub data TooManyRemovals { scope: Scope, products: Loss, variants: Loss, is_back_in_feed: Bool }
 
 pub type Scope = full_catalog | chosen_part
 
 // The ids that a new choice names by mistake.
 pub data UnknownCategories { ids: List<Id> }
+
+// A position in the feed that hadn't expired when a rebuild left it, and all that had been read up
+// to there.
+data Fallback { position: Token, replica: Replica }
 
 // This is all that one run leaves for the next. A page's changes and the step past it are taken
 // together, so it can be saved whenever a call ends, even one that failed.
@@ -38,6 +43,8 @@ pub type Follower {
   pub readonly edition: Edition = Edition.new(),
   // Whether the replica is from a snapshot that no edition has been made of yet.
   is_rebuilding: Bool = false,
+  // Where to go back to if the rebuild is refused. Only one that the shop asked for has this.
+  fallback: Fallback? = none,
 }
   claim every method {
     if (old self).is_sound() { @is_sound() }
@@ -193,7 +200,11 @@ fn Follower.take_in(edit self, reply: Reply) {
   match reply {
     :snapshot_start(start) => {
       // The old entries have to go, since the feed will never report what was deleted in the gap.
-      @replica = Replica.new(start.version)
+      replica = replace(edit @replica, Replica.new(start.version))
+      if not @is_rebuilding and @progress is :in_feed(position) {
+        @fallback = Fallback { position, replica }
+      }
+
       @is_rebuilding = true
       proof replicas.a_new_replica_is_sound(start.version, @edition.catalog)
       @take_snapshot_page(start.page, start.position)
@@ -230,8 +241,9 @@ fn Follower.take_snapshot_page(edit self, page: SnapshotPage, position: Token) {
 }
 
 // Moves are released only here, so that where a run was stopped can't affect which ones are made.
-// A rebuild that's refused is forgotten, and the follower is left to take a fresh snapshot. A
-// choice with an unknown id changes nothing. With no new choice, the last edition's is used.
+// A rebuild that's refused is forgotten, and the follower goes back to its fallback, or else is
+// left to take a fresh snapshot. A choice with an unknown id changes nothing. With no new choice,
+// the last edition's is used.
 pub fn Follower.make_edition(edit self, accepts_removals: Bool, new_choice: Choice?) {
   require @progress is :in_feed(_)
   claim if succeeds and (old self).is_sound() { @has_just_published() }
@@ -344,6 +356,7 @@ pub fn Follower.make_edition(edit self, accepts_removals: Bool, new_choice: Choi
 
   @edition = next
   @is_rebuilding = false
+  @fallback = none
   proof replicas.a_listed_product_stands(@replica, old @edition.catalog, @edition.catalog)
   proof replicas.what_stands_is_kept(old @replica, @replica, old @edition.catalog, @edition.catalog)
   proof replicas.an_edition_keeps_it_sound(
@@ -374,13 +387,19 @@ fn Follower.limit_removals(edit self, scope: Scope, next: Edition) {
 
   if products.is_over_half() or variants.is_over_half() {
     @forget_rebuild()
-    fail TooManyRemovals { scope, products, variants }
+    fail TooManyRemovals { scope, products, variants, is_back_in_feed: @progress is :in_feed(_) }
   }
 }
 
 fn Follower.forget_rebuild(edit self) {
-  @progress = :unstarted
-  @replica = Replica.new(@edition.newest_version)
+  if @fallback.take() is some(fallback) {
+    @progress = :in_feed(fallback.position)
+    @replica = fallback.replica
+  } else {
+    @progress = :unstarted
+    @replica = Replica.new(@edition.newest_version)
+  }
+
   @is_rebuilding = false
   proof replicas.a_new_replica_is_sound(@edition.newest_version, @edition.catalog)
 }

@@ -146,16 +146,22 @@ fn report(problem: Problem, message: Str) -> u8 {
 }
 
 fn refusal_message(removals: TooManyRemovals) -> Text {
-  TooManyRemovals { scope, products, variants } = removals
+  TooManyRemovals { scope, products, variants, is_back_in_feed } = removals
   (place, condition) = match scope {
     :full_catalog => ("", "they're really gone")
     :chosen_part => (" from the published catalog", "they should leave it")
   }
 
+  (next_step, options) = if is_back_in_feed {
+    ("goes on from the saved position", "--rebuild --accept-removals")
+  } else {
+    ("takes a fresh snapshot", "--accept-removals")
+  }
+
   "the rebuild was refused, since it would remove "
     + "{products.removed} of {products.out_of} products and "
     + "{variants.removed} of {variants.out_of} variants{place}. "
-    + "The next run takes a fresh snapshot. If {condition}, run it with --accept-removals."
+    + "The next run {next_step}. If {condition}, run it with {options}."
 }
 
 fn main() -> u8 {

@@ -1009,6 +1009,90 @@ test "in a new folder, a rebuild is just a first run" {
   })
 }
 
+// Asks for a rebuild that's refused, since its snapshot is empty.
+fn refuse_rebuild() -> Text {
+  Peers.script_snapshot(1000, [])
+  refusal_after([], rebuild)
+}
+
+test "a refused rebuild goes back to the saved position, with all that was read or held" {
+  with_wardrobe(() => {
+    expect edition_after([(19, :put_bare("p7", "polo")), (21, :delete("v6"))])
+      == [`removed v6 in p6 {}`, "held p7"]
+    Peers.script_feed([(22, :update("v1", "price", 7))], "partway", has_more: true)
+    run_until_cut_off()
+
+    expect refuse_rebuild()
+      == "follow-catalog: the rebuild was refused, since it would remove "
+        + "6 of 6 products and 5 of 5 variants. The next run goes on from the saved position. "
+        + "If they're really gone, run it with --rebuild --accept-removals.\n"
+
+    since = checkpoint()
+    expect edition_after([(18, :put_bare("polo", none)), (20, :put_bare("v6", "p6"))])
+      == [`added polo in top {}`, `added p7 in polo {}`, `updated v1 in p1 {"price":7}`]
+    expect requests(since) == ["/changes?after=partway"] and latest_edition() == 3
+  })
+}
+
+test "a rebuild that's spread over runs is limited, and its refusal leaves the state as it was" {
+  // The first breaks the full catalog's limit, and the second just the published list's.
+  short = wardrobe_without(each(most_of_wardrobe, "p1 p2 v1 v2"))
+  with_shirts(() => {
+    state = saved_state()
+    Peers.script_snapshot(17, short)
+    if each(true, false) {
+      run_until_cut_off("{rebuild} {accept}")
+    } else {
+      _ = mistake_after([], "{rebuild} {accept} --only shrits")
+    }
+
+    // The next run resumes it, finds that it has expired, or begins it again.
+    (is_expired, option) = each((false, ""), (true, ""), (false, rebuild))
+    if is_expired { Peers.script_expiry() }
+    if is_expired or option == rebuild { Peers.script_snapshot(17, short) }
+    expect refusal_after([], option).contains(rebuild) and saved_state() == state
+  })
+}
+
+test "a refused rebuild doesn't go back to a position that has expired" {
+  with_wardrobe(() => {
+    Peers.script_expiry()
+    if each(false, true) {
+      Peers.script_snapshot(17, wardrobe, next: if each(true, false) { "second" } else { none })
+    }
+
+    run_until_cut_off()
+    expect refuse_rebuild().contains("The next run takes a fresh snapshot.")
+
+    since = checkpoint()
+    Peers.script_snapshot(17, wardrobe)
+    expect edition_after([]).is_empty() and requests(since)[0] == "/snapshot"
+  })
+}
+
+test "a refusal doesn't go back past a rebuild that was published" {
+  with_wardrobe(() => {
+    Peers.script_snapshot(18, wardrobe_without("v4"))
+    expect edition_after([], rebuild).size == 1
+    expire_with_snapshot(18, [])
+    expect refusal_after([]).contains("The next run takes a fresh snapshot.")
+  })
+}
+
+test "an earlier release's folder can be rebuilt, and goes on as it was if that's refused" {
+  with_supplier(() => {
+    write_file("shop/state", wardrobe_state)
+    run_until_cut_off()
+    if each(true, false) {
+      Peers.script_snapshot(18, wardrobe_without("v4"))
+      expect edition_after([], rebuild) == [`removed v4 in p4 {}`]
+    } else {
+      _ = refuse_rebuild()
+      expect edition_after([(18, :delete("v4"))]) == [`removed v4 in p4 {}`]
+    }
+  })
+}
+
 // ## Finding ids
 
 test "the categories of the last edition's full catalog are listed, with their products" {
