@@ -47,6 +47,8 @@ pub shared type FakeSupplier {
   is_lagging: Bool = false,
   is_refusing: Bool = false,
   are_parents_first: Bool = false,
+  // The ids that snapshots wrongly leave out.
+  unlisted: List<Text> = [],
   // For each id that has been deleted and not used again, the change that deleted it.
   deletions: Map<Text, Text> = Map(),
   // Every deletion that there has been, and the id that it deleted.
@@ -196,6 +198,8 @@ pub fn FakeSupplier.script_expiry(edit self) { @script.push(FakeResponse { statu
 
 pub fn FakeSupplier.list_parents_first(edit self, is_on: Bool) { @are_parents_first = is_on }
 
+pub fn FakeSupplier.leave_out_of_snapshots(edit self, take ids: List<Text>) { @unlisted = ids }
+
 pub fn FakeSupplier.stop_refusing(edit self) { @is_refusing = false }
 
 // Stops editing, and delivers every late change, the newest first.
@@ -258,10 +262,11 @@ fn FakeSupplier.token(self, place: Str) -> Text { "{@generation}:{place}" }
 
 // Unless a test asks otherwise, the ids go down, so children come before their parents.
 fn FakeSupplier.snapshot_page(edit self, cursor: Str) -> FakeResponse {
+  ids = @rows.keys().filter(id => not @unlisted.has(id))
   left = if @are_parents_first {
-    @rows.keys().filter(id => cursor == "z" or id > cursor).sorted()
+    ids.filter(id => cursor == "z" or id > cursor).sorted()
   } else {
-    @rows.keys().filter(id => id < cursor).sorted().reversed()
+    ids.filter(id => id < cursor).sorted().reversed()
   }
 
   if cursor == "z" {

@@ -1838,11 +1838,70 @@ test "whatever was chosen before, each edition is the chosen part of the full ca
   })
 }
 
+// ## Generated rebuilds that the shop asks for
+
+test "whatever earlier snapshots lacked, a whole one gives the chosen part of the truth" (
+  seed: u64,
+) {
+  var story = Storyteller { rng: random.new(seed) }
+  with_supplier(() => {
+    var reader = Reader {}, remembered: Picks = Map()
+    for round in 1..=4 {
+      // A short snapshot and late changes spoil the catalog, and a run may be left unfinished.
+      Peers.play(story.restock() + story.events(10))
+      Peers.leave_out_of_snapshots(ids.filter(_ => story.rng.below(3) == 0))
+      run_to_end("{rebuild} {accept}")
+      Peers.play([Event.lag(true)] + story.events(10))
+      run_to_end()
+      if story.rng.below(2) == 0 {
+        Peers.schedule([:refuse])
+        expect run_command("{rebuild} shop").stderr.contains("403")
+      }
+
+      Peers.play(story.events(10))
+      Peers.calm_down()
+      Peers.leave_out_of_snapshots([])
+      var picks = any_picks(edit story.rng)
+      if edit picks is some(given) {
+        given.retain((id, _) => Peers.lines().any(line => id_in(line) == id))
+        remembered = given
+      }
+
+      run = run_with_stops("{rebuild} {accept} {options_for(picks)}", story.rng.below(2))
+      expect run.exit_code == 0 and published() == chosen_lines(remembered, Peers.lines())
+      reader.catch_up()
+      expect reader.edition == 3 * round and held_back_in(reader.edition).is_empty()
+    }
+  })
+}
+
+test "a folder whose rebuilds are all refused is just like one that asked for none" (seed: u64) {
+  var story = Storyteller { rng: random.new(seed) }
+  with_supplier(() => {
+    Peers.play([:put("p9", none, 0)])  // No story deletes this, so an empty snapshot is refused.
+    for edition in 1..=5 {
+      Peers.play(story.events(12))
+      if story.rng.below(5) == 0 { Peers.play([:expire]) }
+      for folder in ["shop", "spared"] { expect run_command("{accept} {folder}").exit_code == 0 }
+      for name in ["catalog.json", "changes/{edition}.json", "state"] {
+        expect read_file_bytes("shop/{name}") == read_file_bytes("spared/{name}")
+      }
+
+      for _ in 0..story.rng.below(3) {
+        Peers.schedule([:refuse])
+        expect run_command("{rebuild} shop").stderr.contains("403")
+      }
+
+      _ = refuse_rebuild()
+    }
+  })
+}
+
 // ## Kills, power cuts, disk errors and lost replies
 
 // Disturbs one run, and then checks that readers are never misled and that the next run recovers.
-fn check_recovery() {
-  run = simulate(() => run_command("shop"))
+fn check_recovery(option: Str = "") {
+  run = simulate(() => run_command("{option} shop"))
   if run.exit_code == 0 {
     power_loss()
     expect published() == Peers.lines()
@@ -1880,6 +1939,35 @@ test "whatever fails in a later run or a rebuild, the next one recovers" {
     if each(false, true) { Peers.play([:expire]) }
     set_peer("supplier", :slow(6s))
     check_recovery()
+  })
+}
+
+test "whatever fails in a rebuild that's asked for, the next run recovers" {
+  with_supplier(() => {
+    run_to_end()
+    Peers.play([:update("p1", "price", 12), :move("v2", "p1"), :delete("c2")])
+    set_peer("supplier", :slow(6s))
+    check_recovery(rebuild)
+  })
+}
+
+test "whatever fails in a short rebuild that's asked for, the saved position isn't lost" {
+  with_supplier(() => {
+    run_to_end()
+    Peers.play([:update("p1", "price", 12)])
+    Peers.leave_out_of_snapshots(["v1", "v2"])
+    set_peer("supplier", :slow(6s))
+    run = simulate(() => run_command("{rebuild} shop"))
+    power_loss()
+    expect run.exit_code != 0
+
+    // If the rebuild was left unfinished, it takes one run to be refused.
+    var next = run_command("shop")
+    if not run.stderr.contains(accept) and next.stderr.contains(accept) {
+      next = run_command("shop")
+    }
+
+    expect next.exit_code == 0 and changes_in(2) == [`updated p1 in c1 {"price":12}`]
   })
 }
 
@@ -1956,10 +2044,11 @@ test "whatever fails in a run with a new choice, the choice comes just with its 
 }
 
 test "runs that start together don't spoil each other's editions" {
+  options = ["", each("", rebuild), ""]
   with_supplier(() => {
     run_to_end()
     Peers.schedule([:update("p1", "price", 12), :delete("p2"), :put("v3", "p1", 13)])
-    runs = simulate(only: [], () => tasks.map_index(3, _ => run_command("shop")))
+    runs = simulate(only: [], () => tasks.map_index(3, at => run_command("{options[at]} shop")))
     for run in runs {
       expect run.exit_code == 0 or run.stderr.contains("another run")
     }
