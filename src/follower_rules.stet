@@ -176,8 +176,8 @@ fn Follower.after_refusal(self, choice: Choice?) -> Follower? {
   none
 }
 
-// Whatever was read since `start`, the next snapshot is taken as if the position had only just
-// expired. From there on the two followers are the same.
+// With no fallback, whatever was read since `start`, the next snapshot is taken as if the position
+// had only just expired. From there on the two followers are the same.
 pub proof fn a_refused_rebuild_leaves_no_trace(
   start: Follower,
   replies: [Reply],
@@ -186,13 +186,31 @@ pub proof fn a_refused_rebuild_leaves_no_trace(
   fresh: SnapshotStart,
 ) {
   require start.leads_to(end, replies)
-  claim if end.after_refusal(choice) returns some(refused)
+  claim if end.fallback is none
+      and end.after_refusal(choice) returns some(refused)
       and start.after(:expired) returns some(spared) {
     refused.progress is :unstarted
       and identical(refused.after(:snapshot_start(fresh)), spared.after(:snapshot_start(fresh)))
   }
 
   replies_only_begin_rebuilds(start, replies)
+}
+
+// If the shop asked for the rebuild while it was following the feed, a refusal leaves the follower
+// just as it was then, however often the rebuild has expired or been begun again.
+pub proof fn a_refusal_undoes_a_rebuild_that_was_asked_for(
+  start: Follower,
+  first: SnapshotStart,
+  begun: Follower,
+  replies: [Reply],
+  end: Follower,
+  choice: Choice?,
+) {
+  require start.progress is :in_feed(_), not start.is_rebuilding, start.fallback is none
+  require identical(start.after(:snapshot_start(first)), begun), begun.leads_to(end, replies)
+  claim if end.after_refusal(choice) returns some(refused) { identical(refused, start) }
+
+  replies_only_begin_rebuilds(begun, replies)
 }
 
 // ## What a choice may do
@@ -208,6 +226,7 @@ spec fn Follower.follows_like(self, other: Follower) -> Bool {
   @progress == other.progress
     and @is_rebuilding == other.is_rebuilding
     and identical(@replica, other.replica)
+    and identical(@fallback, other.fallback)
     and identical(@edition.catalog, other.edition.catalog)
     and @edition.newest_version == other.edition.newest_version
 }

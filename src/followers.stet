@@ -72,7 +72,12 @@ data FollowerV1 {
 pub FollowerV1 is Bytes
 
 // A new follower is sound, and every method keeps it so.
-pub spec fn Follower.is_sound(self) -> Bool { @replica.is_sound(@edition.catalog) }
+pub spec fn Follower.is_sound(self) -> Bool {
+  @replica.is_sound(@edition.catalog)
+    and if @fallback is some(fallback) {
+      @is_rebuilding and fallback.replica.is_sound(@edition.catalog)
+    }
+}
 
 pub fn Follower.new() -> Follower {
   claim result.is_sound()
@@ -104,12 +109,23 @@ pub fn Follower.catch_up<E>(
     from == if starts_over and replies().is_empty() { Progress.unstarted } else { asking.progress }
   }
 
+  // Starting over is a rebuild, so it's limited. Nothing else gives the follower a fallback.
+  claim if succeeds and starts_over { @is_rebuilding }
+  claim starts_over or identical(@fallback, old @fallback)
+
   // The saved progress stands until the snapshot's first page has arrived.
   var next = if starts_over { Progress.unstarted } else { @progress }
   var visited = Set<Progress>()
   loop {
     invariant (old self).leads_to(self, replies())
     invariant if (old self).is_sound() { @is_sound() }
+    invariant next
+      == if starts_over and replies().is_empty() { Progress.unstarted } else { @progress }
+    invariant if starts_over {
+      replies().is_empty() or @is_rebuilding
+    } else {
+      identical(@fallback, old @fallback)
+    }
 
     if not visited.add(next) { fail error.other("its pages go around in a circle") }
     reply = @ask(source, next)
@@ -144,7 +160,9 @@ fn Follower.expects(self, reply: Reply) -> Bool {
 
 fn Follower.ask(self, source: Supplier, from: Progress) -> Reply {
   proved require from is :unstarted or from == @progress
-  claim if succeeds { @expects(result) }
+  claim if succeeds {
+    @expects(result) and (result is :snapshot_start(_)) == (from is :unstarted)
+  }
 
   // It asks for the page after `from`, and returns that page as it came.
   claim before Supplier.feed_page(_, position) { from == :in_feed(position) }
@@ -182,6 +200,15 @@ fn Follower.take_in(edit self, reply: Reply) {
   proved require @expects(reply)
   claim identical(@edition, old @edition)
   claim @is_rebuilding == (old @is_rebuilding or reply is :snapshot_start(_))
+
+  // Only a snapshot that takes the follower from the feed into a rebuild sets the fallback.
+  claim if reply is :snapshot_start(_)
+      and not old @is_rebuilding
+      and old @progress is :in_feed(position) {
+    identical(@fallback, some(Fallback { position, replica: old @replica }))
+  } else {
+    identical(@fallback, old @fallback)
+  }
 
   // Every change in the page reaches its record, and the next page is the one after it.
   claim match reply {
@@ -260,10 +287,14 @@ pub fn Follower.make_edition(edit self, accepts_removals: Bool, new_choice: Choi
   }
 
   claim if fails TooManyRemovals(_) {
-    @progress is :unstarted and identical(@edition, old @edition)
+    identical(@edition, old @edition) and match old @fallback {
+      some(fallback) =>
+        @progress == :in_feed(fallback.position) and identical(@replica, fallback.replica)
+      none => @progress is :unstarted and @replica.newest_version == @edition.newest_version
+    }
   }
 
-  claim fails UnknownCategories(_) or not @is_rebuilding
+  claim fails UnknownCategories(_) or (not @is_rebuilding and @fallback is none)
 
   // It's refused for its choice just if a new id isn't in the full catalog, and then nothing
   // changes.
@@ -321,7 +352,7 @@ pub fn Follower.make_edition(edit self, accepts_removals: Bool, new_choice: Choi
     @replica.names_what_waits(@edition.held_back + @edition.left_out(), @edition.catalog)
   }
 
-  claim fails UnknownCategories(_) or @edition.newest_version == @replica.newest_version
+  claim if succeeds { @edition.newest_version == @replica.newest_version }
 
   // It follows the previous edition.
   claim if succeeds {

@@ -81,6 +81,7 @@ fn follow(
   claim Follower.make_edition.calls.size <= 1
   claim before Follower.make_edition(_, is_accepted, _) { is_accepted == accepts_removals }
   claim before Follower.make_edition(_, _, given) { identical(given, choice) }
+  claim before Follower.catch_up(_, _, is_asked, _) { is_asked == starts_over }
 
   // A refusal is saved, and nothing is published after it.
   claim before Folder.publish(_, _) { Follower.make_edition never failed }
@@ -165,8 +166,10 @@ fn refusal_message(removals: TooManyRemovals) -> Text {
 }
 
 fn main() -> u8 {
-  claim before follow(_, _, _, accepts_removals, _) {
-    any cli.read<Options>(_, _, _, _, _) returned read { read.accept_removals == accepts_removals }
+  claim before follow(_, _, starts_over, accepts_removals, _) {
+    any cli.read<Options>(_, _, _, _, _) returned read {
+      read.rebuild == starts_over and read.accept_removals == accepts_removals
+    }
   }
 
   claim before follow(_, _, _, _, choice) {

@@ -43,6 +43,8 @@ proof fn replies_only_begin_rebuilds(start: Follower, replies: [Reply]) {
   claim if start.after_all(replies) is some(end) {
     identical(end.edition, start.edition)
       and end.is_rebuilding == (start.is_rebuilding or has_snapshot(replies))
+      and (start.fallback is none or end.fallback is not none)
+      and (not start.is_rebuilding or identical(end.fallback, start.fallback))
   }
 
   if replies.size > 0 {
