@@ -120,7 +120,6 @@ pub proof fn only_a_newer_record_undoes_a_deletion(
   if replies.last() is some(last) {
     spec earlier = replies[..replies.size - 1]
     only_a_newer_record_undoes_a_deletion(start, earlier, key, version)
-    if start.after_all(earlier) is some(before) { stays_retired(before, last, key, version) }
   }
 }
 

@@ -1,11 +1,6 @@
 // Lemmas about what a series of replies does to a follower.
 part of followers
 
-proof fn stays_retired(before: Follower, reply: Reply, key: Key, version: Int) {
-  require before.has_retired(key, version), not brings_back(reply, key, version)
-  claim if before.after(reply) is some(after) { after.has_retired(key, version) }
-}
-
 proof fn stands_until_reported_gone(start: Follower, replies: [Reply], key: Key) {
   require start.has_just_published(), start.replica.stands(key)
   claim if start.after_all(replies) is some(end) {
