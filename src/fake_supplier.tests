@@ -196,6 +196,13 @@ pub fn FakeSupplier.interrupt_script(edit self, pick: Int) {
 
 pub fn FakeSupplier.script_expiry(edit self) { @script.push(FakeResponse { status: 410 }) }
 
+pub fn FakeSupplier.script_status(edit self, status: Int) { @script.push(FakeResponse { status }) }
+
+// Makes a run wait for the reply that was scripted last.
+pub fn FakeSupplier.delay_last_reply(edit self, delay: Duration) {
+  @script[@script.size - 1].delay_ms = delay.ms()
+}
+
 pub fn FakeSupplier.list_parents_first(edit self, is_on: Bool) { @are_parents_first = is_on }
 
 pub fn FakeSupplier.leave_out_of_snapshots(edit self, take ids: List<Text>) { @unlisted = ids }

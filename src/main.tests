@@ -1,12 +1,14 @@
 // These tests run the real main against a fake supplier, on a simulated disk and network.
+import file_details
+import io
 import json
 import random
 import system
 import tasks
 import server/scenarios {
-  Behavior, Checkpoint, CommandResult, Peers, checkpoint, peer_address, read_file, read_file_bytes,
-  run_command, set_peer, set_peer_behavior, remove_file, start_command, wait, write_file,
-  power_loss,
+  Behavior, Checkpoint, CommandResult, HostProcess, Peers, checkpoint, main_host, peer_address,
+  read_file, read_file_bytes, run_command, set_peer, set_peer_behavior, remove_file, start_command,
+  wait, write_file, power_loss,
 }
 import ./fake_supplier { Event, FakeSupplier, Reports }
 
@@ -1424,6 +1426,119 @@ test "however the state is damaged, the run is refused and changes nothing" (see
     write_file("shop/state", state)
     run_to_end()
     expect published() == Peers.lines()
+  })
+}
+
+// ## A folder that's replaced during a run
+
+// Each file's path below a folder, and its contents.
+type Files = Map<Text, List<u8>>
+
+fn files_in(folder: Path) -> Files {
+  main_host().run_function(() => {
+    var files: Files = Map()
+    for entry in io.walk("{folder}/", _ => true) {
+      if entry.stat.kind is :file {
+        files[entry.name] = io.read(folder.inside(entry.name) else continue)
+      }
+    }
+
+    files
+  })
+}
+
+fn copy_into(folder: Str, files: Files) {
+  for name, contents in files { write_file("{folder}/{name}", contents) }
+}
+
+fn move_shop_away() { main_host().run_function(() => io.rename("shop", "old")) }
+
+fn link_shop_to(folder: Path) {
+  main_host().run_function(() => {
+    io.remove("shop")
+    file_details.make_symlink(folder, "shop")
+  })
+}
+
+fn empty_shop() {
+  main_host()
+    .run_function(() => for name in io.list_names("shop") { io.remove_tree("shop/{name}") })
+}
+
+// Starts a run, and returns once it's waiting for the reply that was scripted last.
+fn start_waiting_run(options: Str = "") -> HostProcess {
+  Peers.delay_last_reply(30s)
+  process = start_command("{options} shop")
+  wait(500ms)
+  process
+}
+
+fn expect_to_give_up(process: HostProcess) {
+  files = files_in("shop")
+  exit_code = process.wait_for_exit(1m)
+  expect files_in("shop") == files
+  expect exit_code == 3 and process.stdout() == "" and process.stderr().contains("during this run")
+}
+
+fn price_of_v1(version: Int, price: Int) -> (Int, Event) {
+  (version, :update("v1", "price", price))
+}
+
+test "a run leaves alone a copy that has taken its folder's place" {
+  with_wardrobe(() => {
+    is_refused = each(false, true)
+    Peers.script_feed([price_of_v1(18, 5)], "partway", has_more: is_refused)
+    if is_refused { Peers.script_status(403) }
+    waiting = start_waiting_run()
+
+    move_shop_away()
+    copy_into("shop", files_in("old"))
+    expect edition_after([price_of_v1(18, 5), price_of_v1(19, 7)])
+      == [`updated v1 in p1 {"price":7}`]
+
+    expect_to_give_up(waiting)
+    expect edition_after([price_of_v1(20, 5)]) == [`updated v1 in p1 {"price":5}`]
+    expect latest_edition() == 3
+  })
+}
+
+test "a run doesn't undo a fresh start" {
+  with_wardrobe(() => {
+    _ = edition_after([price_of_v1(18, 5)])
+    Peers.script_feed([])
+    waiting = start_waiting_run()
+
+    main_host().run_function(() => io.remove_tree("shop"))
+    Peers.script_snapshot(17, wardrobe)
+    expect edition_after([]).size == 17 and latest_edition() == 1
+    expect_to_give_up(waiting)
+  })
+}
+
+test "a run leaves alone another folder that its link is pointed at" {
+  with_wardrobe(() => {
+    _ = edition_after([price_of_v1(18, 5)])
+    expect run_command("other").exit_code == 0
+    move_shop_away()
+    link_shop_to("old")
+    Peers.script_feed([])
+    waiting = start_waiting_run()
+
+    link_shop_to("other")
+    expect_to_give_up(waiting)
+  })
+}
+
+test "a run doesn't write over a backup that's copied into its folder" {
+  with_wardrobe(() => {
+    backup = files_in("shop")
+    _ = edition_after([price_of_v1(18, 5)])
+    Peers.script_feed([])
+    waiting = start_waiting_run()
+
+    empty_shop()
+    copy_into("shop", backup)
+    expect_to_give_up(waiting)
   })
 }
 
