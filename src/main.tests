@@ -1,8 +1,10 @@
 // These tests run the real main against a fake supplier, on a simulated disk and network.
 import file_details
+import file_trees
 import io
 import json
 import random
+import sim
 import system
 import tasks
 import server/scenarios {
@@ -1539,6 +1541,75 @@ test "a run doesn't write over a backup that's copied into its folder" {
     empty_shop()
     copy_into("shop", backup)
     expect_to_give_up(waiting)
+  })
+}
+
+// Between them, these runs write for each reason that there is.
+type Errand = first_run | later_run | slow_rebuild | refused_rebuild | cut_off | finishing
+
+// Sets up the folder and the supplier, and returns the run's options.
+fn prepare(errand: Errand) -> Text {
+  if errand is :first_run { return "" }
+  for price in [1, 2] {
+    Peers.play([:update("v1", "price", price)])
+    run_to_end()
+  }
+
+  match errand {
+    :slow_rebuild => set_peer("supplier", :slow(6s), optional: true)
+    :refused_rebuild => Peers.leave_out_of_snapshots(["v1", "v2"])
+    :cut_off => set_peer("supplier", :status(403), optional: true)
+    :finishing => remove_file("shop/catalog.json")
+    :first_run | :later_run => {}
+  }
+
+  if errand is :slow_rebuild | :refused_rebuild { rebuild } else { "" }
+}
+
+type Restore = swapped | emptied_first | copied_over
+
+// It returns false, and does nothing, in the case that README.md gives as the limit.
+fn restore_shop(how: Restore, backup: Files) -> Bool {
+  if main_host().run_function(() => io.exists("shop")) {
+    match how {
+      :swapped => move_shop_away()
+      :emptied_first => empty_shop()
+      :copied_over => if files_in("shop")
+          .keys()
+          .any(name => file_trees.is_unfinished(name.trim_prefix("changes/"))) {
+        return false
+      }
+    }
+  }
+
+  copy_into("shop", backup)
+  true
+}
+
+const max_file_operations = 200
+
+test "whenever its folder is restored, a run changes nothing there, or acts as if it began later" {
+  set_time_limit(120s)
+  (errand, how) = (each(Errand.all), each(Restore.all))
+  operation = each(1..=max_file_operations)
+  with_supplier(() => {
+    expect run_command("backup").exit_code == 0
+    backup = files_in("backup")
+    options = prepare(errand)
+    (run, paused) = sim.pause_at_file_operation(
+      operation,
+      1m,
+      () => run_command("{options} shop"),
+      _ => if restore_shop(how, backup) { some(files_in("shop")) } else { none },
+    )
+
+    if operation == max_file_operations { expect paused is none }  // So none was left out.
+    some(some(restored)) = paused else return
+    if files_in("shop") == restored { return }
+
+    copy_into("later", restored)
+    expect run_command("{options} later").exit_code == run.exit_code
+    expect files_in("shop") == files_in("later")
   })
 }
 
