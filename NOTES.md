@@ -19,6 +19,7 @@ The *full catalog* is what would be published with no choice of categories. Wher
 11. A choice takes effect only with its run's edition. A run that makes none leaves the old choice in force, and one that names an unknown category is like one that was stopped after the feed's last page.
 12. If its snapshot is whole and every change has arrived, the edition that `--rebuild` publishes is exactly the chosen part of the supplier's catalog, whatever earlier snapshots lacked.
 13. No rebuild makes readers start over. The editions go on in number, and rule 6 holds of each list.
+14. A run never writes over an edition or a state that it didn't itself read or write. If its folder has been replaced, or an earlier state has been restored into it, it changes nothing there, not even its progress, and exits with 3. README.md gives the limits.
 
 ## Other rules
 - A move is held if its new parent isn't in the catalog, or if it would put a category inside itself. A new record stays out of the catalog meanwhile. The fields of a `put` don't wait for its parent if the record is already in the catalog.

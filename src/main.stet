@@ -87,13 +87,16 @@ fn follow(
   claim before Folder.publish(_, _) { Follower.make_edition never failed }
   claim after Follower.make_edition(_, _, _) failed _ { Folder.save called }
 
-  folder = folders.open(path)
+  // Once the folder is open, nothing is written without a check that it's still the same.
+  claim never uses files except [folders.open, Folder.write, io.read, io.list_names]
+
+  var folder = folders.open(path)
   var follower = folder.load()
 
   // Readers may have seen part of the last edition, so it's finished just as it was.
   if folder.is_behind(follower.edition) { folder.publish(follower) }
 
-  catch_up(edit follower, source, folder, starts_over)
+  catch_up(edit follower, source, edit folder, starts_over)
   follower.make_edition(accepts_removals, choice) catch e {
     // After an unknown id, this keeps the progress. After too many removals, it keeps the next run
     // from resuming the rebuild.
@@ -110,7 +113,7 @@ fn follow(
 }
 
 // Saves the progress from time to time, and if the supplier fails.
-fn catch_up(edit follower: Follower, source: Supplier, folder: Folder, starts_over: Bool) {
+fn catch_up(edit follower: Follower, source: Supplier, edit folder: Folder, starts_over: Bool) {
   var saved_at = Clock.monotonic()
   follower.catch_up(
     source,
@@ -120,7 +123,7 @@ fn catch_up(edit follower: Follower, source: Supplier, folder: Folder, starts_ov
       saved_at = Clock.monotonic()
     },
   ) catch e {
-    if e is not io.Error(_) { folder.save(follower) }
+    if e is not io.Error(_) | folders.Refusal(_) { folder.save(follower) }
     fail e
   }
 }

@@ -1544,6 +1544,29 @@ test "a run doesn't write over a backup that's copied into its folder" {
   })
 }
 
+test "a run gives up if any one file that it could write over has come from elsewhere" {
+  name = each("state", "catalog.json", "changes/2.json")
+  with_wardrobe(() => {
+    for _ in 0..2 { expect run_command("other").exit_code == 0 }
+    Peers.script_feed([])
+    waiting = start_waiting_run()
+
+    write_file("shop/{name}", files_in("other")[name])
+    expect_to_give_up(waiting)
+  })
+}
+
+test "a run goes on if readers take its files away, or the same bytes are put back" {
+  with_wardrobe(() => {
+    Peers.script_feed([price_of_v1(18, 5)])
+    waiting = start_waiting_run()
+
+    copy_into("shop", files_in("shop"))
+    remove_file("shop/{each("changes/1.json", "catalog.json")}")
+    expect waiting.wait_for_exit(1m) == 0 and changes_in(2) == [`updated v1 in p1 {"price":5}`]
+  })
+}
+
 // Between them, these runs write for each reason that there is.
 type Errand = first_run | later_run | slow_rebuild | refused_rebuild | cut_off | finishing
 
