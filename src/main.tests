@@ -35,6 +35,7 @@ fn with_supplier(scene: fn()) {
 
 const accept: Str = "--accept-removals"
 const rebuild: Str = "--rebuild"
+const accept_older: Str = "--accept-older-snapshot"
 
 fn run_to_end(option: Str = "") { expect run_command("{option} shop").exit_code == 0 }
 
@@ -1097,6 +1098,115 @@ test "an earlier release's folder can be rebuilt, and goes on as it was if that'
   })
 }
 
+// ## Snapshots that are older than the catalog
+
+fn price_of_v1(version: Int, price: Int) -> (Int, Event) {
+  (version, :update("v1", "price", price))
+}
+
+// Runs into a snapshot that's too old, expects nothing to be published, and returns the message.
+fn older_snapshot_refusal(options: Str) -> Text {
+  (catalog, lists) = (read_file("shop/catalog.json"), list_files())
+  run = run_command("{options} shop")
+  expect read_file("shop/catalog.json") == catalog and list_files() == lists
+  expect run.exit_code == 1 and run.stdout == "" and run.stderr.contains("older than the catalog")
+  run.stderr
+}
+
+test "a price that a wrongly high version froze is mended by accepting an older snapshot" {
+  with_wardrobe(() => {
+    expect edition_after([price_of_v1(1800000000000, 1)]).size == 1
+    expect edition_after([price_of_v1(19, 7)]).is_empty()
+
+    snapshot = wardrobe_without("v1") + [(19, Event.put("v1", "p1", 7))]
+    Peers.script_snapshot(20, snapshot)
+    message = older_snapshot_refusal(rebuild)
+    for part in [" 20", " 1800000000000", accept_older] { expect message.contains(part) }
+
+    option = each(rebuild, "")
+    if option == "" { Peers.script_expiry() }
+    Peers.script_snapshot(20, snapshot)
+    expect edition_after([], "{option} {accept_older}") == [`updated v1 in p1 {"price":7}`]
+
+    Peers.script_snapshot(20, snapshot)
+    expect edition_after([price_of_v1(21, 8)], rebuild) == [`updated v1 in p1 {"price":8}`]
+    expect latest_edition() == 5
+  })
+}
+
+// The scene begins at edition 2, which lacks p3 and v3, and has seen version 18.
+fn with_short_wardrobe(scene: fn()) {
+  with_supplier(() => {
+    Peers.script_snapshot(17, wardrobe_without("p3 v3"))
+    expect edition_after([]).size == 15
+    expect edition_after([price_of_v1(18, 5)]).size == 1
+    scene()
+  })
+}
+
+const missing_hat: List<Text> = [`added p3 in hats {}`, `added v3 in p3 {}`]
+
+test "a snapshot that trails the feed can be accepted, and its rebuild finished without the option" {
+  with_short_wardrobe(() => {
+    var options = "{rebuild} {accept_older}"
+    Peers.script_snapshot(17, wardrobe[..9], next: "second")
+    if each(false, true) {
+      run_until_cut_off(options)
+      options = ""
+    }
+
+    Peers.script_snapshot(17, wardrobe[9..])
+    expect edition_after([price_of_v1(18, 5)], options) == missing_hat and latest_edition() == 3
+  })
+}
+
+test "accepting an older snapshot begins no rebuild, and isn't remembered" {
+  with_short_wardrobe(() => {
+    since = checkpoint()
+    expect edition_after([], accept_older).is_empty() and requests(since) == ["/changes?after=end"]
+    expire_with_snapshot(17, wardrobe)
+    _ = older_snapshot_refusal("")
+  })
+}
+
+test "the catalog's version counts until the older snapshot's edition is made" {
+  with_short_wardrobe(() => {
+    Peers.script_snapshot(17, wardrobe[..9], next: "second")
+    run_until_cut_off("{rebuild} {accept_older}")
+
+    option = each(rebuild, "")
+    if option == "" { Peers.script_expiry() }
+    Peers.script_snapshot(17, wardrobe)
+    _ = older_snapshot_refusal(option)
+  })
+}
+
+test "an older snapshot that removes too much is refused, and leaves no trace" {
+  with_wardrobe(() => {
+    _ = edition_after([price_of_v1(18, 5)])
+    state = saved_state()
+    Peers.script_snapshot(17, wardrobe_without(most_of_wardrobe))
+    expect refusal_after([], "{rebuild} {accept_older}").contains("5 of 6 products")
+
+    Peers.script_snapshot(17, wardrobe)
+    _ = older_snapshot_refusal(rebuild)
+    expect saved_state() == state
+
+    since = checkpoint()
+    expect edition_after([]).is_empty() and latest_edition() == 3
+    expect requests(since) == ["/changes?after=end"]
+  })
+}
+
+test "an older snapshot that's accepted brings back older values and deleted records" {
+  with_wardrobe(() => {
+    expect edition_after([price_of_v1(18, 5), (19, :delete("p3"))]).size == 3
+    Peers.script_snapshot(17, wardrobe)
+    expect edition_after([], "{rebuild} {accept_older}").sorted()
+      == missing_hat + [`updated v1 in p1 {}`]
+  })
+}
+
 // ## Finding ids
 
 test "the categories of the last edition's full catalog are listed, with their products" {
@@ -1130,7 +1240,7 @@ test "categories are listed with no supplier settings, and from an earlier relea
 }
 
 test "categories aren't listed with another option" {
-  option = each(accept, rebuild, "--everything", "--only hats", "--except hats")
+  option = each(accept, accept_older, rebuild, "--everything", "--only hats", "--except hats")
   with_shirts(() => {
     since = checkpoint()
     run = run_command("--categories {option} shop")
@@ -1480,10 +1590,6 @@ fn expect_to_give_up(process: HostProcess) {
   exit_code = process.wait_for_exit(1m)
   expect files_in("shop") == files
   expect exit_code == 3 and process.stdout() == "" and process.stderr().contains("during this run")
-}
-
-fn price_of_v1(version: Int, price: Int) -> (Int, Event) {
-  (version, :update("v1", "price", price))
 }
 
 test "a run leaves alone a copy that has taken its folder's place" {
