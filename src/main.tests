@@ -2190,6 +2190,45 @@ test "whatever earlier snapshots lacked, a whole one gives the chosen part of th
   })
 }
 
+test "whatever a wrong supplier sent, the shop can get back to the truth, and only by asking" (
+  seed: u64,
+) {
+  var story = Storyteller { rng: random.new(seed) }
+  with_supplier(() => {
+    var reader = Reader {}
+    for round in 1..=3 {
+      Peers.play(story.restock() + story.events(10))
+      Peers.calm_down()
+      run_to_end(if story.rng.below(2) == 0 { "{rebuild} {accept}" } else { "" })
+      expect published() == Peers.lines()
+
+      // These versions are far too high, and the right supplier doesn't know the new position.
+      edits = (story.restock() + story.events(10)).filter(
+        event => event is :put(_, _, _) | :update(_, _, _) | :move(_, _) | :delete(_)
+      )
+      Peers.script_feed(List.filled_by(edits.size, at => (1_000_000 + at, edits[at])))
+      run_to_end()
+      reader.catch_up()
+
+      start = if story.rng.below(2) == 0 { rebuild } else { "" }
+      expect older_snapshot_refusal("{start} {accept}").contains(" {1_000_000 + edits.size - 1}")
+
+      // It may be stopped after the first page, and finished with neither option.
+      if story.rng.below(2) == 0 {
+        Peers.schedule([:refuse])
+        expect run_command("{start} {accept_older} shop").stderr.contains("403")
+        run_to_end(accept)
+      } else {
+        run_to_end("{start} {accept_older} {accept}")
+      }
+
+      reader.highest_prices = Map()  // This edition may bring back older values.
+      reader.catch_up()
+      expect published() == Peers.lines() and reader.edition == 3 * round
+    }
+  })
+}
+
 test "a folder whose rebuilds are all refused is just like one that asked for none" (seed: u64) {
   var story = Storyteller { rng: random.new(seed) }
   with_supplier(() => {
