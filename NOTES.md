@@ -6,8 +6,8 @@
 ## Rules that must always hold
 The *full catalog* is what would be published with no choice of categories. Wherever these notes say when a record stays, leaves or returns, they speak of it.
 
-1. An older change never overwrites a newer value.
-2. An older change never brings back a deleted record, not even after a rebuild, with one exception: a variant that went with its product may come back by a move to another product. A deleted product is never kept, and a deleted category that has left returns only by a newer whole record.
+1. An older change never overwrites a newer value, except in a rebuild from an older snapshot that the shop accepted (rule 15).
+2. An older change never brings back a deleted record, not even after a rebuild, with two exceptions: a variant that went with its product may come back by a move to another product, and an older snapshot that the shop accepted brings back what it lists (rule 15). A deleted product is never kept, and a deleted category that has left returns only by a newer whole record.
 3. Whatever the choice, the published catalog never holds a variant without its product, anything without the category that it names, or a category inside itself. The full catalog of an edition that's made once every change has arrived is exactly the supplier's catalog.
 4. A change that arrives before the record it refers to isn't lost. It takes effect when that record arrives.
 5. Stopping anywhere, and running again with the same options, gives exactly the same records as an uninterrupted run.
@@ -20,6 +20,7 @@ The *full catalog* is what would be published with no choice of categories. Wher
 12. If its snapshot is whole and every change has arrived, the edition that `--rebuild` publishes is exactly the chosen part of the supplier's catalog, whatever earlier snapshots lacked.
 13. No rebuild makes readers start over. The editions go on in number, and rule 6 holds of each list.
 14. A run never writes over an edition or a state that it didn't itself read or write. If its folder has been replaced, or an earlier state has been restored into it, it changes nothing there, not even its progress, and exits with 3. README.md gives the limits.
+15. Without `--accept-older-snapshot`, no run begins a rebuild from a snapshot that's older than the catalog. With it, the edition is made like any rebuild's, so rules 8, 9 and 13 hold of it. The versions that were seen before that snapshot stop counting once its edition is made, and not before.
 
 ## Other rules
 - A move is held if its new parent isn't in the catalog, or if it would put a category inside itself. A new record stays out of the catalog meanwhile. The fields of a `put` don't wait for its parent if the record is already in the catalog.
@@ -42,5 +43,4 @@ The *full catalog* is what would be published with no choice of categories. Wher
 - A call is tried up to five times, for a minute each, after a lost reply or the status 429, 500, 502, 503 or 504. A `Retry-After` is obeyed, but one that asks for many minutes ends the run. So does a reply that gave no length and was cut off. Redirects aren't followed.
 - Progress is saved every 10 seconds, and when the supplier fails. After a kill, the pages since the last save are read again. A run with `--rebuild` that's killed before its first save has begun no rebuild.
 - A run begins at most one snapshot. If that expires, the run fails and the next starts over, with or without `--rebuild`. If the rebuild is then refused, the folder still goes back to any position that `--rebuild` left.
-- A rebuild fails, and the old catalog stays, for as long as the supplier's snapshot is older than a version that an edition has already seen. If the supplier has restarted its numbering, use a new folder.
 - If catalog.json is missing, the next run writes it and its list of changes again. If the state is damaged, or is missing or older than catalog.json or any list of changes, the run refuses to go on. To start over, use a new folder, and have readers begin again from its catalog.

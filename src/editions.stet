@@ -13,7 +13,8 @@ pub type Edition {
   pub readonly catalog: Catalog = Catalog.new(),
   pub readonly changes: List<NetChange> = [],
   pub readonly held_back: List<Key> = [],
-  // The newest version that had been received. A rebuild mustn't start from anything older.
+  // The newest version that had been received since its snapshot began. A rebuild mustn't start
+  // from anything older, unless the shop accepts that.
   pub readonly newest_version: VersionOrZero = 0,
   pub readonly choice: Choice = Choice {},
   // It's none if everything is chosen, so that the catalog isn't held twice.

@@ -6,7 +6,7 @@ import error
 import ./catalogs { Catalog }
 import ./choices { Choice }
 import ./editions { Edition, Loss }
-import ./records { Id, Key }
+import ./records { Id, Key, VersionOrZero }
 import ./replicas { Replica }
 import ./supplier { Expired, FeedPage, SnapshotPage, SnapshotStart, Supplier, Token }
 
@@ -27,6 +27,9 @@ pub type Reply =
 pub data TooManyRemovals { scope: Scope, products: Loss, variants: Loss, is_back_in_feed: Bool }
 
 pub type Scope = full_catalog | chosen_part
+
+// The version of a snapshot that was refused, and the newer one that the last edition had seen.
+pub data OlderSnapshot { version: VersionOrZero, catalog_version: VersionOrZero }
 
 // The ids that a new choice names by mistake.
 pub data UnknownCategories { ids: List<Id> }
@@ -54,7 +57,8 @@ pub Follower is Bytes {
   is_saved = true
   version = 2
 
-  // A rebuild's snapshot is never older than the edition, and only an edition gives records places.
+  // Those releases never took a snapshot that was older than the edition, and only an edition gives
+  // records places.
   fn upgrade(take old: FollowerV1) -> Follower {
     is_rebuilding = old.replica.snapshot_version >= old.edition.newest_version
       and not old.replica.has_placed_anything()
@@ -87,12 +91,13 @@ pub fn Follower.new() -> Follower {
 }
 
 // Reads pages until the feed has no more, and starts over if the saved position has expired.
-// With `starts_over`, it begins at a fresh snapshot wherever it was. Between pages it calls
-// `on_progress`.
+// With `starts_over`, it begins at a fresh snapshot wherever it was. With `accepts_older`, a
+// snapshot may be older than the edition. Between pages it calls `on_progress`.
 pub fn Follower.catch_up<E>(
   edit self,
   source: Supplier,
   starts_over: Bool,
+  accepts_older: Bool,
   on_progress: fn(Follower) fails E,
 ) {
   // However it ends, it has taken in each reply whole, and has done nothing else.
@@ -102,10 +107,10 @@ pub fn Follower.catch_up<E>(
     replies().last() is some(:feed_page(page)) and not page.has_more
   }
 
-  claim before Follower.ask(asking, _, _) { (old self).leads_to(asking, replies()) }
+  claim before Follower.ask(asking, _, _, _) { (old self).leads_to(asking, replies()) }
 
   // It asks for the page after its position, except at first if it's to start over.
-  claim before Follower.ask(asking, _, from) {
+  claim before Follower.ask(asking, _, from, _) {
     from == if starts_over and replies().is_empty() { Progress.unstarted } else { asking.progress }
   }
 
@@ -128,7 +133,7 @@ pub fn Follower.catch_up<E>(
     }
 
     if not visited.add(next) { fail error.other("its pages go around in a circle") }
-    reply = @ask(source, next)
+    reply = @ask(source, next, accepts_older)
     @take_in(reply)
     next = @progress
     match reply {
@@ -151,14 +156,14 @@ spec fn replies() -> [Reply] { Follower.ask.calls.filter_map(call => call.result
 
 fn Follower.expects(self, reply: Reply) -> Bool {
   match reply {
-    :snapshot_start(start) => start.version >= @edition.newest_version
+    :snapshot_start(_) => true
     :snapshot_page(_, position) => @progress is :in_snapshot(_, saved) and saved == position
     :feed_page(_) => @progress is :in_feed(_)
     :expired => true
   }
 }
 
-fn Follower.ask(self, source: Supplier, from: Progress) -> Reply {
+fn Follower.ask(self, source: Supplier, from: Progress, accepts_older: Bool) -> Reply {
   proved require from is :unstarted or from == @progress
   claim if succeeds {
     @expects(result) and (result is :snapshot_start(_)) == (from is :unstarted)
@@ -183,8 +188,8 @@ fn Follower.ask(self, source: Supplier, from: Progress) -> Reply {
   match from {
     :unstarted => {
       start = source.start_snapshot()
-      if start.version < @edition.newest_version {
-        fail error.other("its snapshot is older than the catalog that's already published")
+      if start.version < @edition.newest_version and not accepts_older {
+        fail OlderSnapshot { version: start.version, catalog_version: @edition.newest_version }
       }
 
       Reply.snapshot_start(start)

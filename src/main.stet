@@ -1,5 +1,5 @@
-// follow-catalog [--rebuild] [--accept-removals] [--only ID]... [--except ID]... [--everything]
-//   FOLDER
+// follow-catalog [--rebuild] [--accept-removals] [--accept-older-snapshot] [--only ID]...
+//   [--except ID]... [--everything] FOLDER
 // follow-catalog --categories FOLDER
 //
 // Brings the catalog in FOLDER up to date with the supplier at SUPPLIER_URL, and publishes the
@@ -11,7 +11,7 @@ import json
 import system
 import ./choices { Choice, Rule }
 import ./folders { Folder }
-import ./followers { Follower, TooManyRemovals, UnknownCategories }
+import ./followers { Follower, OlderSnapshot, TooManyRemovals, UnknownCategories }
 import ./records { Id }
 import ./supplier { Supplier }
 
@@ -20,18 +20,21 @@ import ./supplier { Supplier }
 // Use --rebuild if an invalid change in the feed fails every run, or if the catalog lacks records
 // that the supplier has. To go on with a rebuild that was stopped, run without it.
 data Options {
-  folder: cli.File,           // where the catalog is kept
-  rebuild: Bool,              // begin a fresh snapshot, instead of going on from the saved position
-  accept_removals: Bool,      // publish a rebuild even if it removes most products or variants
-  only: List<cli.AnyText>,    // publish this category, and leave out what isn't chosen
+  folder: cli.File,  // where the catalog is kept
+  rebuild: Bool,  // begin a fresh snapshot, instead of going on from the saved position
+  accept_removals: Bool,  // publish a rebuild even if it removes most products or variants
+  accept_older_snapshot: Bool,  // let a new snapshot be older than the catalog
+  only: List<cli.AnyText>,  // publish this category, and leave out what isn't chosen
   except: List<cli.AnyText>,  // leave out this category
-  everything: Bool,           // forget the choice, and publish every category
-  categories: Bool,           // just list the last edition's categories, with their ids
+  everything: Bool,  // forget the choice, and publish every category
+  categories: Bool,  // just list the last edition's categories, with their ids
 }
   where not everything or (only.is_empty() and except.is_empty()),
     "--everything can't be given with --only or --except",
     not categories
-      or (only.is_empty() and except.is_empty() and not (everything or accept_removals or rebuild)),
+      or (only.is_empty()
+        and except.is_empty()
+        and not (everything or accept_removals or accept_older_snapshot or rebuild)),
     "--categories can't be given with another option"
 
 Options is cli.Cli {
@@ -73,6 +76,7 @@ fn follow(
   source: Supplier,
   path: Path,
   starts_over: Bool,
+  accepts_older: Bool,
   accepts_removals: Bool,
   choice: Choice?,
 ) {
@@ -81,7 +85,9 @@ fn follow(
   claim Follower.make_edition.calls.size <= 1
   claim before Follower.make_edition(_, is_accepted, _) { is_accepted == accepts_removals }
   claim before Follower.make_edition(_, _, given) { identical(given, choice) }
-  claim before Follower.catch_up(_, _, is_asked, _) { is_asked == starts_over }
+  claim before Follower.catch_up(_, _, is_asked, is_accepted, _) {
+    is_asked == starts_over and is_accepted == accepts_older
+  }
 
   // A refusal is saved, and nothing is published after it.
   claim before Folder.publish(_, _) { Follower.make_edition never failed }
@@ -96,7 +102,7 @@ fn follow(
   // Readers may have seen part of the last edition, so it's finished just as it was.
   if folder.is_behind(follower.edition) { folder.publish(follower) }
 
-  catch_up(edit follower, source, edit folder, starts_over)
+  catch_up(edit follower, source, edit folder, starts_over, accepts_older)
   follower.make_edition(accepts_removals, choice) catch e {
     // After an unknown id, this keeps the progress. After too many removals, it keeps the next run
     // from resuming the rebuild.
@@ -113,11 +119,18 @@ fn follow(
 }
 
 // Saves the progress from time to time, and if the supplier fails.
-fn catch_up(edit follower: Follower, source: Supplier, edit folder: Folder, starts_over: Bool) {
+fn catch_up(
+  edit follower: Follower,
+  source: Supplier,
+  edit folder: Folder,
+  starts_over: Bool,
+  accepts_older: Bool,
+) {
   var saved_at = Clock.monotonic()
   follower.catch_up(
     source,
     starts_over,
+    accepts_older,
     so_far => if Clock.monotonic() - saved_at >= save_interval {
       folder.save(so_far)
       saved_at = Clock.monotonic()
@@ -168,14 +181,23 @@ fn refusal_message(removals: TooManyRemovals) -> Text {
     + "The next run {next_step}. If {condition}, run it with {options}."
 }
 
+fn older_snapshot_message(older: OlderSnapshot) -> Text {
+  "the supplier's snapshot is older than the catalog that's already published: "
+    + "its version is {older.version}, and the catalog has seen {older.catalog_version}. "
+    + "If the snapshot is right, run again with --accept-older-snapshot, "
+    + "and keep the other options that you gave."
+}
+
 fn main() -> u8 {
-  claim before follow(_, _, starts_over, accepts_removals, _) {
+  claim before follow(_, _, starts_over, accepts_older, accepts_removals, _) {
     any cli.read<Options>(_, _, _, _, _) returned read {
-      read.rebuild == starts_over and read.accept_removals == accepts_removals
+      read.rebuild == starts_over
+        and read.accept_older_snapshot == accepts_older
+        and read.accept_removals == accepts_removals
     }
   }
 
-  claim before follow(_, _, _, _, choice) {
+  claim before follow(_, _, _, _, _, choice) {
     last Options.choice returned given and identical(given, choice)
   }
 
@@ -184,7 +206,14 @@ fn main() -> u8 {
 
   choice = options.choice() catch e { return cli.report(e) }
   source = supplier.from_settings() catch e { return report(:settings, "{e}") }
-  follow(source, options.folder.path(), options.rebuild, options.accept_removals, choice) catch e {
+  follow(
+    source,
+    options.folder.path(),
+    options.rebuild,
+    options.accept_older_snapshot,
+    options.accept_removals,
+    choice,
+  ) catch e {
     return match e {
       io.Error(failure) => report(:folder, "{failure}")
       folders.Refusal(refusal) => report(:folder, refusal.message)
@@ -192,6 +221,7 @@ fn main() -> u8 {
         report(:supplier, "can't follow the supplier: {failure.operator_message()}")
       }
       json.Error(failure) => report(:supplier, "can't read the supplier's reply: {failure}")
+      OlderSnapshot(older) => report(:supplier, older_snapshot_message(older))
       TooManyRemovals(removals) => report(:supplier, refusal_message(removals))
       UnknownCategories(unknown) => {
         names = unknown.ids.map(id => json.quote(id)).join(" or ")
