@@ -1207,6 +1207,33 @@ test "an older snapshot that's accepted brings back older values and deleted rec
   })
 }
 
+// ## Advice
+
+test "the refusal of a rebuild with a new choice says to keep that choice" {
+  with_wardrobe(() => {
+    option = each(rebuild, "")
+    if option == "" { Peers.script_expiry() }
+    Peers.script_snapshot(17, wardrobe)
+    expect refusal_after([], "{option} --only toys").contains("keep the other options")
+
+    Peers.script_snapshot(17, wardrobe)
+    _ = edition_after([], "{rebuild} --only toys {accept}")
+    expect published_ids() == "p4 toys v4" and latest_edition() == 2
+  })
+}
+
+test "the help says to go on with a stopped rebuild by giving the same options" {
+  with_wardrobe(() => {
+    help = run_command("--help").stdout.words().list().join(" ")
+    expect help.contains("give the same options, leaving out only --rebuild")
+
+    Peers.script_snapshot(17, wardrobe)
+    run_until_cut_off("{rebuild} --except toys")
+    expect edition_after([], "--except toys")
+      == [`removed v4 in p4 {}`, `removed p4 in toys {}`, `removed toys in top {}`]
+  })
+}
+
 // ## Finding ids
 
 test "the categories of the last edition's full catalog are listed, with their products" {
