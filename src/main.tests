@@ -1234,6 +1234,38 @@ test "the help says to go on with a stopped rebuild by giving the same options" 
   })
 }
 
+// The options that a shop would give next, if it took the message at its word.
+fn options_advised(message: Str, given: [Text]) -> List<Text> {
+  var options = if message.contains("keep the other options") { copy given } else { List<Text>() }
+  for word in message.words() {
+    if word.starts_with("--") { options.push_unique(word.trim_chars(ascii_set(".,"))) }
+  }
+
+  options
+}
+
+test "whatever is refused, a shop that follows the advice gets just what it chose" {
+  (id, rule) = (each("toys", "shirts", "wear"), each("--only", "--except"))
+  (version, gone, is_expired) = (each(17, 18), each("", "v1 v2 v3 v4"), each(false, true))
+  with_wardrobe(() => {
+    _ = edition_after([(18, :update("v1", "price", none))])
+    full = published().filter(line => not gone.words().has(id_in(line)))
+    var options: List<Text> = ["{rule} {id}"]
+    if is_expired { Peers.script_expiry() } else { options.push(rebuild) }
+
+    // Each of the two overrides may have to be asked for.
+    for _ in 0..3 {
+      Peers.script_snapshot(version, wardrobe_without(gone))
+      if version == 18 or options.has(accept_older) { Peers.script_feed([]) }
+      run = run_command("{options.join(" ")} shop")
+      if run.exit_code == 0 { break }
+      options = options_advised(run.stderr, options)
+    }
+
+    expect published() == chosen_lines(Map.of_pairs([(id, rule)]), full) and latest_edition() == 3
+  })
+}
+
 // ## Finding ids
 
 test "the categories of the last edition's full catalog are listed, with their products" {
