@@ -33,6 +33,7 @@ The *full catalog* is what would be published with no choice of categories. Wher
 - A rebuild that an earlier release began is limited too. Its state doesn't say that one is under way, so that's assumed if no record has been given a place since the snapshot, and the snapshot is as new as the edition. In the rare case that its last edition came from a rebuild in which every move was held, the next edition is limited as well.
 - If a run with `--accept-removals` or a new choice is stopped while it writes its edition, the next run finishes that edition, whatever its own options are. That choice is then the remembered one, and `--categories` already describes that edition.
 - A deleted category that's still kept in the full catalog can be chosen, and one that's still held back from it can't.
+- A refusal that suggests an option also says to keep the run's other options.
 - A missing category is warned of by each run that publishes with a choice that names it. A run that fails, or whose new choice drops it, gives no warning.
 - `--categories` doesn't wait for a run or keep one out. Like a run, it exits with 3 if the state is damaged, or is older than what's published.
 - Of changes to one record that have the same version, a deletion wins. Between the others, which shouldn't differ, no winner is promised.

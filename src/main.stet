@@ -18,7 +18,8 @@ import ./supplier { Supplier }
 // Brings a local catalog up to date with the supplier at SUPPLIER_URL. If the supplier needs a
 // bearer token, set SUPPLIER_TOKEN. A choice of categories is remembered until another replaces it.
 // Use --rebuild if an invalid change in the feed fails every run, or if the catalog lacks records
-// that the supplier has. To go on with a rebuild that was stopped, run without it.
+// that the supplier has. To go on with a rebuild that was stopped, give the same options, leaving
+// out only --rebuild.
 data Options {
   folder: cli.File,  // where the catalog is kept
   rebuild: Bool,  // begin a fresh snapshot, instead of going on from the saved position
@@ -178,14 +179,18 @@ fn refusal_message(removals: TooManyRemovals) -> Text {
   "the rebuild was refused, since it would remove "
     + "{products.removed} of {products.out_of} products and "
     + "{variants.removed} of {variants.out_of} variants{place}. "
-    + "The next run {next_step}. If {condition}, run it with {options}."
+    + "The next run {next_step}. {advice(condition, options)}"
 }
 
 fn older_snapshot_message(older: OlderSnapshot) -> Text {
   "the supplier's snapshot is older than the catalog that's already published: "
     + "its version is {older.version}, and the catalog has seen {older.catalog_version}. "
-    + "If the snapshot is right, run again with --accept-older-snapshot, "
-    + "and keep the other options that you gave."
+    + advice("the snapshot is right", "--accept-older-snapshot")
+}
+
+// A refused run's choice isn't remembered, so a run with just these options would go without it.
+fn advice(condition: Str, options: Str) -> Text {
+  "If {condition}, run again with {options}, and keep the other options that you gave."
 }
 
 fn main() -> u8 {

@@ -1030,7 +1030,8 @@ test "a refused rebuild goes back to the saved position, with all that was read 
     expect refuse_rebuild()
       == "follow-catalog: the rebuild was refused, since it would remove "
         + "6 of 6 products and 5 of 5 variants. The next run goes on from the saved position. "
-        + "If they're really gone, run it with --rebuild --accept-removals.\n"
+        + "If they're really gone, run again with --rebuild --accept-removals, "
+        + "and keep the other options that you gave.\n"
 
     since = checkpoint()
     expect edition_after([(18, :put_bare("polo", none)), (20, :put_bare("v6", "p6"))])
