@@ -963,6 +963,24 @@ test "a stopped rebuild is resumed without the option, and begun again with it" 
   })
 }
 
+test "a rebuild that's stopped while it waits for its second page is resumed there" {
+  with_supplier(() => {
+    Peers.script_snapshot(17, wardrobe_without("p3 v3"))
+    expect edition_after([]).size == 15
+    Peers.script_snapshot(17, wardrobe[..9], next: "second")
+    Peers.script_snapshot(17, wardrobe[9..])
+    process = start_waiting_run(rebuild)
+    process.signal(each(:int, :kill))
+    wait(1m)
+
+    since = checkpoint()
+    Peers.script_snapshot(17, wardrobe[9..])
+    Peers.script_feed([])
+    _ = run_command("shop")
+    expect requests(since)[0] == "/snapshot?cursor=second" and changes_in(2) == missing_hat
+  })
+}
+
 test "a rebuild is begun again even if the feed after its snapshot was partly read" {
   with_wardrobe(() => {
     Peers.script_snapshot(17, wardrobe_without("p3 v3"))
