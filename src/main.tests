@@ -2383,6 +2383,30 @@ test "whatever fails in a rebuild that's asked for, the next run recovers" {
   })
 }
 
+test "whatever fails once a rebuild has got past its first page, the next run needs no option" {
+  (option, is_expired) = each((rebuild, false), (accept_older, true))
+  has_one_page = each(true, false)
+  with_supplier(() => {
+    if has_one_page { Peers.play([:delete("p1"), :delete("p2")]) }
+
+    // Only a rebuild can bring c1, and only the option can begin one.
+    Peers.leave_out_of_snapshots(["c1"])
+    run_to_end()
+    Peers.leave_out_of_snapshots([])
+    if is_expired { _ = edition_after([(1000, :delete("p9"))]) }
+
+    since = checkpoint()
+    _ = simulate(() => run_command("{option} shop"))
+    power_loss()
+    asked = requests(since)
+    first_page = asked.find("/snapshot") else return
+    if asked[first_page..].all(request => request == "/snapshot") { return }
+
+    run_to_end()
+    expect published() == Peers.lines()
+  })
+}
+
 test "whatever fails in a short rebuild that's asked for, the saved position isn't lost" {
   with_supplier(() => {
     run_to_end()
