@@ -21,6 +21,7 @@ The *full catalog* is what would be published with no choice of categories. Wher
 13. No rebuild makes readers start over. The editions go on in number, and rule 6 holds of each list.
 14. A run never writes over an edition or a state that it didn't itself read or write. If its folder has been replaced, or an earlier state has been restored into it, it changes nothing there, not even its progress, and exits with 3. README.md gives the limits.
 15. Without `--accept-older-snapshot`, no run begins a rebuild from a snapshot that's older than the catalog. With it, the edition is made like any rebuild's, so rules 8, 9 and 13 hold of it. The versions that were seen before that snapshot stop counting once its edition is made, and not before.
+16. Once a run with `--rebuild` has asked for anything after the snapshot's first page, the rebuild has begun, however that run is stopped.
 
 ## Other rules
 - A move is held if its new parent isn't in the catalog, or if it would put a category inside itself. A new record stays out of the catalog meanwhile. The fields of a `put` don't wait for its parent if the record is already in the catalog.
@@ -42,6 +43,6 @@ The *full catalog* is what would be published with no choice of categories. Wher
 - A run that finds no changes still publishes an edition, with an empty list.
 - A page is refused whole if it has an unknown kind or operation, a missing member, more than 256 MiB, or a value that's nested over 100 levels or so. But a whole category or product may leave out `parent`, and is then at the top level. An `update` that has a `parent`, even a null one, is refused too, and so is a `move` that has `fields`, a field that's named twice, or null in place of an empty list. Unknown members are ignored.
 - A call is tried up to five times, for a minute each, after a lost reply or the status 429, 500, 502, 503 or 504. A `Retry-After` is obeyed, but one that asks for many minutes ends the run. So does a reply that gave no length and was cut off. Redirects aren't followed.
-- Progress is saved every 10 seconds, and when the supplier fails. After a kill, the pages since the last save are read again. A run with `--rebuild` that's killed before its first save has begun no rebuild.
+- Progress is saved every 10 seconds, and when the supplier fails. After a kill, the pages since the last save are read again. A run with `--rebuild` or `--accept-older-snapshot` also saves right after its snapshot's first page.
 - A run begins at most one snapshot. If that expires, the run fails and the next starts over, with or without `--rebuild`. If the rebuild is then refused, the folder still goes back to any position that `--rebuild` left.
 - If catalog.json is missing, the next run writes it and its list of changes again. If the state is damaged, or is missing or older than catalog.json or any list of changes, the run refuses to go on. To start over, use a new folder, and have readers begin again from its catalog.

@@ -92,13 +92,14 @@ pub fn Follower.new() -> Follower {
 
 // Reads pages until the feed has no more, and starts over if the saved position has expired.
 // With `starts_over`, it begins at a fresh snapshot wherever it was. With `accepts_older`, a
-// snapshot may be older than the edition. Between pages it calls `on_progress`.
+// snapshot may be older than the edition. Between pages it calls `on_progress`, and says whether
+// the page began a snapshot.
 pub fn Follower.catch_up<E>(
   edit self,
   source: Supplier,
   starts_over: Bool,
   accepts_older: Bool,
-  on_progress: fn(Follower) fails E,
+  on_progress: fn(Follower, Bool) fails E,
 ) {
   // However it ends, it has taken in each reply whole, and has done nothing else.
   claim (old self).leads_to(self, replies())
@@ -147,7 +148,7 @@ pub fn Follower.catch_up<E>(
         Log.line("follow-catalog: the saved position has expired, so the catalog is being rebuilt")
       }
       :feed_page(page) if not page.has_more => return
-      else => on_progress(self)
+      else => on_progress(self, reply is :snapshot_start(_))
     }
   }
 }

@@ -119,7 +119,8 @@ fn follow(
   Console.print(follower.edition.summary())
 }
 
-// Saves the progress from time to time, and if the supplier fails.
+// Saves the progress from time to time, and if the supplier fails. Options aren't remembered, so a
+// snapshot that the next run might not begin without them is saved as soon as it has begun.
 fn catch_up(
   edit follower: Follower,
   source: Supplier,
@@ -128,15 +129,13 @@ fn catch_up(
   accepts_older: Bool,
 ) {
   var saved_at = Clock.monotonic()
-  follower.catch_up(
-    source,
-    starts_over,
-    accepts_older,
-    so_far => if Clock.monotonic() - saved_at >= save_interval {
+  follower.catch_up(source, starts_over, accepts_older, (so_far, is_first_page) => {
+    is_urgent = is_first_page and (starts_over or accepts_older)
+    if is_urgent or Clock.monotonic() - saved_at >= save_interval {
       folder.save(so_far)
       saved_at = Clock.monotonic()
-    },
-  ) catch e {
+    }
+  }) catch e {
     if e is not io.Error(_) | folders.Refusal(_) { folder.save(follower) }
     fail e
   }
