@@ -1832,6 +1832,20 @@ test "nothing is published if the supplier keeps failing" {
   })
 }
 
+test "a redirect isn't followed, and its message points to the setting" {
+  with_wardrobe(() => {
+    headers: List<(Text, Text)> = [("location", "/moved")]
+    set_peer_behavior("supplier", Behavior { response: :status(301), headers })
+    since = checkpoint()
+    run = run_command("shop")
+    expect run.exit_code == 1 and requests(since) == ["/changes?after=saved"]
+    expect not run.stderr.contains("max_redirects")
+    for part in ["301", "redirects aren't followed", "SUPPLIER_URL"] {
+      expect run.stderr.contains(part)
+    }
+  })
+}
+
 test "pages that never move on end the run" {
   (path, body) = each(
     ("/snapshot", `{"version":1,"position":"0:1","next":"0:again","records":[]}`),
