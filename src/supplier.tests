@@ -78,6 +78,31 @@ test "a page that lacks a member isn't taken for an empty catalog" {
   expect start_from(200, body) fails _
 }
 
+fn failure_after(sent: web.SendResult) -> Text {
+  with Http = web.FakeHttp { replies: [sent] } {
+    _ = example().feed_page("1") catch error.Error(e) { return e.operator_message() }
+  }
+
+  panic("the call didn't fail")
+}
+
+// The library's messages name the fields of its own types, which a shop can't set.
+fn names_code(message: Str) -> Bool {
+  message.contains("Request.") or message.replace("SUPPLIER_URL", "").contains("_")
+}
+
+test "whatever the status, its message gives it, and names nothing in the code" {
+  status = each(300..600)
+  if status == 410 { return }
+  message = failure_after(web.reply(u16(status), ""))
+  expect message.contains("{status}") and not names_code(message)
+}
+
+test "however a reply is too large, its message names nothing in the code" {
+  message = failure_after(:too_large(200, each(web.TooLarge.all)))
+  expect message.contains("too large") and not names_code(message)
+}
+
 test "only a 410 in reply to a token means that it has expired" {
   expect feed_page_from(410, "") fails Expired {}
   expect feed_page_from(404, "") fails error.Error { .. }
