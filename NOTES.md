@@ -42,7 +42,7 @@ The *full catalog* is what would be published with no choice of categories. Wher
 - Products and variants are sorted by id, and categories come after their parents.
 - A run that finds no changes still publishes an edition, with an empty list.
 - A page is refused whole if it has an unknown kind or operation, a missing member, more than 256 MiB, or a value that's nested over 100 levels or so. But a whole category or product may leave out `parent`, and is then at the top level. An `update` that has a `parent`, even a null one, is refused too, and so is a `move` that has `fields`, a field that's named twice, or null in place of an empty list. Unknown members are ignored.
-- A call is tried up to five times, for a minute each, after a lost reply or the status 429, 500, 502, 503 or 504. A `Retry-After` is obeyed, but one that asks for many minutes ends the run. So does a reply that gave no length and was cut off. Redirects aren't followed.
+- A call is tried up to five times, for a minute each, after a lost reply or the status 429, 500, 502, 503 or 504. A `Retry-After` is obeyed, but one that asks for many minutes ends the run. So does a reply that gave no length and was cut off. Redirects aren't followed, and the message gives the status and points to SUPPLIER_URL.
 - Progress is saved every 10 seconds, and when the supplier fails. After a kill, the pages since the last save are read again. A run with `--rebuild` or `--accept-older-snapshot` also saves right after its snapshot's first page.
 - A run begins at most one snapshot. If that expires, the run fails and the next starts over, with or without `--rebuild`. If the rebuild is then refused, the folder still goes back to any position that `--rebuild` left.
 - If catalog.json is missing, the next run writes it and its list of changes again. If the state is damaged, or is missing or older than catalog.json or any list of changes, the run refuses to go on. To start over, use a new folder, and have readers begin again from its catalog.

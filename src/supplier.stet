@@ -62,8 +62,22 @@ fn Supplier.get_unless_expired<T: Json + Owned>(self, path: Url) -> T {
 }
 
 fn Supplier.get<T: Json + Owned>(self, path: Url) -> T {
-  response = @api.request(path, web.Request { max_body: max_page_bytes, decompress: true })
+  request = web.Request { max_body: max_page_bytes, decompress: true }
+  response = @api.request(path, request) catch e { fail in_shops_words(e) }
   json.decode<T>(response.full_body())
+}
+
+// The library explains these failures by options of its own, which a shop can't set.
+fn in_shops_words(take failure: error.Error) -> error.Error {
+  if failure.source is not :peer { return failure }
+  match failure.code {
+    "301" | "302" | "303" | "307" | "308" => error.other(
+      "it responded with {failure.code}, and redirects aren't followed. Check SUPPLIER_URL."
+    )
+    "" if failure.cause is :too_large =>
+      error.other("its response was too large. A page may have up to {max_page_bytes >> 20} MiB.")
+    else => failure
+  }
 }
 
 // ## The replies
