@@ -1,8 +1,5 @@
 # Notes
 
-## Open question
-- Should a refused `--rebuild` bring back a partly read snapshot that it replaced? The ticket doesn't say. For now it doesn't: the fresh snapshot starts that same rebuild over, and rule 9 forgets all of it. Keeping each one would add a copy of the catalog to the state for every stopped run.
-
 ## Rules that must always hold
 The *full catalog* is what would be published with no choice of categories. Wherever these notes say when a record stays, leaves or returns, they speak of it.
 
@@ -14,7 +11,7 @@ The *full catalog* is what would be published with no choice of categories. Wher
 6. A list of changes turns the previous published catalog into the new one, and lists nothing that stayed the same. Once it's published, it never changes.
 7. A product leaves the full catalog only when its own deletion has arrived, or a rebuild's snapshot lacks it.
 8. Without `--accept-removals`, no rebuild removes more than half of the products or of the variants, either from the full catalog or from the published one, however many runs it's spread over and wherever they're stopped. What a new choice removes counts too. No other edition is limited.
-9. A refused rebuild leaves no trace. The next edition is just what it would have been if that snapshot had never been read. So if `--rebuild` left a position in the feed, the folder goes back to it, with every change that it had read or held.
+9. A refused rebuild leaves no trace. The next edition is just what it would have been if that snapshot had never been read. So if `--rebuild` left a position in the feed while no rebuild was under way, the folder goes back to it, with every change that it had read or held. But a refused `--rebuild` doesn't bring back a rebuild that it replaced, whether partly or wholly read. Both are forgotten, as if they were one.
 10. Every edition is exactly the chosen part of the full catalog, whatever was chosen before. No choice affects the full catalog, so nothing is lost or goes stale while it's left out.
 11. A choice takes effect only with its run's edition. A run that makes none leaves the old choice in force, and one that names an unknown category is like one that was stopped after the feed's last page.
 12. If its snapshot is whole and every change has arrived, the edition that `--rebuild` publishes is exactly the chosen part of the supplier's catalog, whatever earlier snapshots lacked.
