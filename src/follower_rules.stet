@@ -105,21 +105,28 @@ spec fn brings_back(reply: Reply, key: Key, version: Int) -> Bool {
   }
 }
 
+spec fn has_older_snapshot(replies: [Reply], edition: Edition) -> Bool {
+  any reply in replies {
+    reply is :snapshot_start(start) and start.version < edition.newest_version
+  }
+}
+
 // A deleted record stays gone through any number of rebuilds, unless a snapshot lists it or the
-// feed has a newer whole record.
+// feed has a newer whole record. Only `--accept-older-snapshot` lets in an older snapshot.
 pub proof fn only_a_newer_record_undoes_a_deletion(
   start: Follower,
   replies: [Reply],
   key: Key,
   version: Int,
 ) {
-  require start.has_retired(key, version)
+  require start.has_retired(key, version), not has_older_snapshot(replies, start.edition)
   require every reply in replies { not brings_back(reply, key, version) }
   claim if start.after_all(replies) is some(end) { end.has_retired(key, version) }
 
   if replies.last() is some(last) {
     spec earlier = replies[..replies.size - 1]
     only_a_newer_record_undoes_a_deletion(start, earlier, key, version)
+    replies_only_begin_rebuilds(start, earlier)
   }
 }
 

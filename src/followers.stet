@@ -115,6 +115,10 @@ pub fn Follower.catch_up<E>(
     from == if starts_over and replies().is_empty() { Progress.unstarted } else { asking.progress }
   }
 
+  // A snapshot that's older than the edition is taken just if that's accepted.
+  claim accepts_older or not has_older_snapshot(replies(), old @edition)
+  claim before Follower.ask(_, _, _, is_accepted) { is_accepted == accepts_older }
+
   // Starting over is a rebuild, so it's limited. Nothing else gives the follower a fallback.
   claim if succeeds and starts_over { @is_rebuilding }
   claim starts_over or identical(@fallback, old @fallback)
@@ -125,6 +129,8 @@ pub fn Follower.catch_up<E>(
   loop {
     invariant (old self).leads_to(self, replies())
     invariant if (old self).is_sound() { @is_sound() }
+    invariant @edition.newest_version == old @edition.newest_version
+    invariant accepts_older or not has_older_snapshot(replies(), old @edition)
     invariant next
       == if starts_over and replies().is_empty() { Progress.unstarted } else { @progress }
     invariant if starts_over {
@@ -168,6 +174,18 @@ fn Follower.ask(self, source: Supplier, from: Progress, accepts_older: Bool) -> 
   proved require from is :unstarted or from == @progress
   claim if succeeds {
     @expects(result) and (result is :snapshot_start(_)) == (from is :unstarted)
+  }
+
+  // A snapshot is refused just if it's older than the edition, and that isn't accepted.
+  claim if last Supplier.start_snapshot returned start {
+    succeeds == (accepts_older or start.version >= @edition.newest_version)
+  }
+
+  claim if fails OlderSnapshot(older) {
+    not accepts_older
+      and older.catalog_version == @edition.newest_version
+      and last Supplier.start_snapshot returned start
+      and older.version == start.version
   }
 
   // It asks for the page after `from`, and returns that page as it came.

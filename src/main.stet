@@ -128,6 +128,11 @@ fn catch_up(
   starts_over: Bool,
   accepts_older: Bool,
 ) {
+  // A rebuild that was asked for is saved before anything after its first page is asked for.
+  claim before Follower.ask(_, _, _, _) {
+    if starts_over and Follower.ask called { Folder.save returned _ }
+  }
+
   var saved_at = Clock.monotonic()
   follower.catch_up(source, starts_over, accepts_older, (so_far, is_first_page) => {
     is_urgent = is_first_page and (starts_over or accepts_older)
