@@ -1,8 +1,12 @@
 #!/usr/bin/env python3
-# Has the built program mend a large catalog with --rebuild, over a real socket. An argument sets
-# the number of products, each of which has three variants.
+# Has the built program mend a large catalog with --rebuild, over a real socket, and leave alone a
+# folder that's restored under it. An argument sets the number of products, each of which has three
+# variants.
+import itertools
 import json
 import os
+import shutil
+import signal
 import subprocess
 import sys
 from pathlib import Path
@@ -16,6 +20,19 @@ os.environ["SUPPLIER_URL"] = f"http://127.0.0.1:{os.environ['PORT']}"
 
 def run(*options):
     return subprocess.run([os.environ["PROGRAM"], *options, "shop"]).returncode
+
+
+def run_disturbed(reply, disturb, *options):
+    """Calls `disturb` with the process, while that waits for its nth reply."""
+    replies = itertools.count(1)
+    with supplier.lock:
+        process = subprocess.Popen([os.environ["PROGRAM"], *options, "shop"])
+        supplier.after_reply = lambda: next(replies) == reply and disturb(process)
+    return process.wait()
+
+
+def files_in(folder):
+    return {path.relative_to(folder): path.read_bytes() for path in Path(folder).rglob("*") if path.is_file()}
 
 
 def apply_list(edition, mirror):
@@ -46,7 +63,25 @@ assert run("--rebuild") == 0
 supplier.edit(1000)
 assert run() == 0
 
+# A version that's far too high freezes a field. The rebuild that mends it is stopped by Ctrl-C.
+shutil.copytree("shop", "backup")
+supplier.feed.append({"op": "update", "kind": "category", "id": "c0", "version": 1 << 40, "fields": {"name": "?"}})
+assert run() == 0
+supplier.keys = list(supplier.rows)
+assert run("--rebuild") == 1
+options = "--rebuild", "--accept-older-snapshot"
+assert run_disturbed(2, lambda process: process.send_signal(signal.SIGINT), *options) != 0
+assert run() == 0
+
 mirror = {}
-for edition in [1, 2, 3]:
+for edition in range(1, 6):
     apply_list(edition, mirror)
 assert mirror == {key: (row["parent"], row["fields"]) for key, row in supplier.rows.items()}
+
+
+def restore(_):
+    shutil.rmtree("shop")
+    shutil.copytree("backup", "shop")
+
+
+assert run_disturbed(1, restore) == 3 and files_in("shop") == files_in("backup")
