@@ -1,14 +1,17 @@
 #!/usr/bin/env python3
 # Has the built program follow a large catalog over a real socket, through edits, a kill, a
 # rebuild, a reorganization, bad snapshots and choices of categories. An argument sets the number of
-# products, each of which has three variants.
+# products, each of which has three variants. It takes over a minute, so the gate doesn't run it.
+# Run it in an empty folder, with the built program's path in PROGRAM and a free port in PORT.
 import collections
 import json
 import os
 import subprocess
 import sys
 import time
+from pathlib import Path
 
+sys.path.insert(0, str(Path(__file__).resolve().parent.parent / "test"))
 from supplier import Supplier
 
 KINDS = {"categories": "category", "products": "product", "variants": "variant"}
