@@ -33,9 +33,9 @@ fn with_supplier(scene: fn()) {
   })
 }
 
-const accept: Str = "--accept-removals"
+const accept_removals: Str = "--accept-removals"
 const rebuild: Str = "--rebuild"
-const accept_older: Str = "--accept-older-snapshot"
+const accept_older_snapshot: Str = "--accept-older-snapshot"
 
 fn run_to_end(option: Str = "") { expect run_command("{option} shop").exit_code == 0 }
 
@@ -248,7 +248,7 @@ test "a category's deletion waits for the deletion that emptied it, or for a reb
     expect edition_after([(6, :delete("c1"))]) == ["held c1"]
     edition = if each(false, true) {
       expire_with_snapshot(6, [c2])
-      edition_after([], accept)
+      edition_after([], accept_removals)
     } else {
       edition_after([(5, :delete("p1"))])
     }
@@ -325,20 +325,39 @@ fn with_range(scene: fn()) {
   })
 }
 
-// Runs with these changes in the feed, expects nothing to be published, and returns the message.
-fn refusal_after(changes: [(Int, Event)], option: Str = "") -> Text {
-  (catalog, lists) = (read_file("shop/catalog.json"), list_files())
-  Peers.script_feed(changes)
-  run = run_command("{option} shop")
-  expect read_file("shop/catalog.json") == catalog and list_files() == lists
-  expect run.exit_code == 1 and run.stdout == "" and run.stderr.contains(accept)
+// The catalog, and all that's among the lists.
+fn published_files() -> Files {
+  var files = files_in("shop")
+  files.retain((name, _) => name == "catalog.json" or name.starts_with("changes/"))
+  files
+}
+
+// Expects a run to publish nothing and to exit with this code, and returns its message.
+fn refusal_of(options: Str, exit_code: Int, containing: Str = "") -> Text {
+  before = published_files()
+  run = run_command("{options} shop")
+  expect published_files() == before
+  expect run.exit_code == exit_code and run.stdout == "" and run.stderr.contains(containing)
   run.stderr
 }
+
+fn removals_refusal(changes: [(Int, Event)], options: Str = "") -> Text {
+  Peers.script_feed(changes)
+  refusal_of(options, 1, accept_removals)
+}
+
+fn choice_refusal(changes: [(Int, Event)], options: Str) -> Text {
+  Peers.script_feed(changes)
+  refusal_of(options, 2)
+}
+
+// Such a run never reaches the feed.
+fn older_snapshot_refusal(options: Str) -> Text { refusal_of(options, 1, "older than the catalog") }
 
 test "an empty snapshot is refused, and the next run takes a fresh one" {
   with_range(() => {
     expire_with_snapshot(9, [])
-    expect refusal_after([]).contains("4 of 4 products and 4 of 4 variants")
+    expect removals_refusal([]).contains("4 of 4 products and 4 of 4 variants")
 
     var recovered = copy range
     recovered[1] = (10, :put("p1", "c1", 12))
@@ -366,11 +385,12 @@ test "a snapshot that ends before its variants is refused every time, unless it'
     Peers.script_expiry()
     for _ in 0..2 {
       Peers.script_snapshot(9, short)
-      expect refusal_after([]).contains("0 of 4 products and 3 of 4 variants")
+      expect removals_refusal([]).contains("0 of 4 products and 3 of 4 variants")
     }
 
     Peers.script_snapshot(9, short)
-    expect edition_after([], accept) == removals_of(["v4", "v3", "v2"]) and latest_edition() == 2
+    expect edition_after([], accept_removals) == removals_of(["v4", "v3", "v2"])
+      and latest_edition() == 2
   })
 }
 
@@ -396,14 +416,14 @@ test "added records don't make up for those that a rebuild removes" {
       additions.extend([(2 * n, :put("p{n}", "c1", 0)), (2 * n + 1, :put("v{n}", "p{n}", 0))])
     }
 
-    expect refusal_after(additions).contains("3 of 4 products and 3 of 4 variants")
+    expect removals_refusal(additions).contains("3 of 4 products and 3 of 4 variants")
   })
 }
 
 test "what the feed deletes at the end of a rebuild is counted" {
   with_range(() => {
     expire_with_snapshot(9, range)
-    expect refusal_after([(10, :delete("p1")), (11, :delete("p2")), (12, :delete("p3"))])
+    expect removals_refusal([(10, :delete("p1")), (11, :delete("p2")), (12, :delete("p3"))])
       .contains("3 of 4 products and 3 of 4 variants")
   })
 }
@@ -411,10 +431,10 @@ test "what the feed deletes at the end of a rebuild is counted" {
 test "a refused snapshot's version is forgotten, but the catalog's isn't" {
   with_range(() => {
     expire_with_snapshot(1000, [])
-    _ = refusal_after([])
+    _ = removals_refusal([])
 
     Peers.script_snapshot(8, range[..8])
-    run = run_command("{each("", accept)} shop")
+    run = run_command("{each("", accept_removals)} shop")
     expect run.exit_code == 1 and run.stderr.contains("older than the catalog")
 
     Peers.script_snapshot(9, range)
@@ -427,13 +447,13 @@ test "only the option of the run that ends a rebuild counts" {
     is_first_accepting = each(true, false)
     expire_with_snapshot(9, [])
     Peers.play([:refuse])
-    run = run_command(if is_first_accepting { "{accept} shop" } else { "shop" })
+    run = run_command(if is_first_accepting { "{accept_removals} shop" } else { "shop" })
     expect run.exit_code == 1 and run.stderr.contains("403")
 
     if is_first_accepting {
-      _ = refusal_after([])
+      _ = removals_refusal([])
     } else {
-      expect edition_after([], accept).size == 9
+      expect edition_after([], accept_removals).size == 9
     }
   })
 }
@@ -452,7 +472,7 @@ test "an edition that ends no rebuild may remove everything, even right after on
       expect edition_after([]).is_empty()
     }
 
-    expect edition_after(clearance, each("", accept))
+    expect edition_after(clearance, each("", accept_removals))
       == removals_of(["v4", "v3", "v2", "v1", "p4", "p3", "p2", "p1"])
   })
 }
@@ -716,12 +736,12 @@ test "a rebuild is limited for the full catalog, and then for the published list
       ("", "--only hats", "2 of 2 products and 2 of 2 variants from"),
     ] {
       Peers.script_snapshot(17, wardrobe_without(gone))
-      expect refusal_after([], options).contains(counts)
+      expect removals_refusal([], options).contains(counts)
     }
 
     Peers.script_snapshot(17, wardrobe)
     if each(true, false) {
-      expect edition_after([], "--only hats {accept}") == shirts_to_hats
+      expect edition_after([], "--only hats {accept_removals}") == shirts_to_hats
     } else {
       expect edition_after([]).is_empty()
     }
@@ -737,19 +757,9 @@ test "a rebuild may remove half of each catalog, and accepting its removals lift
       expect edition_after([], "--only silk") == [`removed v1 in p1 {}`, `removed p1 in shirts {}`]
     } else {
       expire_with_snapshot(17, wardrobe_without("p1 p2 p3 p4 v1 v2 v3 v4"))
-      expect edition_after([], accept).size == 4
+      expect edition_after([], accept_removals).size == 4
     }
   })
-}
-
-// Runs with these changes in the feed, expects the choice to be refused, and returns the message.
-fn mistake_after(changes: [(Int, Event)], options: Str) -> Text {
-  (catalog, lists) = (read_file("shop/catalog.json"), list_files())
-  Peers.script_feed(changes)
-  run = run_command("{options} shop")
-  expect read_file("shop/catalog.json") == catalog and list_files() == lists
-  expect run.exit_code == 2 and run.stdout == ""
-  run.stderr
 }
 
 test "a new id that isn't a category is named, and the progress is saved but not the choice" {
@@ -761,7 +771,7 @@ test "a new id that isn't a category is named, and the progress is saved but not
   )
   with_shirts(() => {
     feed: List<(Int, Event)> = [(18, :update("v1", "price", 7)), (20, :put_bare("polo", "late"))]
-    expect mistake_after(feed, options)
+    expect choice_refusal(feed, options)
       == "follow-catalog: the catalog has no category with the id {names}\n"
     expect edition_after([]) == [`updated v1 in p1 {"price":7}`, "held polo"]
   })
@@ -771,7 +781,7 @@ test "a category can be chosen in the run that brings it, but not in the one tha
   with_shirts(() => {
     expect edition_after([(18, :put_bare("polo", "hats"))], "--only shirts --only polo")
       == [`added hats in wear {}`, `added polo in hats {}`]
-    expect mistake_after([(19, :delete("p4")), (20, :delete("toys"))], "--except toys")
+    expect choice_refusal([(19, :delete("p4")), (20, :delete("toys"))], "--except toys")
       .contains("toys")
   })
 }
@@ -779,7 +789,7 @@ test "a category can be chosen in the run that brings it, but not in the one tha
 test "a run with an unknown id makes no moves, which could keep later ones from being made" {
   with_shirts(() => {
     // Of two moves that would make a loop, hats' is made first.
-    _ = mistake_after([(20, :move("shirts", "hats"))], "--only shrits")
+    _ = choice_refusal([(20, :move("shirts", "hats"))], "--only shrits")
     expect edition_after([(18, :move("hats", "shirts"))])
       == [`added hats in shirts {}`, `added p3 in hats {}`, `added v3 in p3 {}`, "held shirts"]
   })
@@ -788,11 +798,11 @@ test "a run with an unknown id makes no moves, which could keep later ones from 
 test "in a rebuild, ids are checked between the two limits, and a mistake doesn't end it" {
   with_shirts(() => {
     expire_with_snapshot(17, [])
-    expect refusal_after([], "--only shrits").contains("6 of 6 products")
+    expect removals_refusal([], "--only shrits").contains("6 of 6 products")
 
     Peers.script_snapshot(17, wardrobe_without("p1 p2 v1 v2"))
-    expect mistake_after([], "--only shrits").contains("shrits")
-    expect refusal_after([]).contains("2 of 2 products")
+    expect choice_refusal([], "--only shrits").contains("shrits")
+    expect removals_refusal([]).contains("2 of 2 products")
   })
 }
 
@@ -831,7 +841,7 @@ test "a category that's gone may change options, but is unknown once a choice ha
 
     Peers.script_feed([])
     expect run_command("--everything shop").stderr == ""
-    expect mistake_after([], "--except shirts").contains("shirts")
+    expect choice_refusal([], "--except shirts").contains("shirts")
   })
 }
 
@@ -927,11 +937,11 @@ test "a rebuild that's asked for removes most of the catalog only if that's acce
   with_wardrobe(() => {
     if each(false, true) {
       Peers.script_snapshot(22, wardrobe_without(most_of_wardrobe))
-      expect refusal_after([], rebuild).contains("5 of 6 products and 5 of 6 variants")
+      expect removals_refusal([], rebuild).contains("5 of 6 products and 5 of 6 variants")
     }
 
     Peers.script_snapshot(22, wardrobe_without(most_of_wardrobe))
-    list = edition_after([], "{rebuild} {accept}")
+    list = edition_after([], "{rebuild} {accept_removals}")
     expect list.size == 10 and list.all(line => line.starts_with("removed"))
     expect published_ids() == "hats p1 shirts silk toys v1 wear" and latest_edition() == 2
   })
@@ -1035,7 +1045,7 @@ test "in a new folder, a rebuild is just a first run" {
 // Asks for a rebuild that's refused, since its snapshot is empty.
 fn refuse_rebuild() -> Text {
   Peers.script_snapshot(1000, [])
-  refusal_after([], rebuild)
+  removals_refusal([], rebuild)
 }
 
 test "a refused rebuild goes back to the saved position, with all that was read or held" {
@@ -1065,16 +1075,16 @@ test "a rebuild that's spread over runs is limited, and its refusal leaves the s
     state = saved_state()
     Peers.script_snapshot(17, short)
     if each(true, false) {
-      run_until_cut_off("{rebuild} {accept}")
+      run_until_cut_off("{rebuild} {accept_removals}")
     } else {
-      _ = mistake_after([], "{rebuild} {accept} --only shrits")
+      _ = choice_refusal([], "{rebuild} {accept_removals} --only shrits")
     }
 
     // The next run resumes it, finds that it has expired, or begins it again.
     (is_expired, option) = each((false, ""), (true, ""), (false, rebuild))
     if is_expired { Peers.script_expiry() }
     if is_expired or option == rebuild { Peers.script_snapshot(17, short) }
-    expect refusal_after([], option).contains(rebuild) and saved_state() == state
+    expect removals_refusal([], option).contains(rebuild) and saved_state() == state
   })
 }
 
@@ -1099,7 +1109,7 @@ test "a refusal doesn't go back past a rebuild that was published" {
     Peers.script_snapshot(18, wardrobe_without("v4"))
     expect edition_after([], rebuild).size == 1
     expire_with_snapshot(18, [])
-    expect refusal_after([]).contains("The next run takes a fresh snapshot.")
+    expect removals_refusal([]).contains("The next run takes a fresh snapshot.")
   })
 }
 
@@ -1123,15 +1133,6 @@ fn price_of_v1(version: Int, price: Int) -> (Int, Event) {
   (version, :update("v1", "price", price))
 }
 
-// Runs into a snapshot that's too old, expects nothing to be published, and returns the message.
-fn older_snapshot_refusal(options: Str) -> Text {
-  (catalog, lists) = (read_file("shop/catalog.json"), list_files())
-  run = run_command("{options} shop")
-  expect read_file("shop/catalog.json") == catalog and list_files() == lists
-  expect run.exit_code == 1 and run.stdout == "" and run.stderr.contains("older than the catalog")
-  run.stderr
-}
-
 test "a price that a wrongly high version froze is mended by accepting an older snapshot" {
   with_wardrobe(() => {
     expect edition_after([price_of_v1(1800000000000, 1)]).size == 1
@@ -1140,12 +1141,12 @@ test "a price that a wrongly high version froze is mended by accepting an older 
     snapshot = wardrobe_without("v1") + [(19, Event.put("v1", "p1", 7))]
     Peers.script_snapshot(20, snapshot)
     message = older_snapshot_refusal(rebuild)
-    for part in [" 20", " 1800000000000", accept_older] { expect message.contains(part) }
+    for part in [" 20", " 1800000000000", accept_older_snapshot] { expect message.contains(part) }
 
     option = each(rebuild, "")
     if option == "" { Peers.script_expiry() }
     Peers.script_snapshot(20, snapshot)
-    expect edition_after([], "{option} {accept_older}") == [`updated v1 in p1 {"price":7}`]
+    expect edition_after([], "{option} {accept_older_snapshot}") == [`updated v1 in p1 {"price":7}`]
 
     Peers.script_snapshot(20, snapshot)
     expect edition_after([price_of_v1(21, 8)], rebuild) == [`updated v1 in p1 {"price":8}`]
@@ -1167,7 +1168,7 @@ const missing_hat: List<Text> = [`added p3 in hats {}`, `added v3 in p3 {}`]
 
 test "a snapshot that trails the feed can be accepted, and its rebuild finished without the option" {
   with_short_wardrobe(() => {
-    var options = "{rebuild} {accept_older}"
+    var options = "{rebuild} {accept_older_snapshot}"
     Peers.script_snapshot(17, wardrobe[..9], next: "second")
     if each(false, true) {
       run_until_cut_off(options)
@@ -1182,7 +1183,8 @@ test "a snapshot that trails the feed can be accepted, and its rebuild finished 
 test "accepting an older snapshot begins no rebuild, and isn't remembered" {
   with_short_wardrobe(() => {
     since = checkpoint()
-    expect edition_after([], accept_older).is_empty() and requests(since) == ["/changes?after=end"]
+    expect edition_after([], accept_older_snapshot).is_empty()
+      and requests(since) == ["/changes?after=end"]
     expire_with_snapshot(17, wardrobe)
     _ = older_snapshot_refusal("")
   })
@@ -1191,7 +1193,7 @@ test "accepting an older snapshot begins no rebuild, and isn't remembered" {
 test "the catalog's version counts until the older snapshot's edition is made" {
   with_short_wardrobe(() => {
     Peers.script_snapshot(17, wardrobe[..9], next: "second")
-    run_until_cut_off("{rebuild} {accept_older}")
+    run_until_cut_off("{rebuild} {accept_older_snapshot}")
 
     option = each(rebuild, "")
     if option == "" { Peers.script_expiry() }
@@ -1205,7 +1207,7 @@ test "an older snapshot that removes too much is refused, and leaves no trace" {
     _ = edition_after([price_of_v1(18, 5)])
     state = saved_state()
     Peers.script_snapshot(17, wardrobe_without(most_of_wardrobe))
-    expect refusal_after([], "{rebuild} {accept_older}").contains("5 of 6 products")
+    expect removals_refusal([], "{rebuild} {accept_older_snapshot}").contains("5 of 6 products")
 
     Peers.script_snapshot(17, wardrobe)
     _ = older_snapshot_refusal(rebuild)
@@ -1221,7 +1223,7 @@ test "an older snapshot that's accepted brings back older values and deleted rec
   with_wardrobe(() => {
     expect edition_after([price_of_v1(18, 5), (19, :delete("p3"))]).size == 3
     Peers.script_snapshot(17, wardrobe)
-    expect edition_after([], "{rebuild} {accept_older}").sorted()
+    expect edition_after([], "{rebuild} {accept_older_snapshot}").sorted()
       == missing_hat + [`updated v1 in p1 {}`]
   })
 }
@@ -1233,10 +1235,10 @@ test "the refusal of a rebuild with a new choice says to keep that choice" {
     option = each(rebuild, "")
     if option == "" { Peers.script_expiry() }
     Peers.script_snapshot(17, wardrobe)
-    expect refusal_after([], "{option} --only toys").contains("keep the other options")
+    expect removals_refusal([], "{option} --only toys").contains("keep the other options")
 
     Peers.script_snapshot(17, wardrobe)
-    _ = edition_after([], "{rebuild} --only toys {accept}")
+    _ = edition_after([], "{rebuild} --only toys {accept_removals}")
     expect published_ids() == "p4 toys v4" and latest_edition() == 2
   })
 }
@@ -1275,7 +1277,7 @@ test "whatever is refused, a shop that follows the advice gets just what it chos
     // Each of the two overrides may have to be asked for.
     for _ in 0..3 {
       Peers.script_snapshot(version, wardrobe_without(gone))
-      if version == 18 or options.has(accept_older) { Peers.script_feed([]) }
+      if version == 18 or options.has(accept_older_snapshot) { Peers.script_feed([]) }
       run = run_command("{options.join(" ")} shop")
       if run.exit_code == 0 { break }
       options = options_advised(run.stderr, options)
@@ -1290,7 +1292,7 @@ test "whatever is refused, a shop that follows the advice gets just what it chos
 test "the categories of the last edition's full catalog are listed, with their products" {
   with_shirts(() => {
     // What a later run has read doesn't count until it makes an edition.
-    _ = mistake_after([(18, :put_bare("polo", none)), (19, :delete("p1"))], "--only shrits")
+    _ = choice_refusal([(18, :put_bare("polo", none)), (19, :delete("p1"))], "--only shrits")
 
     (state, since) = (saved_state(), checkpoint())
     run = run_command("--categories shop")
@@ -1318,7 +1320,14 @@ test "categories are listed with no supplier settings, and from an earlier relea
 }
 
 test "categories aren't listed with another option" {
-  option = each(accept, accept_older, rebuild, "--everything", "--only hats", "--except hats")
+  option = each(
+    accept_removals,
+    accept_older_snapshot,
+    rebuild,
+    "--everything",
+    "--only hats",
+    "--except hats",
+  )
   with_shirts(() => {
     since = checkpoint()
     run = run_command("--categories {option} shop")
@@ -1387,7 +1396,7 @@ test "a rebuild that an earlier release began is limited too" {
     write_file("shop/state", each(empty_snapshot_state, mid_rebuild_state))
     Peers.script_feed([(10, :delete("p1"))])
     run = run_command("shop")
-    expect run.exit_code == 1 and run.stderr.contains(accept) and latest_edition() == 1
+    expect run.exit_code == 1 and run.stderr.contains(accept_removals) and latest_edition() == 1
 
     Peers.script_snapshot(9, range)
     _ = edition_after([])
@@ -1459,7 +1468,7 @@ test "whatever follows a state of the first release, a product leaves only by it
         else => none
       })
 
-      for line in edition_after(changes, accept) {
+      for line in edition_after(changes, accept_removals) {
         ["removed", id, ..] = line.words().list() else continue
         expect id[0] != 'p' or changes.any(((_, event)) => event == :delete(id))
       }
@@ -1527,10 +1536,6 @@ fn restore(path: Str, backups: [List<u8>], edition: Int) {
   if edition == 0 { remove_file(path) } else { write_file(path, backups[edition - 1]) }
 }
 
-fn list_files() -> List<Text?> {
-  List.filled_by(5, at => read_file("shop/changes/{at + 1}.json"))
-}
-
 test "whichever files are lost or restored, a run goes on only if no edition is past its state" {
   (state_at, catalog_at) = (each(0..=3), each(0..=3))
   has_list = [each(false, true), each(false, true), each(false, true)]
@@ -1550,13 +1555,13 @@ test "whichever files are lost or restored, a run goes on only if no edition is 
     }
 
     Peers.play([:delete("p1")])
-    (lists, catalog) = (list_files(), read_file("shop/catalog.json"))
+    before = published_files()
     run = run_command("shop")
-    for at, list in list_files() { expect lists[at] is none or list == lists[at] }
+    after = published_files()
+    for name, contents in before { expect name == "catalog.json" or after.get(name) == contents }
 
     if catalog_at > state_at or has_list[state_at..].has(true) {
-      expect run.exit_code == 3
-        and (list_files(), read_file("shop/catalog.json")) == (lists, catalog)
+      expect run.exit_code == 3 and after == before
     } else {
       expect run.exit_code == 0
         and latest_edition() == state_at + 1
@@ -1973,7 +1978,7 @@ test "however late changes come, every edition is sound, and the last is the tru
       Peers.play(story.events(15))
       if story.rng.below(4) == 0 { Peers.play([:expire]) }
       Peers.schedule(story.events(4))
-      run_to_end(accept)
+      run_to_end(accept_removals)
 
       // This run has the supplier to itself, so it has to see every deletion that's in the feed.
       Peers.schedule([])
@@ -2095,7 +2100,10 @@ test "however a rebuild's snapshot is edited, nothing leaves until it's reported
 
       Peers.play(story.events(10) + [:expire, :lag(true)])
       Peers.list_parents_first(story.rng.below(4) != 0)
-      auditor.run_and_check(List.filled_by(5, _ => Event.several(story.events(10))), accept)
+      auditor.run_and_check(
+        List.filled_by(5, _ => Event.several(story.events(10))),
+        accept_removals,
+      )
     }
 
     Peers.calm_down()
@@ -2112,12 +2120,12 @@ test "a run that's stopped after every page publishes the same bytes as one that
     for edition in 1..=3 {
       Peers.play(story.events(15))
       if story.rng.below(4) == 0 { Peers.play([:expire]) }
-      run_to_end(accept)
+      run_to_end(accept_removals)
 
       // If the first call only finds that the position has expired, that's progress too.
       loop {
         Peers.schedule([:refuse])
-        run = run_command("{accept} stopped")
+        run = run_command("{accept_removals} stopped")
         if run.exit_code == 0 { break }
         expect run.exit_code == 1 and run.stderr.contains("403")
       }
@@ -2216,19 +2224,19 @@ test "whatever was chosen before, each edition is the chosen part of the full ca
     for edition in 1..=6 {
       Peers.play(story.events(12))
       if story.rng.below(5) == 0 { Peers.play([:expire]) }
-      expect run_command("{accept} full").exit_code == 0
+      expect run_command("{accept_removals} full").exit_code == 0
       full = published("full")
       full_ids = full.map(line => id_in(line))
 
       picks = any_picks(edit story.rng)
-      var run = run_with_stops("{accept} {options_for(picks)}", story.rng.below(3))
+      var run = run_with_stops("{accept_removals} {options_for(picks)}", story.rng.below(3))
       choice = picks else remembered
       unknown = choice.keys().filter(id => not remembered.has(id) and not full_ids.has(id))
       if unknown.is_empty() {
         remembered = choice
       } else {
         expect run.exit_code == 2 and unknown.all(id => run.stderr.contains(id))
-        run = run_command("{accept} shop")
+        run = run_command("{accept_removals} shop")
       }
 
       shown = chosen_lines(remembered, full)
@@ -2257,7 +2265,7 @@ test "whatever earlier snapshots lacked, a whole one gives the chosen part of th
       // A short snapshot and late changes spoil the catalog, and a run may be left unfinished.
       Peers.play(story.restock() + story.events(10))
       Peers.leave_out_of_snapshots(ids.filter(_ => story.rng.below(3) == 0))
-      run_to_end("{rebuild} {accept}")
+      run_to_end("{rebuild} {accept_removals}")
       Peers.play([Event.lag(true)] + story.events(10))
       run_to_end()
       if story.rng.below(2) == 0 {
@@ -2274,7 +2282,7 @@ test "whatever earlier snapshots lacked, a whole one gives the chosen part of th
         remembered = given
       }
 
-      run = run_with_stops("{rebuild} {accept} {options_for(picks)}", story.rng.below(2))
+      run = run_with_stops("{rebuild} {accept_removals} {options_for(picks)}", story.rng.below(2))
       expect run.exit_code == 0 and published() == chosen_lines(remembered, Peers.lines())
       reader.catch_up()
       expect reader.edition == 3 * round and held_back_in(reader.edition).is_empty()
@@ -2291,7 +2299,7 @@ test "whatever a wrong supplier sent, the shop can get back to the truth, and on
     for round in 1..=3 {
       Peers.play(story.restock() + story.events(10))
       Peers.calm_down()
-      run_to_end(if story.rng.below(2) == 0 { "{rebuild} {accept}" } else { "" })
+      run_to_end(if story.rng.below(2) == 0 { "{rebuild} {accept_removals}" } else { "" })
       expect published() == Peers.lines()
 
       // These versions are far too high, and the right supplier doesn't know the new position.
@@ -2303,15 +2311,16 @@ test "whatever a wrong supplier sent, the shop can get back to the truth, and on
       reader.catch_up()
 
       start = if story.rng.below(2) == 0 { rebuild } else { "" }
-      expect older_snapshot_refusal("{start} {accept}").contains(" {1_000_000 + edits.size - 1}")
+      expect older_snapshot_refusal("{start} {accept_removals}")
+        .contains(" {1_000_000 + edits.size - 1}")
 
       // It may be stopped after the first page, and finished with neither option.
       if story.rng.below(2) == 0 {
         Peers.schedule([:refuse])
-        expect run_command("{start} {accept_older} shop").stderr.contains("403")
-        run_to_end(accept)
+        expect run_command("{start} {accept_older_snapshot} shop").stderr.contains("403")
+        run_to_end(accept_removals)
       } else {
-        run_to_end("{start} {accept_older} {accept}")
+        run_to_end("{start} {accept_older_snapshot} {accept_removals}")
       }
 
       reader.highest_prices = Map()  // This edition may bring back older values.
@@ -2328,7 +2337,10 @@ test "a folder whose rebuilds are all refused is just like one that asked for no
     for edition in 1..=5 {
       Peers.play(story.events(12))
       if story.rng.below(5) == 0 { Peers.play([:expire]) }
-      for folder in ["shop", "spared"] { expect run_command("{accept} {folder}").exit_code == 0 }
+      for folder in ["shop", "spared"] {
+        expect run_command("{accept_removals} {folder}").exit_code == 0
+      }
+
       for name in ["catalog.json", "changes/{edition}.json", "state"] {
         expect read_file_bytes("shop/{name}") == read_file_bytes("spared/{name}")
       }
@@ -2398,7 +2410,7 @@ test "whatever fails in a rebuild that's asked for, the next run recovers" {
 }
 
 test "whatever fails once a rebuild has got past its first page, the next run needs no option" {
-  (option, is_expired) = each((rebuild, false), (accept_older, true))
+  (option, is_expired) = each((rebuild, false), (accept_older_snapshot, true))
   has_one_page = each(true, false)
   with_supplier(() => {
     if has_one_page { Peers.play([:delete("p1"), :delete("p2")]) }
@@ -2433,7 +2445,7 @@ test "whatever fails in a short rebuild that's asked for, the saved position isn
 
     // If the rebuild was left unfinished, it takes one run to be refused.
     var next = run_command("shop")
-    if not run.stderr.contains(accept) and next.stderr.contains(accept) {
+    if not run.stderr.contains(accept_removals) and next.stderr.contains(accept_removals) {
       next = run_command("shop")
     }
 
@@ -2463,7 +2475,9 @@ test "whatever fails in a rebuild that removes too much, it's never published" {
     expect published() == before and read_file("shop/changes/2.json") is none
 
     // A refusal that was reported is never resumed: both pages of the snapshot are read again.
-    if run.stderr.contains(accept) { expect since.outgoing_calls("GET /snapshot").size == 2 }
+    if run.stderr.contains(accept_removals) {
+      expect since.outgoing_calls("GET /snapshot").size == 2
+    }
 
     Peers.play(first_stock)
     run_to_end()
@@ -2474,7 +2488,7 @@ test "whatever fails in a rebuild that removes too much, it's never published" {
 test "whatever fails in an accepted rebuild, a run without the option only finishes its edition" {
   with_dropped_range(() => {
     before = published()
-    _ = simulate(() => run_command("{accept} shop"))
+    _ = simulate(() => run_command("{accept_removals} shop"))
     list = read_file("shop/changes/2.json")
     power_loss()
 
@@ -2483,7 +2497,7 @@ test "whatever fails in an accepted rebuild, a run without the option only finis
       expect latest_edition() >= 3 and published() == Peers.lines()
       expect list is none or read_file("shop/changes/2.json") == list
     } else {
-      expect run.stderr.contains(accept) and published() == before and list is none
+      expect run.stderr.contains(accept_removals) and published() == before and list is none
     }
 
     var reader = Reader {}
