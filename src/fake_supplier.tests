@@ -153,8 +153,7 @@ pub fn FakeSupplier.script_feed(
   position: Str = "end",
   has_more: Bool = false,
 ) {
-  progress = "\"position\":\"{position}\",\"has_more\":{has_more}"
-  @script.push(FakeResponse { body: "\{{progress},\"changes\":{list_json(changes)}\}" })
+  @script_reply(feed_json(changes_json(changes), position, has_more))
 }
 
 // Scripts a page of a snapshot. Each record is given as a put.
@@ -164,8 +163,7 @@ pub fn FakeSupplier.script_snapshot(
   records: [(Int, Event)],
   next: Text? = none,
 ) {
-  start = "\"version\":{version},\"position\":\"start\",\"next\":{quoted(next)}"
-  @script.push(FakeResponse { body: "\{{start},\"records\":{list_json(records)}\}" })
+  @script_reply(snapshot_json(version, "start", changes_json(records), next))
 }
 
 // Scripts a snapshot and the feed after it, in small pages. The last of each may be empty.
@@ -176,16 +174,13 @@ pub fn FakeSupplier.script_pages(
   changes: [(Int, Event)],
 ) {
   for at in 0..=records.size by page_size {
-    next = if at + page_size <= records.size { "\"{at}\"" } else { "null" }
-    start = "\"version\":{version},\"position\":\"start\",\"next\":{next}"
-    page = list_json(records[at..].first_items(page_size))
-    @script.push(FakeResponse { body: "\{{start},\"records\":{page}\}" })
+    next: Text? = if at + page_size <= records.size { "{at}" } else { none }
+    @script_snapshot(version, records[at..].first_items(page_size), next)
   }
 
   for at in 0..=changes.size by page_size {
-    progress = "\"position\":\"{version}+{at}\",\"has_more\":{at + page_size <= changes.size}"
-    page = list_json(changes[at..].first_items(page_size))
-    @script.push(FakeResponse { body: "\{{progress},\"changes\":{page}\}" })
+    has_more = at + page_size <= changes.size
+    @script_feed(changes[at..].first_items(page_size), "{version}+{at}", has_more)
   }
 }
 
@@ -194,7 +189,7 @@ pub fn FakeSupplier.interrupt_script(edit self, pick: Int) {
   @script.insert(pick % @script.size, FakeResponse { status: 403 })
 }
 
-pub fn FakeSupplier.script_expiry(edit self) { @script.push(FakeResponse { status: 410 }) }
+pub fn FakeSupplier.script_expiry(edit self) { @script_status(410) }
 
 pub fn FakeSupplier.script_status(edit self, status: Int) { @script.push(FakeResponse { status }) }
 
@@ -290,9 +285,8 @@ fn FakeSupplier.snapshot_page(edit self, cursor: Str) -> FakeResponse {
     "\{{header(id, row.version)},\"parent\":{quoted(row.parent)},\"fields\":{row.fields_json()}\}"
   })
 
-  next = if left.size > page_size { quoted(@token(left[page_size - 1])) } else { "null" }
-  start = "\"version\":{@version},\"position\":{quoted(@token("{@feed.size}"))}"
-  FakeResponse { body: "\{{start},\"next\":{next},\"records\":[{records.join(",")}]\}" }
+  next = if left.size > page_size { some(@token(left[page_size - 1])) } else { none }
+  FakeResponse { body: snapshot_json(@version, @token("{@feed.size}"), records, next) }
 }
 
 fn FakeSupplier.feed_page(edit self, position: Str) -> FakeResponse {
@@ -304,16 +298,25 @@ fn FakeSupplier.feed_page(edit self, position: Str) -> FakeResponse {
     if version > @snapshot_version { @note_sent(version, event) }
   }
 
-  progress = "\"position\":{quoted(@token("{end}"))},\"has_more\":{end < @feed.size}"
-  FakeResponse { body: "\{{progress},\"changes\":[{@feed[start..end].join(",")}]\}" }
+  FakeResponse { body: feed_json(@feed[start..end], @token("{end}"), end < @feed.size) }
+}
+
+fn snapshot_json(version: Int, position: Text, records: [Text], next: Text?) -> Text {
+  start = "\"version\":{version},\"position\":{quoted(position)}"
+  "\{{start},\"next\":{quoted(next)},\"records\":[{records.join(",")}]\}"
+}
+
+fn feed_json(changes: [Text], position: Text, has_more: Bool) -> Text {
+  progress = "\"position\":{quoted(position)},\"has_more\":{has_more}"
+  "\{{progress},\"changes\":[{changes.join(",")}]\}"
 }
 
 fn Row.fields_json(self) -> Text {
   "\{{@fields.map((name, value) => "\"{name}\":{value}").sorted().join(",")}\}"
 }
 
-fn list_json(changes: [(Int, Event)]) -> Text {
-  "[{changes.map(((version, event)) => change_json(version, event)).join(",")}]"
+fn changes_json(changes: [(Int, Event)]) -> List<Text> {
+  changes.map(((version, event)) => change_json(version, event))
 }
 
 fn change_json(version: Int, event: Event) -> Text {
