@@ -12,6 +12,7 @@ import time
 from pathlib import Path
 
 sys.path.insert(0, str(Path(__file__).resolve().parent.parent / "test"))
+from reader import apply_list, contents, read
 from supplier import Supplier
 
 KINDS = {"categories": "category", "products": "product", "variants": "variant"}
@@ -21,15 +22,6 @@ supplier.serve(int(os.environ["PORT"]))
 command = [os.environ["PROGRAM"], "shop"]
 os.environ["SUPPLIER_URL"] = f"http://127.0.0.1:{os.environ['PORT']}"
 mirror = {}  # This is kept up to date from the lists of changes alone.
-
-
-def read(name):
-    with open(f"shop/{name}.json") as file:
-        return json.load(file)
-
-
-def contents(record):
-    return record["parent"], record["fields"]
 
 
 def true_catalog():
@@ -46,14 +38,7 @@ def run_and_check(edition, expected=None, options=()):
     assert catalog["edition"] == edition
     assert published == (expected or true_catalog())
 
-    for change in read(f"changes/{edition}")["changes"]:
-        key = change["kind"], change["id"]
-        assert (key in mirror) == (change["change"] != "added"), change
-        if change["change"] == "removed":
-            del mirror[key]
-        else:
-            assert mirror.get(key) != contents(change), change
-            mirror[key] = contents(change)
+    apply_list(edition, mirror)
     assert mirror == published
 
 

@@ -3,7 +3,6 @@
 # folder that's restored under it. An argument sets the number of products, each of which has three
 # variants.
 import itertools
-import json
 import os
 import shutil
 import signal
@@ -11,6 +10,7 @@ import subprocess
 import sys
 from pathlib import Path
 
+from reader import apply_list, contents
 from supplier import Supplier
 
 supplier = Supplier(int(sys.argv[1]) if len(sys.argv) > 1 else 50_000)
@@ -33,16 +33,6 @@ def run_disturbed(reply, disturb, *options):
 
 def files_in(folder):
     return {path.relative_to(folder): path.read_bytes() for path in Path(folder).rglob("*") if path.is_file()}
-
-
-def apply_list(edition, mirror):
-    for change in json.loads(Path(f"shop/changes/{edition}.json").read_text())["changes"]:
-        key = change["kind"], change["id"]
-        assert (key in mirror) == (change["change"] != "added"), change
-        if change["change"] == "removed":
-            del mirror[key]
-        else:
-            mirror[key] = change["parent"], change["fields"]
 
 
 # The first snapshot is short, and then an invalid change blocks the feed.
@@ -76,7 +66,7 @@ assert run() == 0
 mirror = {}
 for edition in range(1, 6):
     apply_list(edition, mirror)
-assert mirror == {key: (row["parent"], row["fields"]) for key, row in supplier.rows.items()}
+assert mirror == {key: contents(row) for key, row in supplier.rows.items()}
 
 
 def restore(_):

@@ -1,4 +1,4 @@
-"""A sample supplier, for the script beside it and for trying the program by hand.
+"""A sample supplier, for the scripts that run the built program, and for trying it by hand.
 
     python3 test/supplier.py PORT
 
