@@ -197,7 +197,7 @@ fn advice(condition: Str, options: Str) -> Text {
   "If {condition}, run again with {options}, and keep the other options that you gave."
 }
 
-fn main() -> u8 {
+pub fn main() -> u8 {
   claim before follow(_, _, starts_over, accepts_older, accepts_removals, _) {
     any cli.read<Options>(_, _, _, _, _) returned read {
       read.rebuild == starts_over

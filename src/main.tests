@@ -8,63 +8,24 @@ import sim
 import system
 import tasks
 import server/scenarios {
-  Behavior, Checkpoint, CommandResult, HostProcess, Peers, checkpoint, main_host, peer_address,
-  read_file, read_file_bytes, run_command, set_peer, set_peer_behavior, remove_file, start_command,
-  wait, write_file, power_loss,
+  Behavior, CommandResult, HostProcess, Peers, checkpoint, main_host, peer_address, power_loss,
+  read_file, read_file_bytes, remove_file, run_command, set_peer, set_peer_behavior, start_command,
+  wait, write_file,
 }
-import ./fake_supplier { Event, FakeSupplier, Reports }
+import ./scenes/support/fake_supplier { Event, FakeSupplier, Reports }
+import ./scenes/support/shop {
+  Files, accept_older_snapshot, accept_removals, changes_in, choice_refusal, edition_after,
+  expire_with_snapshot, files_in, first_stock, held_back_in, id_in, latest_edition, line_of,
+  older_snapshot_refusal, on_sale, published, published_files, published_ids, read_json, rebuild,
+  refuse_rebuild, removals_refusal, requests, run_to_end, run_until_cut_off, run_with_stops,
+  saved_state, start_waiting_run, with_settings, with_supplier,
+}
+import ./scenes/support/stocks {
+  clearance, missing_hat, most_of_wardrobe, price_of_v1, range, shirts_to_hats, wardrobe,
+  wardrobe_without, with_range, with_shirts, with_wardrobe,
+}
 
 with scenarios, Peers = FakeSupplier.new()
-
-const first_stock: List<Event> = [
-  :put("c1", none, 0),
-  :put("c2", "c1", 0),
-  :put("p1", "c1", 10),
-  :put("p2", "c2", 20),
-  :put("v1", "p1", 11),
-  :put("v2", "p2", 21),
-]
-
-fn with_supplier(scene: fn()) {
-  variables: [Str] = ["SUPPLIER_URL={peer_address("supplier")}"]
-  scenarios.run(main, autostart: false, settings: variables, () => {
-    Peers.play(first_stock)
-    scene()
-  })
-}
-
-const accept_removals: Str = "--accept-removals"
-const rebuild: Str = "--rebuild"
-const accept_older_snapshot: Str = "--accept-older-snapshot"
-
-fn run_to_end(option: Str = "") { expect run_command("{option} shop").exit_code == 0 }
-
-fn read_json(path: Str) -> json.Doc { json.parse(read_file(path) else panic("{path} is missing")) }
-
-// Describes a record as the fake supplier does.
-fn line_of(record: json.Node) -> Text {
-  "{record.at("id").text()} in {record.at("parent").opt_text() else "top"} {record.at("fields").json()}"
-}
-
-fn published(folder: Str = "shop") -> List<Text> {
-  catalog = read_json("{folder}/catalog.json")
-  var lines = List<Text>()
-  for list in ["categories", "products", "variants"] {
-    for record in catalog.at(list).items() { lines.push(line_of(record)) }
-  }
-
-  lines.sorted()
-}
-
-fn changes_in(edition: Int) -> List<Text> {
-  list = read_json("shop/changes/{edition}.json")
-  var lines = List<Text>()
-  for change in list.at("changes").items() {
-    lines.push("{change.at("change").text()} {line_of(change)}")
-  }
-
-  lines
-}
 
 // ## The first run
 
@@ -202,28 +163,6 @@ fn with_script(scene: fn()) {
   })
 }
 
-fn latest_edition() -> Int { read_json("shop/catalog.json").at("edition").int() }
-
-fn held_back_in(edition: Int, folder: Str = "shop") -> List<Text> {
-  list = read_json("{folder}/changes/{edition}.json")
-  var held = List<Text>()
-  for key in list.at("held_back").items() { held.push(key.at("id").text()) }
-  held
-}
-
-// Runs with these changes in the feed, and returns what the edition changes and holds back.
-fn edition_after(changes: [(Int, Event)], option: Str = "") -> List<Text> {
-  Peers.script_feed(changes)
-  run_to_end(option)
-  edition = latest_edition()
-  changes_in(edition) + held_back_in(edition).map(id => "held {id}")
-}
-
-fn expire_with_snapshot(version: Int, records: [(Int, Event)]) {
-  Peers.script_expiry()
-  Peers.script_snapshot(version, records)
-}
-
 test "a product stays in its deleted category until its new one arrives" {
   with_script(() => {
     expect edition_after([(6, :move("p1", "c3")), (7, :delete("c1"))]) == ["held c1", "held p1"]
@@ -303,56 +242,6 @@ test "a category that a rebuild's snapshot lacks stays until its product can lea
 }
 
 // ## Bad snapshots
-
-const range: List<(Int, Event)> = [
-  (1, :put("c1", none, 0)),
-  (2, :put("p1", "c1", 10)),
-  (3, :put("p2", "c1", 20)),
-  (4, :put("p3", "c1", 30)),
-  (5, :put("p4", "c1", 40)),
-  (6, :put("v1", "p1", 11)),
-  (7, :put("v2", "p2", 21)),
-  (8, :put("v3", "p3", 31)),
-  (9, :put("v4", "p4", 41)),
-]
-
-// The scene begins at edition 1, which has the whole range.
-fn with_range(scene: fn()) {
-  with_supplier(() => {
-    Peers.script_snapshot(9, range)
-    expect edition_after([]).size == 9
-    scene()
-  })
-}
-
-// The catalog, and all that's among the lists.
-fn published_files() -> Files {
-  var files = files_in("shop")
-  files.retain((name, _) => name == "catalog.json" or name.starts_with("changes/"))
-  files
-}
-
-// Expects a run to publish nothing and to exit with this code, and returns its message.
-fn refusal_of(options: Str, exit_code: Int, containing: Str = "") -> Text {
-  before = published_files()
-  run = run_command("{options} shop")
-  expect published_files() == before
-  expect run.exit_code == exit_code and run.stdout == "" and run.stderr.contains(containing)
-  run.stderr
-}
-
-fn removals_refusal(changes: [(Int, Event)], options: Str = "") -> Text {
-  Peers.script_feed(changes)
-  refusal_of(options, 1, accept_removals)
-}
-
-fn choice_refusal(changes: [(Int, Event)], options: Str) -> Text {
-  Peers.script_feed(changes)
-  refusal_of(options, 2)
-}
-
-// Such a run never reaches the feed.
-fn older_snapshot_refusal(options: Str) -> Text { refusal_of(options, 1, "older than the catalog") }
 
 test "an empty snapshot is refused, and the next run takes a fresh one" {
   with_range(() => {
@@ -458,13 +347,6 @@ test "only the option of the run that ends a rebuild counts" {
   })
 }
 
-const clearance: List<(Int, Event)> = [
-  (10, :delete("p1")),
-  (11, :delete("p2")),
-  (12, :delete("p3")),
-  (13, :delete("p4")),
-]
-
 test "an edition that ends no rebuild may remove everything, even right after one" {
   with_range(() => {
     if each(false, true) {
@@ -533,10 +415,6 @@ fn loss_of(letter: u8, before: [Text], after: [Text]) -> (Int, Int) {
   (had.count(id => not after.has(id)), had.size)
 }
 
-fn on_sale() -> List<Text> {
-  published().filter(line => line[0] != 'c').map(line => Text(line.cut(' ').0))
-}
-
 test "however a rebuild is cut short or stopped, it's published just if half is left" (seed: u64) {
   var rng = random.new(seed)
   with_supplier(() => {
@@ -581,40 +459,6 @@ test "however a rebuild is cut short or stopped, it's published just if half is 
 
 // ## Choosing categories
 
-const wardrobe: List<(Int, Event)> = [
-  (1, :put_bare("wear", none)),
-  (2, :put_bare("toys", none)),
-  (3, :put_bare("shirts", "wear")),
-  (4, :put_bare("hats", "wear")),
-  (5, :put_bare("silk", "shirts")),
-  (6, :put_bare("p1", "shirts")),
-  (7, :put_bare("p2", "silk")),
-  (8, :put_bare("p3", "hats")),
-  (9, :put_bare("p4", "toys")),
-  (10, :put_bare("p5", "wear")),
-  (11, :put_bare("p6", none)),
-  (12, :put_bare("v1", "p1")),
-  (13, :put_bare("v2", "p2")),
-  (14, :put_bare("v3", "p3")),
-  (15, :put_bare("v4", "p4")),
-  (16, :put_bare("v5", "p5")),
-  (17, :put_bare("v6", "p6")),
-]
-
-fn published_ids() -> Text { published().map(line => id_in(line)).join(" ") }
-
-// The scene begins at edition 1, which was made with `--only shirts`.
-fn with_shirts(scene: fn()) {
-  with_supplier(() => {
-    Peers.script_snapshot(17, wardrobe)
-    Peers.script_feed([])
-    summary = "Edition 1 has 7 records: 7 added, 0 updated, 0 removed, 0 held back.\n"
-    expect run_command("--only shirts shop") == CommandResult { stdout: summary }
-    expect published_ids() == "p1 p2 shirts silk v1 v2 wear"
-    scene()
-  })
-}
-
 test "the nearest category that's named decides, and the categories above are published too" {
   (options, expected) = each(
     ("--except shirts", "hats p3 p4 p5 p6 toys v3 v4 v5 v6 wear"),
@@ -647,18 +491,6 @@ test "a chosen category that moves brings in its new parent, without what else i
       == [`added toys in top {}`, `updated shirts in toys {}`, `removed wear in top {}`]
   })
 }
-
-const shirts_to_hats: List<Text> = [
-  `added hats in wear {}`,
-  `added p3 in hats {}`,
-  `added v3 in p3 {}`,
-  `removed v2 in p2 {}`,
-  `removed v1 in p1 {}`,
-  `removed p2 in silk {}`,
-  `removed p1 in shirts {}`,
-  `removed silk in shirts {}`,
-  `removed shirts in wear {}`,
-]
 
 test "a new choice replaces the old one with no snapshot, and is remembered" {
   with_shirts(() => {
@@ -719,10 +551,6 @@ test "any id can be chosen" {
     _ = edition_after([(18, :put_bare(id, none))], "--only '{system.decode_file_name(id)}'")
     expect published() == ["{id} in top \{\}"]
   })
-}
-
-fn wardrobe_without(gone: Str) -> List<(Int, Event)> {
-  wardrobe.filter(((_, event)) => event is :put_bare(id, _) and not gone.words().has(id))
 }
 
 test "a rebuild is limited for the full catalog, and then for the published list" {
@@ -859,20 +687,6 @@ test "an earlier release's folder has the empty choice, and can be given another
 
 // ## Rebuilding when the shop asks
 
-// The scene begins at edition 1, which has the whole wardrobe. The saved position is "saved".
-fn with_wardrobe(scene: fn()) {
-  with_supplier(() => {
-    Peers.script_snapshot(17, wardrobe)
-    Peers.script_feed([], "saved")
-    run_to_end()
-    scene()
-  })
-}
-
-fn requests(since: Checkpoint) -> List<Text> {
-  since.outgoing_calls("GET").map(call => Text(call.text.words().list()[1]))
-}
-
 test "a rebuild skips the saved position, and the next run goes on from where it ended" {
   with_wardrobe(() => {
     since = checkpoint()
@@ -931,8 +745,6 @@ test "a rebuild goes by the remembered choice, unless it's given another" {
   })
 }
 
-const most_of_wardrobe: Str = "p2 p3 p4 p5 p6 v2 v3 v4 v5 v6"
-
 test "a rebuild that's asked for removes most of the catalog only if that's accepted" {
   with_wardrobe(() => {
     if each(false, true) {
@@ -945,13 +757,6 @@ test "a rebuild that's asked for removes most of the catalog only if that's acce
     expect list.size == 10 and list.all(line => line.starts_with("removed"))
     expect published_ids() == "hats p1 shirts silk toys v1 wear" and latest_edition() == 2
   })
-}
-
-// Runs until the scripted replies are used up, and is then refused.
-fn run_until_cut_off(options: Str = "") {
-  Peers.play([:refuse])
-  run = run_command("{options} shop")
-  expect run.exit_code == 1 and run.stderr.contains("403")
 }
 
 test "a stopped rebuild is resumed without the option, and begun again with it" {
@@ -1042,12 +847,6 @@ test "in a new folder, a rebuild is just a first run" {
   })
 }
 
-// Asks for a rebuild that's refused, since its snapshot is empty.
-fn refuse_rebuild() -> Text {
-  Peers.script_snapshot(1000, [])
-  removals_refusal([], rebuild)
-}
-
 test "a refused rebuild goes back to the saved position, with all that was read or held" {
   with_wardrobe(() => {
     expect edition_after([(19, :put_bare("p7", "polo")), (21, :delete("v6"))])
@@ -1129,10 +928,6 @@ test "an earlier release's folder can be rebuilt, and goes on as it was if that'
 
 // ## Snapshots that are older than the catalog
 
-fn price_of_v1(version: Int, price: Int) -> (Int, Event) {
-  (version, :update("v1", "price", price))
-}
-
 test "a price that a wrongly high version froze is mended by accepting an older snapshot" {
   with_wardrobe(() => {
     expect edition_after([price_of_v1(1800000000000, 1)]).size == 1
@@ -1163,8 +958,6 @@ fn with_short_wardrobe(scene: fn()) {
     scene()
   })
 }
-
-const missing_hat: List<Text> = [`added p3 in hats {}`, `added v3 in p3 {}`]
 
 test "a snapshot that trails the feed can be accepted, and its rebuild finished without the option" {
   with_short_wardrobe(() => {
@@ -1311,7 +1104,7 @@ test "the categories of the last edition's full catalog are listed, with their p
 }
 
 test "categories are listed with no supplier settings, and from an earlier release's state" {
-  scenarios.run(main, autostart: false, () => {
+  with_settings([], () => {
     write_file("shop/state", whole_range_state)
     stdout = `{"id":"c1","parent":null,"fields":{"price":0},"products":4,"published":4}` + "\n"
     expect run_command("--categories shop") == CommandResult { stdout }
@@ -1527,10 +1320,6 @@ test "a published list isn't replaced if the state and the catalog are both lost
   })
 }
 
-fn saved_state() -> List<u8> {
-  read_file_bytes("shop/state") else panic("the state is missing")
-}
-
 // Leaves a file as it was after an edition. Before the first, it wasn't there.
 fn restore(path: Str, backups: [List<u8>], edition: Int) {
   if edition == 0 { remove_file(path) } else { write_file(path, backups[edition - 1]) }
@@ -1626,22 +1415,6 @@ test "however the state is damaged, the run is refused and changes nothing" (see
 
 // ## A folder that's replaced during a run
 
-// Each file's path below a folder, and its contents.
-type Files = Map<Text, List<u8>>
-
-fn files_in(folder: Path) -> Files {
-  main_host().run_function(() => {
-    var files: Files = Map()
-    for entry in io.walk("{folder}/", _ => true) {
-      if entry.stat.kind is :file {
-        files[entry.name] = io.read(folder.inside(entry.name) else continue)
-      }
-    }
-
-    files
-  })
-}
-
 fn copy_into(folder: Str, files: Files) {
   for name, contents in files { write_file("{folder}/{name}", contents) }
 }
@@ -1658,14 +1431,6 @@ fn link_shop_to(folder: Path) {
 fn empty_shop() {
   main_host()
     .run_function(() => for name in io.list_names("shop") { io.remove_tree("shop/{name}") })
-}
-
-// Starts a run, and returns once it's waiting for the reply that was scripted last.
-fn start_waiting_run(options: Str = "") -> HostProcess {
-  Peers.delay_last_reply(30s)
-  process = start_command("{options} shop")
-  wait(500ms)
-  process
 }
 
 fn expect_to_give_up(process: HostProcess) {
@@ -2165,8 +1930,6 @@ fn options_for(picks: Picks?) -> Text {
   }
 }
 
-fn id_in(line: Str) -> Text { line.cut(' ').0 }
-
 // The id, its parent, and so on up to the top level.
 fn way_up(id: Str, lines: [Text]) -> List<Text> {
   line = lines.first_where(line => id_in(line) == id) else return []
@@ -2204,17 +1967,6 @@ fn check_categories(full: [Text], shown: [Text]) {
   }
 
   expect listed.sorted() == full.filter(line => line[0] == 'c')
-}
-
-fn run_with_stops(options: Str, stops: Int) -> CommandResult {
-  for _ in 0..stops {
-    Peers.schedule([:refuse])
-    run = run_command("{options} shop")
-    Peers.stop_refusing()
-    if not run.stderr.contains("403") { return run }
-  }
-
-  run_command("{options} shop")
 }
 
 test "whatever was chosen before, each edition is the chosen part of the full catalog" (seed: u64) {
@@ -2546,7 +2298,7 @@ test "runs that start together don't spoil each other's editions" {
 // ## Settings
 
 test "the supplier's address is required" {
-  scenarios.run(main, autostart: false, () => {
+  with_settings([], () => {
     expect run_command("shop")
       == CommandResult { exit_code: 2, stderr: "follow-catalog: SUPPLIER_URL isn't set\n" }
   })
@@ -2554,7 +2306,7 @@ test "the supplier's address is required" {
 
 test "a token is sent with every call" {
   variables: [Str] = ["SUPPLIER_URL={peer_address("supplier")}", "SUPPLIER_TOKEN=placeholder"]
-  scenarios.run(main, autostart: false, settings: variables, () => {
+  with_settings(variables, () => {
     since = checkpoint()
     run_to_end()
     expect since.outgoing_calls("GET").map(call => call.header("authorization"))
