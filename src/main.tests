@@ -13,10 +13,12 @@ import server/scenarios {
   wait, write_file,
 }
 import ./scenes/support/fake_supplier { Event, FakeSupplier, Reports }
+import ./scenes/support/picks { Picks, chosen_lines, way_up }
+import ./scenes/support/readers { Reader }
 import ./scenes/support/shop {
   Files, accept_older_snapshot, accept_removals, changes_in, choice_refusal, edition_after,
   expire_with_snapshot, files_in, first_stock, held_back_in, id_in, latest_edition, line_of,
-  older_snapshot_refusal, on_sale, published, published_files, published_ids, read_json, rebuild,
+  older_snapshot_refusal, on_sale, published, published_files, published_ids, rebuild,
   refuse_rebuild, removals_refusal, requests, run_to_end, run_until_cut_off, run_with_stops,
   saved_state, start_waiting_run, with_settings, with_supplier,
 }
@@ -24,6 +26,7 @@ import ./scenes/support/stocks {
   clearance, missing_hat, most_of_wardrobe, price_of_v1, range, shirts_to_hats, wardrobe,
   wardrobe_without, with_range, with_shirts, with_wardrobe,
 }
+import ./scenes/support/stories { Storyteller, story_ids }
 
 with scenarios, Peers = FakeSupplier.new()
 
@@ -1630,111 +1633,6 @@ test "pages that never move on end the run" {
 
 // ## Generated histories
 
-const ids: List<Text> = ["c1", "c2", "c3", "c4", "p1", "p2", "p3", "v1", "v2", "v3"]
-
-// Invents events. Each price is higher than all before it, so a fall shows that an older value has
-// replaced a newer one.
-type Storyteller { rng: random.Rng, price: Int = 100 }
-
-fn Storyteller.events(edit self, count: Int) -> List<Event> {
-  var events = List<Event>()
-  for _ in 0..count { events.push(@event()) }
-  events
-}
-
-// Puts the products and variants again, so that there's something to lose.
-fn Storyteller.restock(edit self) -> List<Event> {
-  var events = List<Event>()
-  for id in ids {
-    @price += 1
-    if id[0] != 'c' { events.push(:put(id, @parent_for(id), @price)) }
-  }
-
-  events
-}
-
-fn Storyteller.parent_for(edit self, id: Str) -> Text? {
-  parents: List<Text?> = if id[0] == 'v' {
-    ["p1", "p2", "p3"]
-  } else {
-    [none, "c1", "c2", "c3", "c4"]
-  }
-
-  parents[@rng.below(parents.size)]
-}
-
-fn Storyteller.event(edit self) -> Event {
-  id = ids[@rng.below(ids.size)]
-  parent = @parent_for(id)
-  @price += 1
-  match @rng.below(26) {
-    0..=4 => :put(id, parent, @price)
-    5..=6 => :update(id, "price", @price)
-    7 => :update(id, "stock", if @price % 2 == 0 { @price } else { none })
-    8..=11 => :move(id, parent)
-    12..=13 => :delete(id)
-    14..=15 => :lag(@price % 3 != 0)
-    16..=18 => :deliver(u8(@rng.below(256)))
-    19..=20 => :dissolve(id, parent)
-    21..=24 => {
-      // The parent is often new, and may come late.
-      home = parent else return :move(id, none)
-      :several([:put(home, none, @price), :move(id, home)])
-    }
-    else => :repeat(u8(@rng.below(256)))
-  }
-}
-
-// A shop's own copy, which is kept up to date from nothing but the lists of changes.
-type Reader {
-  edition: Int = 0,
-  lines: Map<Text, Text> = Map(),
-  parents: Map<Text, Text?> = Map(),
-  highest_prices: Map<Text, Int> = Map(),
-}
-
-fn Reader.catch_up(edit self) {
-  latest = latest_edition()
-  while @edition < latest {
-    @edition += 1
-    list = read_json("shop/changes/{@edition}.json")
-    for change in list.at("changes").items() { @apply(change) }
-  }
-
-  expect @lines.values().sorted() == published()
-}
-
-fn Reader.apply(edit self, change: json.Node) {
-  id = change.at("id").text()
-  outcome = change.at("change").text()
-  expect @lines.has(id) == (outcome != "added")
-  expect (@lines.get(id) == line_of(change)) == (outcome == "removed")
-
-  price = change.at("fields").at("price").int()
-  expect price >= (@highest_prices.get(id) else 0)
-  @highest_prices[id] = price
-
-  if outcome == "removed" {
-    _ = @lines.swap_remove(id)
-    _ = @parents.swap_remove(id)
-  } else {
-    @lines[id] = line_of(change)
-    @parents[id] = change.at("parent").opt_text()
-  }
-
-  for child, _ in @parents { expect @reaches_top(child) }
-}
-
-fn Reader.reaches_top(self, id: Str) -> Bool {
-  var ancestor = Text(id)
-  for _ in 0..@parents.size {
-    parent = @parents.get(ancestor) else return false
-    ancestor = parent else return ancestor[0] != 'v'
-  }
-
-  false
-}
-
 test "however late changes come, every edition is sound, and the last is the truth" (seed: u64) {
   var story = Storyteller { rng: random.new(seed) }
   with_supplier(() => {
@@ -1776,7 +1674,7 @@ fn Auditor.run_and_check(edit self, edits: [Event] = [], option: Str = "") {
   run_to_end(option)
   @reader.catch_up()
   reports = Peers.take_reports()
-  @doomed.extend(ids.filter(id => reports.say_gone(id)))
+  @doomed.extend(story_ids.filter(id => reports.say_gone(id)))
   for id, parent in before.parents {
     if not @reader.lines.has(id) { expect @may_leave(id, parent, reports) }
   }
@@ -1814,7 +1712,7 @@ fn Reader.is_waiting(self, category: Text) -> Bool {
 // move to the category that it's already in waits for that category.
 fn Reader.check_held_back(self) {
   held = held_back_in(@edition)
-  for id in ids {
+  for id in story_ids {
     if @lacks_a_change(id) {
       expect held.has(id)
     } else if held.has(id) {
@@ -1906,9 +1804,6 @@ test "a run that's stopped after every page publishes the same bytes as one that
 // ## Generated choices
 // The folder named full is never given a choice, so it publishes the full catalog.
 
-// Each id that a choice names, and its option.
-type Picks = Map<Text, Text>
-
 // It's none for a run that gives no choice. The supplier never has c5.
 fn any_picks(edit rng: random.Rng) -> Picks? {
   if rng.below(3) == 0 { return none }
@@ -1928,26 +1823,6 @@ fn options_for(picks: Picks?) -> Text {
   } else {
     given.map((id, option) => "{option} {id}").join(" ")
   }
-}
-
-// The id, its parent, and so on up to the top level.
-fn way_up(id: Str, lines: [Text]) -> List<Text> {
-  line = lines.first_where(line => id_in(line) == id) else return []
-  [Text(id)] + way_up(line.words().list()[2], lines)
-}
-
-fn chosen_lines(picks: Picks, full: [Text]) -> List<Text> {
-  shown = full.flat_map(line => {
-    way = way_up(id_in(line), full)
-    is_in = match way.first_where(id => picks.has(id)) {
-      some(id) => picks[id] == "--only"
-      none => not picks.values().has("--only")
-    }
-
-    if is_in { way } else { List<Text>() }
-  })
-
-  full.filter(line => shown.has(id_in(line)))
 }
 
 fn products_below(category: Str, lines: [Text]) -> Int {
@@ -1995,7 +1870,7 @@ test "whatever was chosen before, each edition is the chosen part of the full ca
       expect run.exit_code == 0 and latest_edition() == edition and published() == shown
       expect held_back_in(edition) == held_back_in(edition, "full")
         .filter(id => not full_ids.has(id) or shown.any(line => id_in(line) == id))
-      for id in ids {
+      for id in story_ids {
         expect run.stderr.contains(id) == (remembered.has(id) and not full_ids.has(id))
       }
 
@@ -2016,7 +1891,7 @@ test "whatever earlier snapshots lacked, a whole one gives the chosen part of th
     for round in 1..=4 {
       // A short snapshot and late changes spoil the catalog, and a run may be left unfinished.
       Peers.play(story.restock() + story.events(10))
-      Peers.leave_out_of_snapshots(ids.filter(_ => story.rng.below(3) == 0))
+      Peers.leave_out_of_snapshots(story_ids.filter(_ => story.rng.below(3) == 0))
       run_to_end("{rebuild} {accept_removals}")
       Peers.play([Event.lag(true)] + story.events(10))
       run_to_end()
