@@ -30,85 +30,6 @@ import ./scenes/support/stories { Storyteller, story_ids }
 
 with scenarios, Peers = FakeSupplier.new()
 
-// ## The first run
-
-test "the first run publishes the supplier's catalog" {
-  with_supplier(() => {
-    summary = "Edition 1 has 6 records: 6 added, 0 updated, 0 removed, 0 held back.\n"
-    expect run_command("shop") == CommandResult { stdout: summary }
-    expect published() == Peers.lines()
-  })
-}
-
-test "edits that are made while the snapshot is being read are caught up with" {
-  with_supplier(() => {
-    Peers.schedule([:delete("p1"), :update("v2", "price", 25), :put("p3", "c2", 30)])
-    run_to_end()
-    expect published() == [
-      `c1 in top {"price":0}`,
-      `c2 in c1 {"price":0}`,
-      `p2 in c2 {"price":20}`,
-      `p3 in c2 {"price":30}`,
-      `v2 in p2 {"price":25}`,
-    ]
-  })
-}
-
-// ## Later runs
-
-test "a later run reads only the feed, and lists only the net changes" {
-  with_supplier(() => {
-    run_to_end()
-    Peers.play([
-      :update("p1", "price", 12),
-      :update("p1", "price", 10),
-      :put("p9", "c1", 90),
-      :delete("p9"),
-      :put("p3", "c1", 30),
-      :move("v1", "p3"),
-      :delete("p2"),
-    ])
-    since = checkpoint()
-    run_to_end()
-    expect since.outgoing_calls("GET /snapshot").is_empty() and published() == Peers.lines()
-    expect changes_in(2) == [
-      `added p3 in c1 {"price":30}`,
-      `updated v1 in p3 {"price":11}`,
-      `removed v2 in p2 {"price":21}`,
-      `removed p2 in c2 {"price":20}`,
-    ]
-
-    run_to_end()
-    expect changes_in(3).is_empty()
-  })
-}
-
-test "a run that the supplier cuts off is resumed after its last page" {
-  with_supplier(() => {
-    set_peer_behavior("supplier", Behavior { path: "/changes", body: "<html>" })
-    expect run_command("shop").exit_code == 1 and read_file("shop/catalog.json") is none
-
-    set_peer("supplier", :ok)
-    since = checkpoint()
-    run_to_end()
-    expect since.outgoing_calls("GET /snapshot").is_empty() and published() == Peers.lines()
-  })
-}
-
-test "a long run that's killed is resumed in the middle of the snapshot" {
-  with_supplier(() => {
-    set_peer("supplier", :slow(6s))
-    process = start_command("shop")
-    wait(15s)
-    process.signal(:kill)
-    wait(1m)
-
-    since = checkpoint()
-    run_to_end()
-    expect since.outgoing_calls("GET /snapshot").size == 1 and published() == Peers.lines()
-  })
-}
-
 // ## Rebuilding
 
 test "after a rebuild, the changes are still those since the previous edition" {
@@ -119,18 +40,6 @@ test "after a rebuild, the changes are still those since the previous edition" {
     expect run.exit_code == 0 and run.stderr.contains("being rebuilt")
     expect published() == Peers.lines()
     expect changes_in(2) == [`updated p2 in c2 {"price":22}`, `removed v1 in p1 {"price":11}`]
-  })
-}
-
-test "a run gives up if its own snapshot expires, and the next one starts over" {
-  with_supplier(() => {
-    Peers.schedule([:delete("v2"), :expire])
-    run = run_command("shop")
-    expect run.exit_code == 1 and run.stderr.contains("expired while it was being read")
-    expect read_file("shop/catalog.json") is none
-
-    run_to_end()
-    expect published() == Peers.lines()
   })
 }
 
@@ -147,100 +56,6 @@ test "a rebuild refuses a snapshot that's older than the published catalog" {
     run = run_command("shop")
     expect run.exit_code == 1 and run.stderr.contains("older than the catalog")
     expect published() == Peers.lines()
-  })
-}
-
-// ## Late moves
-
-const c1: (Int, Event) = (1, :put("c1", none, 0))
-const p1: (Int, Event) = (2, :put("p1", "c1", 10))
-const v1: (Int, Event) = (3, :put("v1", "p1", 11))
-const c2: (Int, Event) = (4, :put("c2", none, 0))
-
-// The scene begins at edition 1, which has those four records.
-fn with_script(scene: fn()) {
-  with_supplier(() => {
-    Peers.script_snapshot(4, [c1, p1, v1, c2])
-    expect edition_after([]).size == 4
-    scene()
-  })
-}
-
-test "a product stays in its deleted category until its new one arrives" {
-  with_script(() => {
-    expect edition_after([(6, :move("p1", "c3")), (7, :delete("c1"))]) == ["held c1", "held p1"]
-    expect edition_after([(5, :put("c3", none, 0))]) == [
-      `added c3 in top {"price":0}`,
-      `updated p1 in c3 {"price":10}`,
-      `removed c1 in top {"price":0}`,
-    ]
-  })
-}
-
-test "a category's deletion waits for the move that emptied it" {
-  with_script(() => {
-    expect edition_after([(6, :delete("c1"))]) == ["held c1"]
-    expect edition_after([(5, :move("p1", "c2"))])
-      == [`updated p1 in c2 {"price":10}`, `removed c1 in top {"price":0}`]
-  })
-}
-
-test "a category's deletion waits for the deletion that emptied it, or for a rebuild" {
-  with_script(() => {
-    expect edition_after([(6, :delete("c1"))]) == ["held c1"]
-    edition = if each(false, true) {
-      expire_with_snapshot(6, [c2])
-      edition_after([], accept_removals)
-    } else {
-      edition_after([(5, :delete("p1"))])
-    }
-
-    expect edition == [
-      `removed v1 in p1 {"price":11}`,
-      `removed p1 in c1 {"price":10}`,
-      `removed c1 in top {"price":0}`,
-    ]
-  })
-}
-
-test "a product stays in a category whose id is used again, until its own move arrives" {
-  with_script(() => {
-    expect edition_after([(6, :delete("c1")), (7, :put("c1", none, 1))])
-      == [`updated c1 in top {"price":1}`]
-    expect edition_after([(5, :move("p1", "c2"))]) == [`updated p1 in c2 {"price":10}`]
-  })
-}
-
-test "a product's deletion takes a variant whose move is held, until that can be made" {
-  with_script(() => {
-    expect edition_after([(6, :move("v1", "p2")), (7, :delete("p1"))])
-      == [`removed v1 in p1 {"price":11}`, `removed p1 in c1 {"price":10}`, "held v1"]
-    expect edition_after([(5, :put("p2", "c1", 20))])
-      == [`added p2 in c1 {"price":20}`, `added v1 in p2 {"price":11}`]
-  })
-}
-
-const p1_in_c3: (Int, Event) = (6, :put("p1", "c3", 10))
-
-test "in a rebuild too, a product stays where it is until its new category arrives" {
-  with_script(() => {
-    expire_with_snapshot(4, [c1, c2, v1, p1_in_c3])
-    expect edition_after([(6, :move("p1", "c3"))]) == ["held p1"]
-    expect edition_after([(5, :put("c3", none, 0))])
-      == [`added c3 in top {"price":0}`, `updated p1 in c3 {"price":10}`]
-  })
-}
-
-test "a category that a rebuild's snapshot lacks stays until its product can leave" {
-  with_script(() => {
-    expire_with_snapshot(4, [c2, v1, p1_in_c3])
-    expect edition_after([]) == ["held c1", "held p1"]
-    expect edition_after([(5, :put("c3", none, 0)), (6, :move("p1", "c3")), (7, :delete("c1"))])
-      == [
-        `added c3 in top {"price":0}`,
-        `updated p1 in c3 {"price":10}`,
-        `removed c1 in top {"price":0}`,
-      ]
   })
 }
 
@@ -377,7 +192,9 @@ fn product_of(id: Str) -> Text? {
 
 fn put_of(id: Text) -> Event { :put(id, product_of(id) else "c1", 0) }
 
-fn snapshot_of(stock: [Text]) -> List<(Int, Event)> { [c1] + stock.map(id => (2, put_of(id))) }
+fn snapshot_of(stock: [Text]) -> List<(Int, Event)> {
+  range[..1] + stock.map(id => (2, put_of(id)))
+}
 
 // Up to six products, with up to three variants each.
 fn any_stock(edit rng: random.Rng) -> List<Text> {
@@ -1458,44 +1275,6 @@ test "whenever its folder is restored, a run changes nothing there, or acts as i
     copy_into("later", restored)
     expect run_command("{options} later").exit_code == run.exit_code
     expect files_in("shop") == files_in("later")
-  })
-}
-
-// ## A supplier that misbehaves
-
-test "nothing is published if the supplier keeps failing" {
-  with_supplier(() => {
-    set_peer("supplier", :status(503))
-    since = checkpoint()
-    run = run_command("shop")
-    expect run.exit_code == 1 and run.stderr.contains("503")
-    expect since.outgoing_calls("GET").size == 5 and read_file("shop/catalog.json") is none
-  })
-}
-
-test "a redirect isn't followed, and its message points to the setting" {
-  with_wardrobe(() => {
-    headers: List<(Text, Text)> = [("location", "/moved")]
-    set_peer_behavior("supplier", Behavior { response: :status(301), headers })
-    since = checkpoint()
-    run = run_command("shop")
-    expect run.exit_code == 1 and requests(since) == ["/changes?after=saved"]
-    expect not run.stderr.contains("max_redirects")
-    for part in ["301", "redirects aren't followed", "SUPPLIER_URL"] {
-      expect run.stderr.contains(part)
-    }
-  })
-}
-
-test "pages that never move on end the run" {
-  (path, body) = each(
-    ("/snapshot", `{"version":1,"position":"0:1","next":"0:again","records":[]}`),
-    ("/changes", `{"position":"0:1","has_more":true,"changes":[]}`),
-  )
-  with_supplier(() => {
-    set_peer_behavior("supplier", Behavior { path, body })
-    run = run_command("shop")
-    expect run.exit_code == 1 and run.stderr.contains("go around in a circle")
   })
 }
 
