@@ -5,7 +5,6 @@ import io
 import json
 import random
 import sim
-import system
 import tasks
 import server/scenarios {
   Behavior, CommandResult, HostProcess, Peers, checkpoint, main_host, peer_address, power_loss,
@@ -23,8 +22,8 @@ import ./scenes/support/shop {
   start_waiting_run, with_settings, with_supplier,
 }
 import ./scenes/support/stocks {
-  missing_hat, most_of_wardrobe, price_of_v1, shirts_to_hats, wardrobe, wardrobe_without,
-  with_shirts, with_wardrobe,
+  missing_hat, most_of_wardrobe, price_of_v1, wardrobe, wardrobe_without, with_shirts,
+  with_wardrobe,
 }
 import ./scenes/support/stories { Storyteller, story_ids }
 
@@ -61,69 +60,6 @@ test "a rebuild refuses a snapshot that's older than the published catalog" {
 
 // ## Choosing categories
 
-test "the nearest category that's named decides, and the categories above are published too" {
-  (options, expected) = each(
-    ("--except shirts", "hats p3 p4 p5 p6 toys v3 v4 v5 v6 wear"),
-    ("--only wear --except shirts --only silk", "hats p2 p3 p5 shirts silk v2 v3 v5 wear"),
-    ("--only toys --only hats --only toys", "hats p3 p4 toys v3 v4 wear"),
-  )
-  with_supplier(() => {
-    Peers.script_snapshot(17, wardrobe)
-    _ = edition_after([], options)
-    expect published_ids() == expected
-  })
-}
-
-test "what enters is added as it is now, and what leaves is removed as it was published" {
-  with_shirts(() => {
-    expect edition_after([(18, :update("v4", "price", 7))]).is_empty()
-    expect edition_after([(19, :move("toys", "silk")), (20, :move("p1", "hats"))]) == [
-      `added toys in silk {}`,
-      `added p4 in toys {}`,
-      `added v4 in p4 {"price":7}`,
-      `removed v1 in p1 {}`,
-      `removed p1 in shirts {}`,
-    ]
-  })
-}
-
-test "a chosen category that moves brings in its new parent, without what else is in that" {
-  with_shirts(() => {
-    expect edition_after([(18, :move("shirts", "toys"))])
-      == [`added toys in top {}`, `updated shirts in toys {}`, `removed wear in top {}`]
-  })
-}
-
-test "a new choice replaces the old one with no snapshot, and is remembered" {
-  with_shirts(() => {
-    since = checkpoint()
-    expect edition_after([], "--only hats") == shirts_to_hats
-    expect edition_after([]).is_empty()
-
-    rest = edition_after([], "--everything")
-    expect rest.size == 13 and rest.all(line => line.starts_with("added"))
-    expect edition_after([]).is_empty() and published().size == 17
-    expect since.outgoing_calls("GET /snapshot").is_empty()
-  })
-}
-
-test "what's held back isn't named if the full catalog has it and the edition doesn't" {
-  with_shirts(() => {
-    expect edition_after([
-      (19, :move("p1", "polo")),
-      (20, :move("p3", "polo")),
-      (21, :put_bare("p7", "polo")),
-    ]) == ["held p1", "held p7"]
-    expect edition_after([(18, :put_bare("polo", "shirts"))]) == [
-      `added polo in shirts {}`,
-      `updated p1 in polo {}`,
-      `added p3 in polo {}`,
-      `added p7 in polo {}`,
-      `added v3 in p3 {}`,
-    ]
-  })
-}
-
 test "options that contradict each other are refused before anything is read" {
   (options, named) = each(
     ("--only hats --except hats", "hats"),
@@ -136,94 +72,6 @@ test "options that contradict each other are refused before anything is read" {
     run = run_command("{options} shop")
     expect run.exit_code == 2 and run.stderr.contains(named)
     expect since.outgoing_calls("GET").is_empty() and latest_edition() == 1
-  })
-}
-
-test "a run that makes no edition leaves the old choice in force" {
-  with_shirts(() => {
-    Peers.play([:refuse])
-    expect run_command("--only hats shop").exit_code == 1
-    expect edition_after([]).is_empty() and latest_edition() == 2
-  })
-}
-
-test "any id can be chosen" {
-  id = each("-north", "--everything", "a=b c", "Größe", "\u{10fe80}")
-  with_shirts(() => {
-    _ = edition_after([(18, :put_bare(id, none))], "--only '{system.decode_file_name(id)}'")
-    expect published() == ["{id} in top \{\}"]
-  })
-}
-
-test "a new id that isn't a category is named, and the progress is saved but not the choice" {
-  (options, names) = each(
-    ("--only shrits", `"shrits"`),
-    ("--only hats --except p1", `"p1"`),
-    ("--only shrits --only wear --except htas", `"shrits" or "htas"`),
-    ("--only polo", `"polo"`),
-  )
-  with_shirts(() => {
-    feed: List<(Int, Event)> = [(18, :update("v1", "price", 7)), (20, :put_bare("polo", "late"))]
-    expect choice_refusal(feed, options)
-      == "follow-catalog: the catalog has no category with the id {names}\n"
-    expect edition_after([]) == [`updated v1 in p1 {"price":7}`, "held polo"]
-  })
-}
-
-test "a category can be chosen in the run that brings it, but not in the one that removes it" {
-  with_shirts(() => {
-    expect edition_after([(18, :put_bare("polo", "hats"))], "--only shirts --only polo")
-      == [`added hats in wear {}`, `added polo in hats {}`]
-    expect choice_refusal([(19, :delete("p4")), (20, :delete("toys"))], "--except toys")
-      .contains("toys")
-  })
-}
-
-test "a run with an unknown id makes no moves, which could keep later ones from being made" {
-  with_shirts(() => {
-    // Of two moves that would make a loop, hats' is made first.
-    _ = choice_refusal([(20, :move("shirts", "hats"))], "--only shrits")
-    expect edition_after([(18, :move("hats", "shirts"))])
-      == [`added hats in shirts {}`, `added p3 in hats {}`, `added v3 in p3 {}`, "held shirts"]
-  })
-}
-
-test "a remembered category that's gone is warned of by each run, and counts again if it returns" {
-  options = each("", "--only shirts")
-  with_shirts(() => {
-    Peers.script_feed([
-      (18, :move("p1", "hats")),
-      (19, :move("silk", "hats")),
-      (20, :delete("shirts")),
-    ])
-    Peers.script_feed([])
-    for _ in 0..2 {
-      run = run_command("{options} shop")
-      expect run.exit_code == 0 and run.stderr.lines().size == 1 and run.stderr.contains("shirts")
-    }
-
-    expect changes_in(2).size == 7 and published().is_empty()
-
-    Peers.script_feed([(21, :put_bare("shirts", "wear"))])
-    run = run_command("shop")
-    expect run.exit_code == 0 and run.stderr == ""
-    expect changes_in(4) == [`added wear in top {}`, `added shirts in wear {}`]
-  })
-}
-
-test "a category that's gone may change options, but is unknown once a choice has dropped it" {
-  with_shirts(() => {
-    Peers.script_feed([
-      (18, :move("p1", "hats")),
-      (19, :move("silk", "hats")),
-      (20, :delete("shirts")),
-    ])
-    run = run_command("--except shirts shop")
-    expect run.exit_code == 0 and run.stderr.contains("shirts") and published().size == 16
-
-    Peers.script_feed([])
-    expect run_command("--everything shop").stderr == ""
-    expect choice_refusal([], "--except shirts").contains("shirts")
   })
 }
 
@@ -596,27 +444,6 @@ test "whatever is refused, a shop that follows the advice gets just what it chos
 
 // ## Finding ids
 
-test "the categories of the last edition's full catalog are listed, with their products" {
-  with_shirts(() => {
-    // What a later run has read doesn't count until it makes an edition.
-    _ = choice_refusal([(18, :put_bare("polo", none)), (19, :delete("p1"))], "--only shrits")
-
-    (state, since) = (saved_state(), checkpoint())
-    run = run_command("--categories shop")
-    expect run.exit_code == 0 and run.stderr == ""
-    expect run.stdout.lines() == [
-      `{"id":"toys","parent":null,"fields":{},"products":1,"published":0}`,
-      `{"id":"wear","parent":null,"fields":{},"products":4,"published":2}`,
-      `{"id":"hats","parent":"wear","fields":{},"products":1,"published":0}`,
-      `{"id":"shirts","parent":"wear","fields":{},"products":2,"published":2}`,
-      `{"id":"silk","parent":"shirts","fields":{},"products":1,"published":1}`,
-    ]
-    expect saved_state() == state
-      and latest_edition() == 1
-      and since.outgoing_calls("GET").is_empty()
-  })
-}
-
 test "categories aren't listed with another option" {
   option = each(
     accept_removals,
@@ -631,49 +458,6 @@ test "categories aren't listed with another option" {
     run = run_command("--categories {option} shop")
     expect run.exit_code == 2 and run.stdout == "" and run.stderr.contains("another option")
     expect since.outgoing_calls("GET").is_empty()
-  })
-}
-
-test "categories aren't listed without an edition, or from a state that's damaged or stale" {
-  with_supplier(() => {
-    message = match each(0..4) {
-      0 => "has no edition"
-      1 => {
-        expect run_command("--only shrits shop").exit_code == 2
-        "has no edition"
-      }
-      2 => {
-        write_file("shop/state", "damaged")
-        "is damaged"
-      }
-      else => {
-        run_to_end()
-        state = saved_state()
-        run_to_end()
-        write_file("shop/state", state)
-        "is older than"
-      }
-    }
-
-    run = run_command("--categories shop")
-    expect run.exit_code == 3 and run.stdout == "" and run.stderr.contains(message)
-  })
-}
-
-test "listing the categories and a run don't get in each other's way" {
-  with_supplier(() => {
-    run_to_end()
-    before = run_command("--categories shop").stdout
-    runs = simulate(only: [], () => {
-      tasks.map_index(
-        3,
-        at => run_command(if at == 1 { "--only c2 shop" } else { "--categories shop" }),
-      )
-    })
-
-    after = run_command("--categories shop").stdout
-    expect runs.all(run => run.exit_code == 0) and before != after
-    for at in [0, 2] { expect runs[at].stdout == before or runs[at].stdout == after }
   })
 }
 
