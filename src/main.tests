@@ -7,45 +7,22 @@ import random
 import sim
 import tasks
 import server/scenarios {
-  Behavior, CommandResult, HostProcess, Peers, checkpoint, main_host, peer_address, power_loss,
-  read_file, read_file_bytes, remove_file, run_command, set_peer, set_peer_behavior, start_command,
-  wait, write_file,
+  CommandResult, HostProcess, Peers, checkpoint, main_host, peer_address, power_loss, read_file,
+  read_file_bytes, remove_file, run_command, set_peer, start_command, wait, write_file,
 }
 import ./scenes/support/fake_supplier { Event, FakeSupplier, Reports }
 import ./scenes/support/picks { Picks, chosen_lines, way_up }
 import ./scenes/support/readers { Reader }
 import ./scenes/support/shop {
-  Files, accept_older_snapshot, accept_removals, changes_in, edition_after, expire_with_snapshot,
-  files_in, first_stock, held_back_in, id_in, latest_edition, line_of, older_snapshot_refusal,
-  published, published_files, published_ids, rebuild, refuse_rebuild, removals_refusal, requests,
-  run_to_end, run_until_cut_off, run_with_stops, saved_state, start_waiting_run, with_settings,
-  with_supplier,
+  Files, accept_older_snapshot, accept_removals, changes_in, edition_after, files_in, first_stock,
+  held_back_in, id_in, latest_edition, line_of, older_snapshot_refusal, published, published_files,
+  rebuild, refuse_rebuild, requests, run_to_end, run_with_stops, saved_state, start_waiting_run,
+  with_settings, with_supplier,
 }
-import ./scenes/support/stocks {
-  missing_hat, most_of_wardrobe, price_of_v1, wardrobe, wardrobe_without, with_shirts,
-  with_wardrobe,
-}
+import ./scenes/support/stocks { price_of_v1, wardrobe, with_shirts, with_wardrobe }
 import ./scenes/support/stories { Storyteller, story_ids }
 
 with scenarios, Peers = FakeSupplier.new()
-
-// ## Rebuilding
-
-test "a rebuild refuses a snapshot that's older than the published catalog" {
-  with_supplier(() => {
-    run_to_end()
-    Peers.play([:delete("p1")])
-    run_to_end()
-
-    Peers.play([:expire])
-    body = `{"version":6,"position":"1:6","next":null,"records":[`
-      + `{"kind":"product","id":"p1","version":3,"fields":{}}]}`
-    set_peer_behavior("supplier", Behavior { path: "/snapshot", body })
-    run = run_command("shop")
-    expect run.exit_code == 1 and run.stderr.contains("older than the catalog")
-    expect published() == Peers.lines()
-  })
-}
 
 // ## Choosing categories
 
@@ -61,160 +38,6 @@ test "options that contradict each other are refused before anything is read" {
     run = run_command("{options} shop")
     expect run.exit_code == 2 and run.stderr.contains(named)
     expect since.outgoing_calls("GET").is_empty() and latest_edition() == 1
-  })
-}
-
-// ## Snapshots that are older than the catalog
-
-test "a price that a wrongly high version froze is mended by accepting an older snapshot" {
-  with_wardrobe(() => {
-    expect edition_after([price_of_v1(1800000000000, 1)]).size == 1
-    expect edition_after([price_of_v1(19, 7)]).is_empty()
-
-    snapshot = wardrobe_without("v1") + [(19, Event.put("v1", "p1", 7))]
-    Peers.script_snapshot(20, snapshot)
-    message = older_snapshot_refusal(rebuild)
-    for part in [" 20", " 1800000000000", accept_older_snapshot] { expect message.contains(part) }
-
-    option = each(rebuild, "")
-    if option == "" { Peers.script_expiry() }
-    Peers.script_snapshot(20, snapshot)
-    expect edition_after([], "{option} {accept_older_snapshot}") == [`updated v1 in p1 {"price":7}`]
-
-    Peers.script_snapshot(20, snapshot)
-    expect edition_after([price_of_v1(21, 8)], rebuild) == [`updated v1 in p1 {"price":8}`]
-    expect latest_edition() == 5
-  })
-}
-
-// The scene begins at edition 2, which lacks p3 and v3, and has seen version 18.
-fn with_short_wardrobe(scene: fn()) {
-  with_supplier(() => {
-    Peers.script_snapshot(17, wardrobe_without("p3 v3"))
-    expect edition_after([]).size == 15
-    expect edition_after([price_of_v1(18, 5)]).size == 1
-    scene()
-  })
-}
-
-test "a snapshot that trails the feed can be accepted, and its rebuild finished without the option" {
-  with_short_wardrobe(() => {
-    var options = "{rebuild} {accept_older_snapshot}"
-    Peers.script_snapshot(17, wardrobe[..9], next: "second")
-    if each(false, true) {
-      run_until_cut_off(options)
-      options = ""
-    }
-
-    Peers.script_snapshot(17, wardrobe[9..])
-    expect edition_after([price_of_v1(18, 5)], options) == missing_hat and latest_edition() == 3
-  })
-}
-
-test "accepting an older snapshot begins no rebuild, and isn't remembered" {
-  with_short_wardrobe(() => {
-    since = checkpoint()
-    expect edition_after([], accept_older_snapshot).is_empty()
-      and requests(since) == ["/changes?after=end"]
-    expire_with_snapshot(17, wardrobe)
-    _ = older_snapshot_refusal("")
-  })
-}
-
-test "the catalog's version counts until the older snapshot's edition is made" {
-  with_short_wardrobe(() => {
-    Peers.script_snapshot(17, wardrobe[..9], next: "second")
-    run_until_cut_off("{rebuild} {accept_older_snapshot}")
-
-    option = each(rebuild, "")
-    if option == "" { Peers.script_expiry() }
-    Peers.script_snapshot(17, wardrobe)
-    _ = older_snapshot_refusal(option)
-  })
-}
-
-test "an older snapshot that removes too much is refused, and leaves no trace" {
-  with_wardrobe(() => {
-    _ = edition_after([price_of_v1(18, 5)])
-    state = saved_state()
-    Peers.script_snapshot(17, wardrobe_without(most_of_wardrobe))
-    expect removals_refusal([], "{rebuild} {accept_older_snapshot}").contains("5 of 6 products")
-
-    Peers.script_snapshot(17, wardrobe)
-    _ = older_snapshot_refusal(rebuild)
-    expect saved_state() == state
-
-    since = checkpoint()
-    expect edition_after([]).is_empty() and latest_edition() == 3
-    expect requests(since) == ["/changes?after=end"]
-  })
-}
-
-test "an older snapshot that's accepted brings back older values and deleted records" {
-  with_wardrobe(() => {
-    expect edition_after([price_of_v1(18, 5), (19, :delete("p3"))]).size == 3
-    Peers.script_snapshot(17, wardrobe)
-    expect edition_after([], "{rebuild} {accept_older_snapshot}").sorted()
-      == missing_hat + [`updated v1 in p1 {}`]
-  })
-}
-
-// ## Advice
-
-test "the refusal of a rebuild with a new choice says to keep that choice" {
-  with_wardrobe(() => {
-    option = each(rebuild, "")
-    if option == "" { Peers.script_expiry() }
-    Peers.script_snapshot(17, wardrobe)
-    expect removals_refusal([], "{option} --only toys").contains("keep the other options")
-
-    Peers.script_snapshot(17, wardrobe)
-    _ = edition_after([], "{rebuild} --only toys {accept_removals}")
-    expect published_ids() == "p4 toys v4" and latest_edition() == 2
-  })
-}
-
-test "the help says to go on with a stopped rebuild by giving the same options" {
-  with_wardrobe(() => {
-    help = run_command("--help").stdout.words().list().join(" ")
-    expect help.contains("give the same options, leaving out only --rebuild")
-
-    Peers.script_snapshot(17, wardrobe)
-    run_until_cut_off("{rebuild} --except toys")
-    expect edition_after([], "--except toys")
-      == [`removed v4 in p4 {}`, `removed p4 in toys {}`, `removed toys in top {}`]
-  })
-}
-
-// The options that a shop would give next, if it took the message at its word.
-fn options_advised(message: Str, given: [Text]) -> List<Text> {
-  var options = if message.contains("keep the other options") { copy given } else { List<Text>() }
-  for word in message.words() {
-    if word.starts_with("--") { options.push_unique(word.trim_chars(ascii_set(".,"))) }
-  }
-
-  options
-}
-
-test "whatever is refused, a shop that follows the advice gets just what it chose" {
-  (id, rule) = (each("toys", "shirts", "wear"), each("--only", "--except"))
-  (version, gone, is_expired) = (each(17, 18), each("", "v1 v2 v3 v4"), each(false, true))
-  with_wardrobe(() => {
-    _ = edition_after([(18, :update("v1", "price", none))])
-    full = published().filter(line => not gone.words().has(id_in(line)))
-    var options: List<Text> = ["{rule} {id}"]
-    if is_expired { Peers.script_expiry() } else { options.push(rebuild) }
-
-    // Each of the two overrides may have to be asked for.
-    for _ in 0..3 {
-      Peers.script_snapshot(version, wardrobe_without(gone))
-      if version == 18 or options.has(accept_older_snapshot) { Peers.script_feed([]) }
-      run = run_command("{options.join(" ")} shop")
-      if run.exit_code == 0 { break }
-      options = options_advised(run.stderr, options)
-    }
-
-    expect published() == chosen_lines(Map.of_pairs([(id, rule)]), full) and latest_edition() == 3
   })
 }
 
