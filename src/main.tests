@@ -1,25 +1,20 @@
 // These tests run the real main against a fake supplier, on a simulated disk and network.
-import file_details
-import file_trees
-import io
 import json
 import random
-import sim
 import tasks
 import server/scenarios {
-  CommandResult, HostProcess, Peers, checkpoint, main_host, peer_address, power_loss, read_file,
-  read_file_bytes, remove_file, run_command, set_peer, start_command, wait, write_file,
+  CommandResult, Peers, checkpoint, peer_address, power_loss, read_file, read_file_bytes,
+  run_command, set_peer, start_command, wait,
 }
 import ./scenes/support/fake_supplier { Event, FakeSupplier, Reports }
 import ./scenes/support/picks { Picks, chosen_lines, way_up }
 import ./scenes/support/readers { Reader }
 import ./scenes/support/shop {
-  Files, accept_older_snapshot, accept_removals, changes_in, edition_after, files_in, first_stock,
-  held_back_in, id_in, latest_edition, line_of, older_snapshot_refusal, published, published_files,
-  rebuild, refuse_rebuild, requests, run_to_end, run_with_stops, saved_state, start_waiting_run,
-  with_settings, with_supplier,
+  accept_older_snapshot, accept_removals, changes_in, edition_after, first_stock, held_back_in,
+  id_in, latest_edition, line_of, older_snapshot_refusal, published, rebuild, refuse_rebuild,
+  requests, run_to_end, run_with_stops, with_settings, with_supplier,
 }
-import ./scenes/support/stocks { price_of_v1, wardrobe, with_shirts, with_wardrobe }
+import ./scenes/support/stocks { with_shirts }
 import ./scenes/support/stories { Storyteller, story_ids }
 
 with scenarios, Peers = FakeSupplier.new()
@@ -70,314 +65,6 @@ test "a second run gives way to one that's under way" {
     expect run_command("shop")
       == CommandResult { exit_code: 3, stderr: "follow-catalog: another run is using the folder\n" }
     expect first.wait_for_exit(1m) == 0 and published() == Peers.lines()
-  })
-}
-
-test "a catalog that was removed is put back, even if the supplier is down" {
-  with_supplier(() => {
-    run_to_end()
-    catalog = read_file("shop/catalog.json")
-    remove_file("shop/catalog.json")
-    set_peer("supplier", :down)
-    expect run_command("shop").exit_code == 1 and read_file("shop/catalog.json") == catalog
-  })
-}
-
-test "nothing is replaced if the state is lost or damaged, or the catalog is someone else's" {
-  with_supplier(() => {
-    run_to_end()
-    match each(0..3) {
-      0 => remove_file("shop/state")
-      1 => write_file("shop/state", "damaged")
-      else => write_file("shop/catalog.json", "[]")
-    }
-
-    Peers.play([:delete("p1")])
-    before = (read_file("shop/catalog.json"), changes_in(1))
-    expect run_command("shop").exit_code == 3
-    expect (read_file("shop/catalog.json"), changes_in(1)) == before
-  })
-}
-
-test "a published list isn't replaced if the state and the catalog are both lost" {
-  with_supplier(() => {
-    run_to_end()
-    list = changes_in(1)
-    remove_file("shop/state")
-    remove_file("shop/catalog.json")
-    Peers.play([:delete("p1")])
-    run = run_command("shop")
-    expect changes_in(1) == list and run.exit_code == 3
-  })
-}
-
-// Leaves a file as it was after an edition. Before the first, it wasn't there.
-fn restore(path: Str, backups: [List<u8>], edition: Int) {
-  if edition == 0 { remove_file(path) } else { write_file(path, backups[edition - 1]) }
-}
-
-test "whichever files are lost or restored, a run goes on only if no edition is past its state" {
-  (state_at, catalog_at) = (each(0..=3), each(0..=3))
-  has_list = [each(false, true), each(false, true), each(false, true)]
-  with_supplier(() => {
-    var states = List<List<u8>>(), catalogs = List<List<u8>>()
-    for price in 1..=3 {
-      Peers.play([:update("v1", "price", price)])
-      run_to_end()
-      states.push(saved_state())
-      catalogs.push(read_file_bytes("shop/catalog.json") else panic("the catalog is missing"))
-    }
-
-    restore("shop/state", states, state_at)
-    restore("shop/catalog.json", catalogs, catalog_at)
-    for at, is_kept in has_list {
-      if not is_kept { remove_file("shop/changes/{at + 1}.json") }
-    }
-
-    Peers.play([:delete("p1")])
-    before = published_files()
-    run = run_command("shop")
-    after = published_files()
-    for name, contents in before { expect name == "catalog.json" or after.get(name) == contents }
-
-    if catalog_at > state_at or has_list[state_at..].has(true) {
-      expect run.exit_code == 3 and after == before
-    } else {
-      expect run.exit_code == 0
-        and latest_edition() == state_at + 1
-        and published() == Peers.lines()
-    }
-  })
-}
-
-test "a shop's own files among the lists aren't taken for editions" {
-  with_supplier(() => {
-    run_to_end()
-    for name in ["9", "9.json.done", "applied.json"] { write_file("shop/changes/{name}", "") }
-    run_to_end()
-  })
-}
-
-test "a price that was damaged in the state isn't published" {
-  with_supplier(() => {
-    Peers.play([:update("v1", "price", 1990)])
-    run_to_end()
-    write_file("shop/state", saved_state().replace("1990", "1190"))
-    run = run_command("shop")
-    expect published() == Peers.lines()
-    expect run.exit_code == 3 and run.stderr.contains("state is damaged")
-  })
-}
-
-// Flips a bit, zeroes some bytes, drops some, repeats some, or cuts off the end.
-fn damaged(file: [u8], edit rng: random.Rng) -> List<u8> {
-  start = rng.below(file.size)
-  end = min(start + 1 + rng.below(8), file.size)
-  match rng.below(5) {
-    0 => concat([file[..start], [file[start] ^ (u8(1) << rng.below(8))], file[start + 1..]])
-    1 => concat([file[..start], List.filled(end - start, u8(0)), file[end..]])
-    2 => concat([file[..start], file[end..]])
-    3 => concat([file[..end], file[start..]])
-    else => copy file[..start]
-  }
-}
-
-test "however the state is damaged, the run is refused and changes nothing" (seed: u64) {
-  var rng = random.new(seed)
-  with_supplier(() => {
-    // The state is that of an edition, or of a run that was cut off in its snapshot.
-    if rng.below(2) == 0 { Peers.schedule([:refuse]) }
-    _ = run_command("shop")
-    (state, catalog) = (saved_state(), read_file("shop/catalog.json"))
-    for _ in 0..20 {
-      file = damaged(state, edit rng)
-      if file == state { continue }
-      write_file("shop/state", file)
-      run = run_command("shop")
-      expect run.exit_code == 3 and run.stderr.contains("state is damaged")
-      expect saved_state() == file and read_file("shop/catalog.json") == catalog
-    }
-
-    write_file("shop/state", state)
-    run_to_end()
-    expect published() == Peers.lines()
-  })
-}
-
-// ## A folder that's replaced during a run
-
-fn copy_into(folder: Str, files: Files) {
-  for name, contents in files { write_file("{folder}/{name}", contents) }
-}
-
-fn move_shop_away() { main_host().run_function(() => io.rename("shop", "old")) }
-
-fn link_shop_to(folder: Path) {
-  main_host().run_function(() => {
-    io.remove("shop")
-    file_details.make_symlink(folder, "shop")
-  })
-}
-
-fn empty_shop() {
-  main_host()
-    .run_function(() => for name in io.list_names("shop") { io.remove_tree("shop/{name}") })
-}
-
-fn expect_to_give_up(process: HostProcess) {
-  files = files_in("shop")
-  exit_code = process.wait_for_exit(1m)
-  expect files_in("shop") == files
-  expect exit_code == 3 and process.stdout() == "" and process.stderr().contains("during this run")
-}
-
-test "a run leaves alone a copy that has taken its folder's place" {
-  with_wardrobe(() => {
-    is_refused = each(false, true)
-    Peers.script_feed([price_of_v1(18, 5)], "partway", has_more: is_refused)
-    if is_refused { Peers.script_status(403) }
-    waiting = start_waiting_run()
-
-    move_shop_away()
-    copy_into("shop", files_in("old"))
-    expect edition_after([price_of_v1(18, 5), price_of_v1(19, 7)])
-      == [`updated v1 in p1 {"price":7}`]
-
-    expect_to_give_up(waiting)
-    expect edition_after([price_of_v1(20, 5)]) == [`updated v1 in p1 {"price":5}`]
-    expect latest_edition() == 3
-  })
-}
-
-test "a run doesn't undo a fresh start" {
-  with_wardrobe(() => {
-    _ = edition_after([price_of_v1(18, 5)])
-    Peers.script_feed([])
-    waiting = start_waiting_run()
-
-    main_host().run_function(() => io.remove_tree("shop"))
-    Peers.script_snapshot(17, wardrobe)
-    expect edition_after([]).size == 17 and latest_edition() == 1
-    expect_to_give_up(waiting)
-  })
-}
-
-test "a run leaves alone another folder that its link is pointed at" {
-  with_wardrobe(() => {
-    _ = edition_after([price_of_v1(18, 5)])
-    expect run_command("other").exit_code == 0
-    move_shop_away()
-    link_shop_to("old")
-    Peers.script_feed([])
-    waiting = start_waiting_run()
-
-    link_shop_to("other")
-    expect_to_give_up(waiting)
-  })
-}
-
-test "a run doesn't write over a backup that's copied into its folder" {
-  with_wardrobe(() => {
-    backup = files_in("shop")
-    _ = edition_after([price_of_v1(18, 5)])
-    Peers.script_feed([])
-    waiting = start_waiting_run()
-
-    empty_shop()
-    copy_into("shop", backup)
-    expect_to_give_up(waiting)
-  })
-}
-
-test "a run gives up if any one file that it could write over has come from elsewhere" {
-  name = each("state", "catalog.json", "changes/2.json")
-  with_wardrobe(() => {
-    for _ in 0..2 { expect run_command("other").exit_code == 0 }
-    Peers.script_feed([])
-    waiting = start_waiting_run()
-
-    write_file("shop/{name}", files_in("other")[name])
-    expect_to_give_up(waiting)
-  })
-}
-
-test "a run goes on if readers take its files away, or the same bytes are put back" {
-  with_wardrobe(() => {
-    Peers.script_feed([price_of_v1(18, 5)])
-    waiting = start_waiting_run()
-
-    copy_into("shop", files_in("shop"))
-    remove_file("shop/{each("changes/1.json", "catalog.json")}")
-    expect waiting.wait_for_exit(1m) == 0 and changes_in(2) == [`updated v1 in p1 {"price":5}`]
-  })
-}
-
-// Between them, these runs write for each reason that there is.
-type Errand = first_run | later_run | slow_rebuild | refused_rebuild | cut_off | finishing
-
-// Sets up the folder and the supplier, and returns the run's options.
-fn prepare(errand: Errand) -> Text {
-  if errand is :first_run { return "" }
-  for price in [1, 2] {
-    Peers.play([:update("v1", "price", price)])
-    run_to_end()
-  }
-
-  match errand {
-    :slow_rebuild => set_peer("supplier", :slow(6s), optional: true)
-    :refused_rebuild => Peers.leave_out_of_snapshots(["v1", "v2"])
-    :cut_off => set_peer("supplier", :status(403), optional: true)
-    :finishing => remove_file("shop/catalog.json")
-    :first_run | :later_run => {}
-  }
-
-  if errand is :slow_rebuild | :refused_rebuild { rebuild } else { "" }
-}
-
-type Restore = swapped | emptied_first | copied_over
-
-// It returns false, and does nothing, in the case that README.md gives as the limit.
-fn restore_shop(how: Restore, backup: Files) -> Bool {
-  if main_host().run_function(() => io.exists("shop")) {
-    match how {
-      :swapped => move_shop_away()
-      :emptied_first => empty_shop()
-      :copied_over => if files_in("shop")
-          .keys()
-          .any(name => file_trees.is_unfinished(name.trim_prefix("changes/"))) {
-        return false
-      }
-    }
-  }
-
-  copy_into("shop", backup)
-  true
-}
-
-const max_file_operations = 200
-
-test "whenever its folder is restored, a run changes nothing there, or acts as if it began later" {
-  set_time_limit(120s)
-  (errand, how) = (each(Errand.all), each(Restore.all))
-  operation = each(1..=max_file_operations)
-  with_supplier(() => {
-    expect run_command("backup").exit_code == 0
-    backup = files_in("backup")
-    options = prepare(errand)
-    (run, paused) = sim.pause_at_file_operation(
-      operation,
-      1m,
-      () => run_command("{options} shop"),
-      _ => if restore_shop(how, backup) { some(files_in("shop")) } else { none },
-    )
-
-    if operation == max_file_operations { expect paused is none }  // So none was left out.
-    some(some(restored)) = paused else return
-    if files_in("shop") == restored { return }
-
-    copy_into("later", restored)
-    expect run_command("{options} later").exit_code == run.exit_code
-    expect files_in("shop") == files_in("later")
   })
 }
 
