@@ -3,9 +3,10 @@
 import server/scenarios { CommandResult, Peers, checkpoint, peer_address, run_command }
 import ./scenes/support/fake_supplier { FakeSupplier }
 import ./scenes/support/shop {
-  accept_older_snapshot, accept_removals, latest_edition, rebuild, run_to_end, with_settings,
+  accept_older_snapshot, accept_removals, edition_after, latest_edition, published, rebuild,
+  requests, run_to_end, with_settings,
 }
-import ./scenes/support/stocks { with_shirts }
+import ./scenes/support/stocks { wardrobe, with_shirts }
 
 with scenarios, Peers = FakeSupplier.new()
 
@@ -59,5 +60,15 @@ test "a token is sent with every call" {
     run_to_end()
     expect since.outgoing_calls("GET").map(call => call.header("authorization"))
       == ["Bearer placeholder", "Bearer placeholder"]
+  })
+}
+
+test "the address may have a path, a reply may be gzipped, and a position may need escapes" {
+  with_settings(["SUPPLIER_URL={peer_address("supplier")}/api/v2{each("", "/")}"], () => {
+    since = checkpoint()
+    Peers.script_snapshot(17, wardrobe, position: "a+b&c d")
+    Peers.gzip_last_reply()
+    expect edition_after([]).size == 17 and published().size == 17 and latest_edition() == 1
+    expect requests(since) == ["/api/v2/snapshot", "/api/v2/changes?after=a%2Bb%26c%20d"]
   })
 }

@@ -5,6 +5,7 @@ import server/scenarios {
 }
 import ./support/fake_supplier { FakeSupplier }
 import ./support/shop { changes_in, published, run_to_end, with_supplier }
+import ./support/stocks { raw_update_of_v1, with_wardrobe }
 
 with scenarios, Peers = FakeSupplier.new()
 
@@ -70,6 +71,23 @@ test "a later run reads only the feed, and lists only the net changes" {
 
     run_to_end()
     expect changes_in(3).is_empty()
+  })
+}
+
+test "a number's digits count as a change, but spacing and the order of members don't" {
+  with_wardrobe(() => {
+    for (version, fields) in [
+      (18, `{"price":19.90,"size":{"w":1,"h":2}}`),
+      (19, `{"size": {"h": 2, "w": 1}}`),
+      (20, `{"price":19.9}`),
+    ] {
+      Peers.script_raw_feed([raw_update_of_v1(version, `"fields":` + fields)])
+      run_to_end()
+    }
+
+    expect changes_in(2) == [`updated v1 in p1 {"price":19.90,"size":{"h":2,"w":1}}`]
+    expect changes_in(3).is_empty()
+    expect changes_in(4) == [`updated v1 in p1 {"price":19.9,"size":{"h":2,"w":1}}`]
   })
 }
 

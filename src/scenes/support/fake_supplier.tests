@@ -1,6 +1,7 @@
 // A supplier for the tests, which uses none of the program's code. Its rows are the truth that a
 // catalog is compared with. An id such as p1 is a product's, and one that begins with v is a
 // variant's.
+import gzip
 import server/scenarios { FakeResponse, PeerRequest, Peers }
 
 pub type Event =
@@ -156,14 +157,20 @@ pub fn FakeSupplier.script_feed(
   @script_reply(feed_json(changes_json(changes), position, has_more))
 }
 
+// Scripts the feed's last page, with each change given as JSON.
+pub fn FakeSupplier.script_raw_feed(edit self, changes: [Text]) {
+  @script_reply(feed_json(changes, "end", false))
+}
+
 // Scripts a page of a snapshot. Each record is given as a put.
 pub fn FakeSupplier.script_snapshot(
   edit self,
   version: Int,
   records: [(Int, Event)],
   next: Text? = none,
+  position: Str = "start",
 ) {
-  @script_reply(snapshot_json(version, "start", changes_json(records), next))
+  @script_reply(snapshot_json(version, position, changes_json(records), next))
 }
 
 // Scripts a snapshot and the feed after it, in small pages. The last of each may be empty.
@@ -191,7 +198,21 @@ pub fn FakeSupplier.interrupt_script(edit self, pick: Int) {
 
 pub fn FakeSupplier.script_expiry(edit self) { @script_status(410) }
 
-pub fn FakeSupplier.script_status(edit self, status: Int) { @script.push(FakeResponse { status }) }
+pub fn FakeSupplier.script_status(edit self, status: Int, headers: List<(Text, Text)> = []) {
+  @script.push(FakeResponse { status, headers })
+}
+
+pub fn FakeSupplier.gzip_last_reply(edit self) {
+  edit reply = @script[@script.size - 1]
+  reply.binary_body = gzip.compress(reply.body)
+  reply.headers.push(("content-encoding", "gzip"))
+}
+
+// Replaces some text in the reply that was scripted last, with bytes that needn't be UTF-8.
+pub fn FakeSupplier.damage_last_reply(edit self, text: Str, damage: [u8]) {
+  edit reply = @script[@script.size - 1]
+  reply.binary_body = reply.body.bytes.replace(text, damage)
+}
 
 // Makes a run wait for the reply that was scripted last.
 pub fn FakeSupplier.delay_last_reply(edit self, delay: Duration) {

@@ -88,7 +88,7 @@ pub fn requests(since: Checkpoint) -> List<Text> {
 // ## Runs that are refused
 
 // Expects a run to publish nothing and to exit with this code, and returns its message.
-fn refusal_of(options: Str, exit_code: Int, containing: Str = "") -> Text {
+pub fn refusal_of(options: Str, exit_code: Int, containing: Str = "") -> Text {
   before = published_files()
   run = run_command("{options} shop")
   expect published_files() == before

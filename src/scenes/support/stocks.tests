@@ -87,6 +87,11 @@ pub fn price_of_v1(version: Int, price: Int) -> (Int, Event) {
   (version, :update("v1", "price", price))
 }
 
+// An update to v1 as JSON, with these other members.
+pub fn raw_update_of_v1(version: Int, members: Str) -> Text {
+  `{"op":"update","kind":"variant","id":"v1","version":` + "{version},{members}\}"
+}
+
 // The scene begins at edition 1, which has the whole wardrobe. The saved position is "saved".
 pub fn with_wardrobe(scene: fn()) {
   with_supplier(() => {
