@@ -62,6 +62,17 @@ test "what's held back isn't named if the full catalog has it and the edition do
   })
 }
 
+test "what --except leaves out can be published while a move is late" {
+  with_supplier(() => {
+    Peers.script_snapshot(17, wardrobe)
+    _ = edition_after([], "--except toys")
+    expect edition_after([(18, :put_bare("games", none)), (20, :move("p4", "games"))])
+      == [`added games in top {}`, `added p4 in games {}`, `added v4 in p4 {}`]
+    expect edition_after([(19, :move("games", "toys"))])
+      == [`removed v4 in p4 {}`, `removed p4 in games {}`, `removed games in top {}`]
+  })
+}
+
 // ## Changing the choice
 
 test "a new choice replaces the old one with no snapshot, and is remembered" {

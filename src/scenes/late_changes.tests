@@ -2,6 +2,7 @@
 import server/scenarios { Peers }
 import ./support/fake_supplier { Event, FakeSupplier }
 import ./support/shop { accept_removals, edition_after, expire_with_snapshot, with_supplier }
+import ./support/stocks { with_wardrobe }
 
 with scenarios, Peers = FakeSupplier.new()
 
@@ -72,6 +73,15 @@ test "a product's deletion takes a variant whose move is held, until that can be
       == [`removed v1 in p1 {"price":11}`, `removed p1 in c1 {"price":10}`, "held v1"]
     expect edition_after([(5, :put("p2", "c1", 20))])
       == [`added p2 in c1 {"price":20}`, `added v1 in p2 {"price":11}`]
+  })
+}
+
+test "a late move can add a variant that went with its product, until its next move arrives" {
+  with_wardrobe(() => {
+    expect edition_after([(20, :delete("p1"))])
+      == [`removed v1 in p1 {}`, `removed p1 in shirts {}`]
+    expect edition_after([(18, :move("v1", "p2"))]) == [`added v1 in p2 {}`]
+    expect edition_after([(19, :move("v1", "p1"))]) == [`removed v1 in p2 {}`]
   })
 }
 

@@ -3,8 +3,8 @@ import server/scenarios { CommandResult, Peers, checkpoint, run_command, wait }
 import ./support/fake_supplier { Event, FakeSupplier }
 import ./support/shop {
   accept_removals, changes_in, choice_refusal, edition_after, expire_with_snapshot, latest_edition,
-  published, rebuild, refuse_rebuild, removals_refusal, requests, run_to_end, run_until_cut_off,
-  saved_state, start_waiting_run, with_supplier,
+  published, rebuild, refusal_of, refuse_rebuild, removals_refusal, requests, run_to_end,
+  run_until_cut_off, saved_state, start_waiting_run, with_supplier,
 }
 import ./support/stocks {
   missing_hat, most_of_wardrobe, wardrobe, wardrobe_without, with_shirts, with_wardrobe,
@@ -56,10 +56,11 @@ test "a rebuild adds what a short snapshot lacked" {
   })
 }
 
+const invalid_change: Text = `{"op":"archive","kind":"product","id":"p4","version":18}`
+
 test "a rebuild gets past an invalid change" {
   with_wardrobe(() => {
-    change = `{"op":"archive","kind":"product","id":"p4","version":18}`
-    Peers.script_reply(`{"position":"end","has_more":false,"changes":[` + change + "]\}")
+    Peers.script_raw_feed([invalid_change])
     run = run_command("shop")
     expect run.exit_code == 1 and run.stderr.contains("can't read the supplier's reply")
 
@@ -67,6 +68,19 @@ test "a rebuild gets past an invalid change" {
     expect edition_after([(20, :update("v1", "price", 7))], rebuild)
       == [`updated v1 in p1 {"price":7}`, `removed v4 in p4 {}`, `removed p4 in toys {}`]
     expect latest_edition() == 2
+  })
+}
+
+test "an invalid change that's sent again after the snapshot takes another rebuild" {
+  with_wardrobe(() => {
+    Peers.script_snapshot(19, wardrobe)
+    for options in [rebuild, ""] {
+      Peers.script_raw_feed([invalid_change])
+      _ = refusal_of(options, 1, "can't read the supplier's reply")
+    }
+
+    Peers.script_snapshot(19, wardrobe)
+    expect edition_after([], rebuild).is_empty() and latest_edition() == 2
   })
 }
 

@@ -73,6 +73,17 @@ test "a run doesn't undo a fresh start" {
   })
 }
 
+test "a run doesn't make its folder again once it has been deleted" {
+  with_wardrobe(() => {
+    Peers.script_feed([])
+    waiting = start_waiting_run()
+
+    main_host().run_function(() => io.remove_tree("shop"))
+    expect waiting.wait_for_exit(1m) == 3 and waiting.stdout() == ""
+    expect not main_host().run_function(() => io.exists("shop"))
+  })
+}
+
 test "a run leaves alone another folder that its link is pointed at" {
   with_wardrobe(() => {
     _ = edition_after([price_of_v1(18, 5)])
