@@ -22,10 +22,10 @@ fn Follower.after(self, reply: Reply) -> Follower? {
 }
 
 // It's none if the feed hasn't been reached, or the rebuild or the choice is refused.
-fn Follower.after_edition(self, accepts_removals: Bool, choice: Choice?) -> Follower? {
+fn Follower.after_edition(self, options: RunOptions) -> Follower? {
   if @progress is not :in_feed(_) { return none }
   var follower = copy self
-  follower.make_edition(accepts_removals, choice) catch _ { return none }
+  follower.make_edition(options) catch _ { return none }
   follower
 }
 
@@ -74,13 +74,12 @@ pub proof fn a_product_leaves_only_if_reported_gone(
   start: Follower,
   replies: [Reply],
   end: Follower,
-  accepts_removals: Bool,
-  choice: Choice?,
+  options: RunOptions,
   key: Key,
 ) {
   require start.has_just_published(), start.leads_to(end, replies)
   require key.kind is :product, start.edition.catalog.records.has(key)
-  claim if end.after_edition(accepts_removals, choice) returns some(next) {
+  claim if end.after_edition(options) returns some(next) {
     next.edition.catalog.records.has(key) or is_reported_gone(key, replies)
   }
 
@@ -149,10 +148,10 @@ pub proof fn a_rebuild_keeps_half(
   start: Follower,
   replies: [Reply],
   end: Follower,
-  choice: Choice?,
+  options: RunOptions,
 ) {
-  require start.leads_to(end, replies), has_snapshot(replies)
-  claim if end.after_edition(false, choice) returns some(next) {
+  require start.leads_to(end, replies), has_snapshot(replies), not options.accept_removals
+  claim if end.after_edition(options) returns some(next) {
     both_keep_half(start.edition, next.edition)
   }
 
@@ -163,19 +162,19 @@ pub proof fn only_a_rebuild_is_refused(
   start: Follower,
   replies: [Reply],
   end: Follower,
-  choice: Choice?,
+  options: RunOptions,
 ) {
   require not start.is_rebuilding, start.leads_to(end, replies), not has_snapshot(replies)
-  claim end.after_refusal(choice) is none
+  claim end.after_refusal(options) is none
 
   replies_only_begin_rebuilds(start, replies)
 }
 
-// It's none unless a run without the option would be refused here for its removals.
-fn Follower.after_refusal(self, choice: Choice?) -> Follower? {
+// It's none unless the run would be refused here for its removals.
+fn Follower.after_refusal(self, options: RunOptions) -> Follower? {
   if @progress is not :in_feed(_) { return none }
   var follower = copy self
-  follower.make_edition(false, choice) catch e {
+  follower.make_edition(options) catch e {
     return if e is TooManyRemovals(_) { follower } else { none }
   }
 
@@ -188,12 +187,12 @@ pub proof fn a_refused_rebuild_leaves_no_trace(
   start: Follower,
   replies: [Reply],
   end: Follower,
-  choice: Choice?,
+  options: RunOptions,
   fresh: SnapshotStart,
 ) {
   require start.leads_to(end, replies)
   claim if end.fallback is none
-      and end.after_refusal(choice) returns some(refused)
+      and end.after_refusal(options) returns some(refused)
       and start.after(:expired) returns some(spared) {
     refused.progress is :unstarted
       and identical(refused.after(:snapshot_start(fresh)), spared.after(:snapshot_start(fresh)))
@@ -210,11 +209,11 @@ pub proof fn a_refusal_undoes_a_rebuild_that_was_asked_for(
   begun: Follower,
   replies: [Reply],
   end: Follower,
-  choice: Choice?,
+  options: RunOptions,
 ) {
   require start.progress is :in_feed(_), not start.is_rebuilding, start.fallback is none
   require identical(start.after(:snapshot_start(first)), begun), begun.leads_to(end, replies)
-  claim if end.after_refusal(choice) returns some(refused) { identical(refused, start) }
+  claim if end.after_refusal(options) returns some(refused) { identical(refused, start) }
 
   replies_only_begin_rebuilds(begun, replies)
 }
@@ -243,16 +242,16 @@ pub proof fn no_choice_affects_the_full_catalog(
   one: Follower,
   other: Follower,
   reply: Reply,
-  options: (Bool, Choice?),
-  other_options: (Bool, Choice?),
+  options: RunOptions,
+  other_options: RunOptions,
 ) {
   require one.follows_like(other)
   claim if one.after(reply) returns some(next) and other.after(reply) returns some(other_next) {
     next.follows_like(other_next)
   }
 
-  claim if one.after_edition(options.0, options.1) returns some(next)
-      and other.after_edition(other_options.0, other_options.1) returns some(other_next) {
+  claim if one.after_edition(options) returns some(next)
+      and other.after_edition(other_options) returns some(other_next) {
     next.follows_like(other_next)
   }
 }

@@ -4,10 +4,10 @@ part follower_rules, proofs/followers
 import bytes { Bytes }
 import error
 import ./catalogs { Catalog }
-import ./choices { Choice }
 import ./editions { Edition, Loss }
 import ./records { Id, Key, VersionOrZero }
 import ./replicas { Replica }
+import ./run_options { RunOptions }
 import ./supplier { Expired, FeedPage, SnapshotPage, SnapshotStart, Supplier, Token }
 
 type Progress =
@@ -90,16 +90,13 @@ pub fn Follower.new() -> Follower {
   Follower {}
 }
 
-// Reads pages until the feed has no more, and starts over if the saved position has expired.
-// With `starts_over`, it begins at a fresh snapshot wherever it was. With `accepts_older`, a
-// snapshot may be older than the edition. Between pages it calls `on_progress`, and says whether
-// the page began a snapshot.
+// Reads pages until the feed has no more. It begins at a fresh snapshot if the saved position has
+// expired, or with `--rebuild`. Between pages, it calls `on_progress` with the one just taken in.
 pub fn Follower.catch_up<E>(
   edit self,
   source: Supplier,
-  starts_over: Bool,
-  accepts_older: Bool,
-  on_progress: fn(Follower, Bool) fails E,
+  options: RunOptions,
+  on_progress: fn(Follower, Reply) fails E,
 ) {
   // However it ends, it has taken in each reply whole, and has done nothing else.
   claim (old self).leads_to(self, replies())
@@ -110,42 +107,44 @@ pub fn Follower.catch_up<E>(
 
   claim before Follower.ask(asking, _, _, _) { (old self).leads_to(asking, replies()) }
 
-  // It asks for the page after its position, except at first if it's to start over.
+  // It asks for the page after its position, except at first with `--rebuild`.
   claim before Follower.ask(asking, _, from, _) {
-    from == if starts_over and replies().is_empty() { Progress.unstarted } else { asking.progress }
+    from
+      == if options.rebuild and replies().is_empty() { Progress.unstarted } else { asking.progress }
   }
 
   // A snapshot that's older than the edition is taken just if that's accepted.
-  claim accepts_older or not has_older_snapshot(replies(), old @edition)
-  claim before Follower.ask(_, _, _, is_accepted) { is_accepted == accepts_older }
+  claim options.accept_older_snapshot or not has_older_snapshot(replies(), old @edition)
+  claim before Follower.ask(_, _, _, given) { identical(given, options) }
 
-  // Starting over is a rebuild, so it's limited. Nothing else gives the follower a fallback.
-  claim if succeeds and starts_over { @is_rebuilding }
-  claim starts_over or identical(@fallback, old @fallback)
+  // What `--rebuild` begins is limited like any rebuild. Nothing else gives the follower a
+  // fallback.
+  claim if succeeds and options.rebuild { @is_rebuilding }
+  claim options.rebuild or identical(@fallback, old @fallback)
 
   // The saved progress stands until the snapshot's first page has arrived.
-  var next = if starts_over { Progress.unstarted } else { @progress }
+  var next = if options.rebuild { Progress.unstarted } else { @progress }
   var visited = Set<Progress>()
   loop {
     invariant (old self).leads_to(self, replies())
     invariant if (old self).is_sound() { @is_sound() }
     invariant @edition.newest_version == old @edition.newest_version
-    invariant accepts_older or not has_older_snapshot(replies(), old @edition)
+    invariant options.accept_older_snapshot or not has_older_snapshot(replies(), old @edition)
     invariant next
-      == if starts_over and replies().is_empty() { Progress.unstarted } else { @progress }
-    invariant if starts_over {
+      == if options.rebuild and replies().is_empty() { Progress.unstarted } else { @progress }
+    invariant if options.rebuild {
       replies().is_empty() or @is_rebuilding
     } else {
       identical(@fallback, old @fallback)
     }
 
     if not visited.add(next) { fail error.other("its pages go around in a circle") }
-    reply = @ask(source, next, accepts_older)
+    reply = @ask(source, next, options)
     @take_in(reply)
     next = @progress
     match reply {
       :expired => {
-        // Starting over again could go on forever.
+        // Taking one snapshot after another could go on forever.
         if visited.has(:unstarted) {
           fail error.other("its snapshot expired while it was being read")
         }
@@ -154,7 +153,7 @@ pub fn Follower.catch_up<E>(
         Log.line("follow-catalog: the saved position has expired, so the catalog is being rebuilt")
       }
       :feed_page(page) if not page.has_more => return
-      else => on_progress(self, reply is :snapshot_start(_))
+      else => on_progress(self, reply)
     }
   }
 }
@@ -170,7 +169,7 @@ fn Follower.expects(self, reply: Reply) -> Bool {
   }
 }
 
-fn Follower.ask(self, source: Supplier, from: Progress, accepts_older: Bool) -> Reply {
+fn Follower.ask(self, source: Supplier, from: Progress, options: RunOptions) -> Reply {
   proved require from is :unstarted or from == @progress
   claim if succeeds {
     @expects(result) and (result is :snapshot_start(_)) == (from is :unstarted)
@@ -178,11 +177,11 @@ fn Follower.ask(self, source: Supplier, from: Progress, accepts_older: Bool) -> 
 
   // A snapshot is refused just if it's older than the edition, and that isn't accepted.
   claim if last Supplier.start_snapshot returned start {
-    succeeds == (accepts_older or start.version >= @edition.newest_version)
+    succeeds == (options.accept_older_snapshot or start.version >= @edition.newest_version)
   }
 
   claim if fails OlderSnapshot(older) {
-    not accepts_older
+    not options.accept_older_snapshot
       and older.catalog_version == @edition.newest_version
       and last Supplier.start_snapshot returned start
       and older.version == start.version
@@ -207,7 +206,7 @@ fn Follower.ask(self, source: Supplier, from: Progress, accepts_older: Bool) -> 
   match from {
     :unstarted => {
       start = source.start_snapshot()
-      if start.version < @edition.newest_version and not accepts_older {
+      if start.version < @edition.newest_version and not options.accept_older_snapshot {
         fail OlderSnapshot { version: start.version, catalog_version: @edition.newest_version }
       }
 
@@ -295,17 +294,17 @@ fn Follower.take_snapshot_page(edit self, page: SnapshotPage, position: Token) {
 // A rebuild that's refused is forgotten, and the follower goes back to its fallback, or else is
 // left to take a fresh snapshot. A choice with an unknown id changes nothing. With no new choice,
 // the last edition's is used.
-pub fn Follower.make_edition(edit self, accepts_removals: Bool, new_choice: Choice?) {
+pub fn Follower.make_edition(edit self, options: RunOptions) {
   require @progress is :in_feed(_)
   claim if succeeds and (old self).is_sound() { @has_just_published() }
 
   // It's refused for its removals just if it would end a rebuild, and lose more than half of the
   // full catalog or of the chosen part, and that isn't accepted.
-  claim if succeeds and old @is_rebuilding and not accepts_removals {
+  claim if succeeds and old @is_rebuilding and not options.accept_removals {
     both_keep_half(old @edition, @edition)
   }
 
-  claim if fails TooManyRemovals(_) { old @is_rebuilding and not accepts_removals }
+  claim if fails TooManyRemovals(_) { old @is_rebuilding and not options.accept_removals }
   claim if fails TooManyRemovals(_) {
     last Edition.next returned refused and not both_keep_half(@edition, refused)
   }
@@ -330,9 +329,9 @@ pub fn Follower.make_edition(edit self, accepts_removals: Bool, new_choice: Choi
   claim if fails UnknownCategories(_) { identical(self, old self) }
 
   // The edition is the chosen part of the full catalog, by this run's choice or else the last one.
-  claim before Edition.next(_, _, used) { identical(used, new_choice else old @edition.choice) }
+  claim before Edition.next(_, _, used) { identical(used, options.choice else old @edition.choice) }
   claim if succeeds {
-    identical(@edition.choice, new_choice else old @edition.choice)
+    identical(@edition.choice, options.choice else old @edition.choice)
       and @edition.choice.is_part(@edition.chosen_part(), @edition.catalog)
   }
 
@@ -388,9 +387,9 @@ pub fn Follower.make_edition(edit self, accepts_removals: Bool, new_choice: Choi
 
   claim before replicas.found_a_loop() { not (old self).is_sound() }
 
-  choice = new_choice else @edition.choice
+  choice = options.choice else @edition.choice
   new_ids = choice.ids_not_in(@edition.choice)
-  is_limited = @is_rebuilding and not accepts_removals
+  is_limited = @is_rebuilding and not options.accept_removals
 
   // Whether an id is known can depend on the moves, which have to be taken back if it isn't. The
   // copy is large, so it's only made if there's an id to check.

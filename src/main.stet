@@ -11,8 +11,9 @@ import json
 import system
 import ./choices { Choice, Rule }
 import ./folders { Folder }
-import ./followers { Follower, OlderSnapshot, TooManyRemovals, UnknownCategories }
+import ./followers { Follower, OlderSnapshot, Reply, TooManyRemovals, UnknownCategories }
 import ./records { Id }
+import ./run_options { RunOptions }
 import ./supplier { Supplier }
 
 // Brings a local catalog up to date with the supplier at SUPPLIER_URL. If the supplier needs a
@@ -20,7 +21,7 @@ import ./supplier { Supplier }
 // Use --rebuild if an invalid change in the feed fails every run, or if the catalog lacks records
 // that the supplier has. To go on with a rebuild that was stopped, give the same options, leaving
 // out only --rebuild.
-data Options {
+data CommandLine {
   folder: cli.File,  // where the catalog is kept
   rebuild: Bool,  // begin a fresh snapshot, instead of going on from the saved position
   accept_removals: Bool,  // publish a rebuild even if it removes most products or variants
@@ -38,12 +39,28 @@ data Options {
         and not (everything or accept_removals or accept_older_snapshot or rebuild)),
     "--categories can't be given with another option"
 
-Options is cli.Cli {
+CommandLine is cli.Cli {
   folder as "FOLDER", only as "--only ID", except as "--except ID"
 }
 
-// It's none if the run gives no choice, and so keeps the remembered one.
-fn Options.choice(self) -> Choice? {
+fn CommandLine.run_options(self) -> RunOptions {
+  claim if succeeds {
+    result.rebuild == @rebuild
+      and result.accept_removals == @accept_removals
+      and result.accept_older_snapshot == @accept_older_snapshot
+      and last CommandLine.choice returned choice
+      and identical(result.choice, choice)
+  }
+
+  RunOptions {
+    rebuild: @rebuild,
+    accept_removals: @accept_removals,
+    accept_older_snapshot: @accept_older_snapshot,
+    choice: @choice(),
+  }
+}
+
+fn CommandLine.choice(self) -> Choice? {
   var rules = Map<Id, Rule>()
   for (rule, words) in [(Rule.only, @only), (Rule.except, @except)] {
     for word in words {
@@ -73,26 +90,18 @@ table Problem | exit_code: u8 {
 // A save writes the whole state, so one after every page would make a large catalog very slow.
 const save_interval = 10s
 
-fn follow(
-  source: Supplier,
-  path: Path,
-  starts_over: Bool,
-  accepts_older: Bool,
-  accepts_removals: Bool,
-  choice: Choice?,
-) {
+fn follow(source: Supplier, path: Path, options: RunOptions) {
   // A run that's stopped short makes no edition, and no run makes two.
-  claim before Follower.make_edition(_, _, _) { Follower.catch_up returned _ }
+  claim before Follower.make_edition(_, _) { Follower.catch_up returned _ }
   claim Follower.make_edition.calls.size <= 1
-  claim before Follower.make_edition(_, is_accepted, _) { is_accepted == accepts_removals }
-  claim before Follower.make_edition(_, _, given) { identical(given, choice) }
-  claim before Follower.catch_up(_, _, is_asked, is_accepted, _) {
-    is_asked == starts_over and is_accepted == accepts_older
-  }
+
+  // Each stage gets this run's options.
+  claim before Follower.catch_up(_, _, given, _) { identical(given, options) }
+  claim before Follower.make_edition(_, given) { identical(given, options) }
 
   // A refusal is saved, and nothing is published after it.
   claim before Folder.publish(_, _) { Follower.make_edition never failed }
-  claim after Follower.make_edition(_, _, _) failed _ { Folder.save called }
+  claim after Follower.make_edition(_, _) failed _ { Folder.save called }
 
   // Once the folder is open, nothing is written without a check that it's still the same.
   claim never uses files except [folders.open, Folder.write, io.read, io.list_names]
@@ -103,8 +112,8 @@ fn follow(
   // Readers may have seen part of the last edition, so it's finished just as it was.
   if folder.is_behind(follower.edition) { folder.publish(follower) }
 
-  catch_up(edit follower, source, edit folder, starts_over, accepts_older)
-  follower.make_edition(accepts_removals, choice) catch e {
+  read_and_save(edit follower, source, edit folder, options)
+  follower.make_edition(options) catch e {
     // After an unknown id, this keeps the progress. After too many removals, it keeps the next run
     // from resuming the rebuild.
     folder.save(follower)
@@ -119,24 +128,27 @@ fn follow(
   Console.print(follower.edition.summary())
 }
 
-// Saves the progress from time to time, and if the supplier fails. Options aren't remembered, so a
-// snapshot that the next run might not begin without them is saved as soon as it has begun.
-fn catch_up(
+// Options aren't remembered, so a snapshot that the next run might not begin without them is saved
+// as soon as it has begun.
+fn must_save_at_once(reply: Reply, options: RunOptions) -> Bool {
+  reply is :snapshot_start(_) and (options.rebuild or options.accept_older_snapshot)
+}
+
+// Reads the supplier's pages. Saves the progress from time to time, and if the supplier fails.
+fn read_and_save(
   edit follower: Follower,
   source: Supplier,
   edit folder: Folder,
-  starts_over: Bool,
-  accepts_older: Bool,
+  options: RunOptions,
 ) {
   // A rebuild that was asked for is saved before anything after its first page is asked for.
   claim before Follower.ask(_, _, _, _) {
-    if starts_over and Follower.ask called { Folder.save returned _ }
+    if options.rebuild and Follower.ask called { Folder.save returned _ }
   }
 
   var saved_at = Clock.monotonic()
-  follower.catch_up(source, starts_over, accepts_older, (so_far, is_first_page) => {
-    is_urgent = is_first_page and (starts_over or accepts_older)
-    if is_urgent or Clock.monotonic() - saved_at >= save_interval {
+  follower.catch_up(source, options, (so_far, reply) => {
+    if must_save_at_once(reply, options) or Clock.monotonic() - saved_at >= save_interval {
       folder.save(so_far)
       saved_at = Clock.monotonic()
     }
@@ -198,31 +210,21 @@ fn advice(condition: Str, options: Str) -> Text {
 }
 
 pub fn main() -> u8 {
-  claim before follow(_, _, starts_over, accepts_older, accepts_removals, _) {
-    any cli.read<Options>(_, _, _, _, _) returned read {
-      read.rebuild == starts_over
-        and read.accept_older_snapshot == accepts_older
-        and read.accept_removals == accepts_removals
+  // The run gets the options of the command line that was read.
+  claim before follow(_, _, options) {
+    any cli.read<CommandLine>(_, _, _, _, _) returned line {
+      last CommandLine.run_options(asked) returned given
+        and identical(asked, line)
+        and identical(given, options)
     }
   }
 
-  claim before follow(_, _, _, _, _, choice) {
-    last Options.choice returned given and identical(given, choice)
-  }
+  line = cli.read<CommandLine>("follow-catalog") catch e { return cli.report(e) }
+  if line.categories { return list_categories(line.folder.path()) }
 
-  options = cli.read<Options>("follow-catalog") catch e { return cli.report(e) }
-  if options.categories { return list_categories(options.folder.path()) }
-
-  choice = options.choice() catch e { return cli.report(e) }
+  options = line.run_options() catch e { return cli.report(e) }
   source = supplier.from_settings() catch e { return report(:settings, "{e}") }
-  follow(
-    source,
-    options.folder.path(),
-    options.rebuild,
-    options.accept_older_snapshot,
-    options.accept_removals,
-    choice,
-  ) catch e {
+  follow(source, line.folder.path(), options) catch e {
     return match e {
       io.Error(failure) => report(:folder, "{failure}")
       folders.Refusal(refusal) => report(:folder, refusal.message)
