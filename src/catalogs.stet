@@ -229,6 +229,20 @@ pub fn Catalog.product_counts(self) -> Map<Id, Int> {
   counts
 }
 
+// Of one kind of record, how many a later catalog lacks, and how many there were.
+pub data Loss { removed: Size, out_of: Size }
+
+pub fn Catalog.loss_of(self, kind: Kind, after: Catalog) -> Loss {
+  claim result.removed == @count_lost(kind, after) and result.out_of == @count_of(kind)
+
+  Loss {
+    removed: @records.count((key, _) => key.kind == kind and not after.records.has(key)),
+    out_of: @records.count((key, _) => key.kind == kind),
+  }
+}
+
+pub fn Loss.is_over_half(self) -> Bool { @removed * 2 > @out_of }
+
 pub type Outcome = added | updated | removed
 
 // `record` is the new one, or for a removal, the one that was removed.

@@ -97,33 +97,6 @@ pub fn Edition.missing_categories(self) -> List<Id> {
   @choice.rules.keys().filter(id => not @catalog.records.has(Key { kind: :category, id }))
 }
 
-// Of one kind of record, how many an edition removes, and how many the previous one had.
-pub data Loss { removed: Size, out_of: Size }
-
-pub fn Edition.loss_of(self, kind: Kind, previous: Edition) -> Loss {
-  claim result.removed == catalogs.count_removals(@changes, kind)
-  claim result.out_of == previous.chosen_part().count_of(kind)
-
-  Loss {
-    removed: @changes.count(change => change.outcome is :removed and change.key.kind == kind),
-    out_of: previous.chosen_part().records.count((key, _) => key.kind == kind),
-  }
-}
-
-// The same for the full catalog, which has no list of changes.
-pub fn Edition.full_loss_of(self, kind: Kind, previous: Edition) -> Loss {
-  claim result.removed == previous.catalog.count_lost(kind, @catalog)
-  claim result.out_of == previous.catalog.count_of(kind)
-
-  before = previous.catalog.records
-  Loss {
-    removed: before.count((key, _) => key.kind == kind and not @catalog.records.has(key)),
-    out_of: before.count((key, _) => key.kind == kind),
-  }
-}
-
-pub fn Loss.is_over_half(self) -> Bool { @removed * 2 > @out_of }
-
 pub fn Edition.summary(self) -> Text {
   counts = Outcome.all.map(outcome => {
     "{@changes.count(change => change.outcome == outcome)} {outcome.name}"

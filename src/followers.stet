@@ -3,8 +3,8 @@ part follower_rules, proofs/followers
 
 import bytes { Bytes }
 import error
-import ./catalogs { Catalog }
-import ./editions { Edition, Loss }
+import ./catalogs { Catalog, Loss }
+import ./editions { Edition }
 import ./records { Id, Key, VersionOrZero }
 import ./replicas { Replica }
 import ./run_options { RunOptions }
@@ -27,6 +27,13 @@ pub type Reply =
 pub data TooManyRemovals { scope: Scope, products: Loss, variants: Loss, is_back_in_feed: Bool }
 
 pub type Scope = full_catalog | chosen_part
+
+fn Scope.catalog_of(self, edition: Edition) -> read Catalog {
+  match self {
+    :full_catalog => edition.catalog
+    :chosen_part => edition.chosen_part()
+  }
+}
 
 // The version of a snapshot that was refused, and the newer one that the last edition had seen.
 pub data OlderSnapshot { version: VersionOrZero, catalog_version: VersionOrZero }
@@ -397,7 +404,11 @@ pub fn Follower.make_edition(edit self, options: RunOptions) {
   @replica.release_moves(@edition.catalog)
   next = @edition.next(@replica, choice)
 
-  if is_limited { @limit_removals(:full_catalog, next) }
+  if is_limited and @too_many_removals(:full_catalog, next) is some(refusal) {
+    @discard_rebuild()
+    fail refusal
+  }
+
   if take unmoved is some(replica) {
     unknown = next.missing_categories().filter(id => new_ids.has(id))
     if not unknown.is_empty() {
@@ -406,7 +417,10 @@ pub fn Follower.make_edition(edit self, options: RunOptions) {
     }
   }
 
-  if is_limited { @limit_removals(:chosen_part, next) }
+  if is_limited and @too_many_removals(:chosen_part, next) is some(refusal) {
+    @discard_rebuild()
+    fail refusal
+  }
 
   @edition = next
   @is_rebuilding = false
@@ -421,31 +435,21 @@ pub fn Follower.make_edition(edit self, options: RunOptions) {
   )
 }
 
-fn Follower.limit_removals(edit self, scope: Scope, next: Edition) {
-  proved require catalogs.has_each_removal_once(
-    next.changes,
-    @edition.chosen_part(),
-    next.chosen_part(),
-  )
-  claim succeeds == match scope {
-    :full_catalog => keeps_half(old @edition.catalog, next.catalog)
-    :chosen_part => keeps_half((old @edition).chosen_part(), next.chosen_part())
+// It's none if `next` keeps at least half of the products, and half of the variants.
+fn Follower.too_many_removals(self, scope: Scope, next: Edition) -> TooManyRemovals? {
+  claim (result is none) == match scope {
+    :full_catalog => keeps_half(@edition.catalog, next.catalog)
+    :chosen_part => keeps_half(@edition.chosen_part(), next.chosen_part())
   }
 
-  claim if succeeds { identical(self, old self) }
-
-  (products, variants) = match scope {
-    :full_catalog => (next.full_loss_of(:product, @edition), next.full_loss_of(:variant, @edition))
-    :chosen_part => (next.loss_of(:product, @edition), next.loss_of(:variant, @edition))
-  }
-
-  if products.is_over_half() or variants.is_over_half() {
-    @forget_rebuild()
-    fail TooManyRemovals { scope, products, variants, is_back_in_feed: @progress is :in_feed(_) }
-  }
+  before = scope.catalog_of(@edition)
+  after = scope.catalog_of(next)
+  (products, variants) = (before.loss_of(:product, after), before.loss_of(:variant, after))
+  if not products.is_over_half() and not variants.is_over_half() { return none }
+  TooManyRemovals { scope, products, variants, is_back_in_feed: @fallback is not none }
 }
 
-fn Follower.forget_rebuild(edit self) {
+fn Follower.discard_rebuild(edit self) {
   if @fallback.take() is some(fallback) {
     @progress = :in_feed(fallback.position)
     @replica = fallback.replica
