@@ -31,33 +31,18 @@ pub fn Edition.chosen_part(self) -> read Catalog {
 }
 
 pub fn Edition.next(self, replica: Replica, choice: Choice) -> Edition {
-  claim result.number == @number + 1
-  claim identical(result.choice, choice) and choice.is_part(result.chosen_part(), result.catalog)
+  claim result.number == @number + 1 and result.lists_changes_since(self)
+  claim result.shows(replica, self) and result.is_chosen_by(choice)
   claim identical(result.catalog, replica.catalog(@catalog))
-  claim every key: Key {
-    result.held_back.has(key)
-      == (replica.held_back(result.catalog).has(key) and not result.left_out().has(key))
-  }
-
-  claim catalogs.are_net_changes(result.changes, @chosen_part(), result.chosen_part())
-  claim catalogs.are_safe_in_order(result.changes, @chosen_part(), result.chosen_part())
-  claim catalogs.has_each_removal_once(result.changes, @chosen_part(), result.chosen_part())
-  claim replica.revives_nothing(result.catalog.records, @catalog)
-  claim replica.has_current_fields(result.catalog.records)
-  claim replica.has_current_places(result.catalog.records, @catalog)
-  claim replica.has_no_leftover_variant(result.catalog.records)
-  claim replica.leaves_nothing_out(result.catalog)
   claim if replica.has_made_every_move(@catalog) {
     replica.holds_only_blocked_moves(result.catalog)
   }
 
-  claim every key, record in result.catalog.records {
-    replica.parent_of(key, @catalog) == some(record.parent)
+  // `held_back` is the full catalog's, less the records that the choice leaves out.
+  claim every key: Key {
+    result.held_back.has(key)
+      == (replica.held_back(result.catalog).has(key) and not result.left_out().has(key))
   }
-
-  claim replica.has_all_rooted(result.catalog, @catalog)
-  claim replica.names_what_waits(result.held_back + result.left_out(), result.catalog)
-  claim result.newest_version == replica.newest_version
 
   catalog = replica.catalog(@catalog)
   proof choices.the_empty_choice_takes_everything(choice, catalog)
@@ -72,6 +57,25 @@ pub fn Edition.next(self, replica: Replica, choice: Choice) -> Edition {
   next.changes = catalogs.net_changes(@chosen_part(), next.chosen_part())
   next.held_back = replica.held_back(next.catalog).filter(key => not next.leaves_out(key))
   next
+}
+
+// Whether the list of changes leads from what `previous` published to what this does.
+pub spec fn Edition.lists_changes_since(self, previous: Edition) -> Bool {
+  catalogs.are_net_changes(@changes, previous.chosen_part(), @chosen_part())
+    and catalogs.are_safe_in_order(@changes, previous.chosen_part(), @chosen_part())
+    and catalogs.has_each_removal_once(@changes, previous.chosen_part(), @chosen_part())
+}
+
+// Whether the full catalog has what the replica has received, and whatever waits is named.
+pub spec fn Edition.shows(self, replica: Replica, previous: Edition) -> Bool {
+  replica.is_shown_by(@catalog, previous.catalog)
+    and replica.names_what_waits(@held_back + @left_out(), @catalog)
+    and @newest_version == replica.newest_version
+}
+
+// Whether this remembers the choice, and publishes just that part of its full catalog.
+pub spec fn Edition.is_chosen_by(self, choice: Choice) -> Bool {
+  identical(@choice, choice) and choice.is_part(@chosen_part(), @catalog)
 }
 
 fn Edition.leaves_out(self, key: Key) -> Bool {

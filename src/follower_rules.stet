@@ -1,4 +1,5 @@
-// The rules that are proved of any series of replies from the supplier. None of this runs.
+// The terms of the claims about a follower, and the rules that are proved of any series of replies
+// from the supplier. None of this runs.
 part of followers
 
 // ## A run is the replies that it got
@@ -50,6 +51,13 @@ spec fn Follower.has_just_published(self) -> Bool {
   }
 }
 
+// Whether each category or product that was published and still stands is in the full catalog.
+spec fn Follower.keeps_what_stands(self, before: Follower) -> Bool {
+  every key, _ in before.edition.catalog.records {
+    if key.kind is not :variant and before.replica.stands(key) { @edition.catalog.records.has(key) }
+  }
+}
+
 spec fn lists(page: SnapshotPage, key: Key) -> Bool {
   page.records.any(record => record.key == key)
 }
@@ -95,6 +103,12 @@ spec fn Follower.has_retired(self, key: Key, version: Int) -> Bool {
     and @edition.newest_version >= version
 }
 
+spec fn Follower.has_retired_what_was_gone(self, before: Follower) -> Bool {
+  every key: Key {
+    if before.replica.gone_as_of(key) is some(version) { @has_retired(key, version) }
+  }
+}
+
 spec fn brings_back(reply: Reply, key: Key, version: Int) -> Bool {
   match reply {
     :snapshot_start(start) => lists(start.page, key)
@@ -130,6 +144,19 @@ pub proof fn only_a_newer_record_undoes_a_deletion(
 }
 
 // ## How much a rebuild may remove
+
+spec fn Follower.is_limited(self, options: RunOptions) -> Bool {
+  @is_rebuilding and not options.accept_removals
+}
+
+// Whether this is back at the fallback of `before`, or if that had none, needs a fresh snapshot.
+spec fn Follower.has_discarded_rebuild(self, before: Follower) -> Bool {
+  identical(@edition, before.edition) and match before.fallback {
+    some(fallback) =>
+      @progress == :in_feed(fallback.position) and identical(@replica, fallback.replica)
+    none => @progress is :unstarted and @replica.newest_version == @edition.newest_version
+  }
+}
 
 spec fn keeps_half(before: Catalog, after: Catalog) -> Bool {
   2 * before.count_lost(:product, after) <= before.count_of(:product)

@@ -298,48 +298,25 @@ fn Follower.take_snapshot_page(edit self, page: SnapshotPage, position: Token) {
 }
 
 // Moves are released only here, so that where a run was stopped can't affect which ones are made.
-// A rebuild that's refused is forgotten, and the follower goes back to its fallback, or else is
-// left to take a fresh snapshot. A choice with an unknown id changes nothing. With no new choice,
-// the last edition's is used.
+// The claims' terms are in editions.stet and follower_rules.stet.
 pub fn Follower.make_edition(edit self, options: RunOptions) {
   require @progress is :in_feed(_)
-  claim if succeeds and (old self).is_sound() { @has_just_published() }
 
-  // It's refused for its removals just if it would end a rebuild, and lose more than half of the
-  // full catalog or of the chosen part, and that isn't accepted.
-  claim if succeeds and old @is_rebuilding and not options.accept_removals {
-    both_keep_half(old @edition, @edition)
-  }
-
-  claim if fails TooManyRemovals(_) { old @is_rebuilding and not options.accept_removals }
-  claim if fails TooManyRemovals(_) {
-    last Edition.next returned refused and not both_keep_half(@edition, refused)
-  }
-
-  claim if fails TooManyRemovals(_) {
-    identical(@edition, old @edition) and match old @fallback {
-      some(fallback) =>
-        @progress == :in_feed(fallback.position) and identical(@replica, fallback.replica)
-      none => @progress is :unstarted and @replica.newest_version == @edition.newest_version
-    }
-  }
-
-  claim fails UnknownCategories(_) or (not @is_rebuilding and @fallback is none)
-
-  // It's refused for its choice just if a new id isn't in the full catalog, and then nothing
-  // changes.
-  claim if succeeds { not has_unknown_id(old @edition, @edition) }
-  claim if fails UnknownCategories(_) {
-    last Edition.next returned refused and has_unknown_id(@edition, refused)
-  }
-
-  claim if fails UnknownCategories(_) { identical(self, old self) }
-
-  // The edition is the chosen part of the full catalog, by this run's choice or else the last one.
-  claim before Edition.next(_, _, used) { identical(used, options.choice else old @edition.choice) }
+  // The edition follows the last one, by this run's choice or else the last one's, and breaks no
+  // limit.
   claim if succeeds {
-    identical(@edition.choice, options.choice else old @edition.choice)
-      and @edition.choice.is_part(@edition.chosen_part(), @edition.catalog)
+    @edition.number == old @edition.number + 1
+      and @edition.lists_changes_since(old @edition)
+      and @edition.is_chosen_by(options.choice else old @edition.choice)
+      and not has_unknown_id(old @edition, @edition)
+      and (both_keep_half(old @edition, @edition) or not (old self).is_limited(options))
+  }
+
+  // It shows what has arrived. No change is lost, and each move that can be made has been.
+  claim if succeeds {
+    @edition.shows(@replica, old @edition)
+      and @replica.has_only_moved(old @replica)
+      and @replica.holds_only_blocked_moves(@edition.catalog)
   }
 
   // The choice has no say in the replica or the full catalog.
@@ -348,48 +325,29 @@ pub fn Follower.make_edition(edit self, options: RunOptions) {
       and identical(@edition.catalog, @replica.catalog(old @edition.catalog))
   }
 
-  // A category or a product stays in the full catalog for as long as it stands.
-  claim every key, _ in old @edition.catalog.records {
-    if (old self).is_sound() and key.kind is not :variant and (old @replica).stands(key) {
-      @edition.catalog.records.has(key)
-    }
+  // A refusal has a reason in the edition that would have been made. After too many removals the
+  // rebuild is discarded, and after an unknown id nothing has changed.
+  claim before Edition.next(_, _, used) { identical(used, options.choice else old @edition.choice) }
+  claim if fails TooManyRemovals(_) {
+    last Edition.next returned refused
+      and not both_keep_half(@edition, refused)
+      and (old self).is_limited(options)
+      and @has_discarded_rebuild(old self)
   }
 
-  // Whatever is gone is retired, and stays so in later editions.
-  claim every key: Key {
-    if succeeds and (old self).is_sound() and (old @replica).gone_as_of(key) is some(version) {
-      @has_retired(key, version)
-    }
+  claim if fails UnknownCategories(_) {
+    last Edition.next returned refused
+      and has_unknown_id(@edition, refused)
+      and identical(self, old self)
   }
 
-  // No change is lost here, and each move that can be made has been.
-  claim if succeeds { @replica.has_only_moved(old @replica) }
-  claim if succeeds { @replica.holds_only_blocked_moves(@edition.catalog) }
+  // Any rebuild is over, unless an id was unknown.
+  claim fails UnknownCategories(_) or (not @is_rebuilding and @fallback is none)
 
-  // The edition is that of the replica, once those moves are made.
-  claim if succeeds {
-    @replica.revives_nothing(@edition.catalog.records, old @edition.catalog)
-  }
-
-  claim if succeeds { @replica.has_current_fields(@edition.catalog.records) }
-  claim if succeeds {
-    @replica.has_current_places(@edition.catalog.records, old @edition.catalog)
-  }
-
-  claim if succeeds { @replica.has_no_leftover_variant(@edition.catalog.records) }
-  claim if succeeds { @replica.leaves_nothing_out(@edition.catalog) }
-  claim if succeeds {
-    @replica.names_what_waits(@edition.held_back + @edition.left_out(), @edition.catalog)
-  }
-
-  claim if succeeds { @edition.newest_version == @replica.newest_version }
-
-  // It follows the previous edition.
-  claim if succeeds {
-    before = (old @edition).chosen_part()
-    @edition.number == old @edition.number + 1
-      and catalogs.are_net_changes(@edition.changes, before, @edition.chosen_part())
-      and catalogs.are_safe_in_order(@edition.changes, before, @edition.chosen_part())
+  // If it began sound, what stands is kept, what's gone stays gone, and no loop is found.
+  claim if (old self).is_sound() { @keeps_what_stands(old self) }
+  claim if succeeds and (old self).is_sound() {
+    @has_just_published() and @has_retired_what_was_gone(old self)
   }
 
   claim before replicas.found_a_loop() { not (old self).is_sound() }
@@ -449,6 +407,7 @@ fn Follower.too_many_removals(self, scope: Scope, next: Edition) -> TooManyRemov
   TooManyRemovals { scope, products, variants, is_back_in_feed: @fallback is not none }
 }
 
+// Goes back to the fallback, or else leaves the follower to take a fresh snapshot.
 fn Follower.discard_rebuild(edit self) {
   if @fallback.take() is some(fallback) {
     @progress = :in_feed(fallback.position)

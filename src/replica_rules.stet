@@ -155,6 +155,17 @@ pub spec fn Replica.holds_only_blocked_moves(self, catalog: Catalog) -> Bool {
 
 // ## What a catalog holds
 
+// Whether this is the full catalog that the replica calls for, after `published`.
+pub spec fn Replica.is_shown_by(self, catalog: Catalog, published: Catalog) -> Bool {
+  @revives_nothing(catalog.records, published)
+    and @has_current_fields(catalog.records)
+    and @has_current_places(catalog.records, published)
+    and @has_no_leftover_variant(catalog.records)
+    and @leaves_nothing_out(catalog)
+    and @has_all_rooted(catalog, published)
+    and every key, record in catalog.records { @parent_of(key, published) == some(record.parent) }
+}
+
 // Of the records that are gone, only a published category can be here, and it's just as it was.
 pub spec fn Replica.revives_nothing(self, records: Map<Key, Record>, published: Catalog) -> Bool {
   every key, record in records {

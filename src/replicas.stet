@@ -296,14 +296,8 @@ fn kept_parent(key: Key, published: Catalog) -> Id?? {
 }
 
 pub fn Replica.catalog(self, published: Catalog) -> Catalog {
-  claim @revives_nothing(result.records, published)
-  claim @has_current_fields(result.records)
-  claim @has_current_places(result.records, published)
-  claim @has_no_leftover_variant(result.records)
-  claim @leaves_nothing_out(result)
-  claim every key, record in result.records { @parent_of(key, published) == some(record.parent) }
+  claim @is_shown_by(result, published)
   claim if @has_made_every_move(published) { @holds_only_blocked_moves(result) }
-  claim @has_all_rooted(result, published)
 
   candidates = @candidates(published)
   catalog = Catalog.of(candidates)
