@@ -12,7 +12,11 @@ import ./states
 // restoring the folder, or putting another at its path, so each write checks for that.
 pub type Folder { path: Path, lock: io.Lock, known: Contents }
 
-// What's in a folder, as far as a run could write over it. A missing file has no checksum.
+// The files that a run writes.
+type Target = state | list(edition: Int) | catalog
+
+// What's in a folder, as far as a run could write over it. A missing file has no checksum, and with
+// no lists, `last_list` is 0.
 data Contents { state: Checksum?, catalog: Checksum?, last_list: Int }
 
 // A state ends with its own CRC-32, which makes a CRC-32 of the whole file a poor one.
@@ -34,11 +38,23 @@ pub fn open(path: Path) -> Folder {
   Folder { path, lock, known: read_contents(path) }
 }
 
+fn Target.path_in(self, folder: Path) -> Path {
+  match self {
+    :state => "{folder}/state"
+    :list(edition) => "{folder}/changes/{edition}.json"
+    :catalog => "{folder}/catalog.json"
+  }
+}
+
+// ## Reading
+
+// The catalog is read before the state. A missing catalog passes `check_unchanged`, so a folder
+// that was emptied between the two would otherwise seem unchanged.
 fn read_contents(path: Path) -> Contents {
   Contents {
-    catalog: checksum_of("{path}/catalog.json"),
-    state: checksum_of("{path}/state"),
-    last_list: list_numbers(path).max() else 0,
+    catalog: checksum_of(Target.catalog.path_in(path)),
+    state: checksum_of(Target.state.path_in(path)),
+    last_list: last_list(path),
   }
 }
 
@@ -49,38 +65,19 @@ fn checksum_of(path: Path) -> Checksum? {
   checksum
 }
 
-// Lists and the catalog may have been deleted, since writing them again replaces nothing.
-fn Folder.check_unchanged(self) {
-  found = read_contents(@path)
-  locked = file_details.metadata_of(@lock.file)
-  at_path = io.stat(@path) else fail Refusal.replaced
-  if (at_path.device, at_path.inode) != (locked.device, locked.inode) { fail Refusal.replaced }
-
-  if found.state != @known.state
-      or (found.catalog is not none and found.catalog != @known.catalog)
-      or found.last_list > @known.last_list {
-    fail Refusal.changed
-  }
+// Readers may have deleted any of the lists.
+fn last_list(path: Path) -> Int {
+  names = io.list_names("{path}/changes") catch io.Error { reason: :missing, .. } { return 0 }
+  names.filter_map(name => name.strip_suffix(".json")?.parse_digits(10)).max() else 0
 }
 
-// Every file is written by this. The first check keeps even a draft out of someone else's folder.
-// The second is for a change that came while the draft was being filled.
-fn Folder.write(self, file: Path, fill: fn(fn([u8]) fails io.Error) fails io.Error) -> Checksum {
-  claim before io.save_with(_, _, _) { Folder.check_unchanged returned _ } except [fill]
+data CatalogHeader is Json { edition: Size }
 
-  @check_unchanged()
-  var checksum: Checksum = 0
-  io.save_with(file, add => {
-    fill(chunk => add_chunk(chunk, edit checksum, add))
-    @check_unchanged()
-  })
-
-  checksum
-}
-
-fn add_chunk(chunk: [u8], edit checksum: Checksum, add: fn([u8]) fails io.Error) {
-  checksum = crc.crc64(checksum, chunk)
-  add(chunk)
+// It's 0 if there's no catalog.json. This parses the whole file, which is too slow for each write.
+fn catalog_edition(path: Path) -> Size {
+  text = io.read(Target.catalog.path_in(path)) catch io.Error { reason: :missing, .. } { return 0 }
+  header = json.decode<CatalogHeader>(text) catch _ { fail Refusal.foreign_catalog }
+  header.edition
 }
 
 pub fn Folder.load(self) -> Follower {
@@ -98,7 +95,10 @@ pub fn Folder.load(self) -> Follower {
 }
 
 fn read_state(path: Path) -> Follower {
-  saved = io.read("{path}/state") catch io.Error { reason: :missing, .. } { return Follower.new() }
+  saved = io.read(Target.state.path_in(path)) catch io.Error { reason: :missing, .. } {
+    return Follower.new()
+  }
+
   states.decode(saved) else fail Refusal.damaged_state
 }
 
@@ -107,12 +107,28 @@ fn read_state(path: Path) -> Follower {
 pub fn last_edition(path: Path) -> Edition {
   claim never uses files except [io.read, io.list_names]
 
-  published = read_published(path)
+  (list, catalog) = (last_list(path), catalog_edition(path))
   edition = read_state(path).edition
-  published.check_against(edition)
+  check_none_is_ahead(edition, list, catalog)
   if edition.number == 0 { fail Refusal.no_edition }
   edition
 }
+
+// Says whether the edition has yet to be published in full.
+pub fn Folder.is_behind(self, edition: Edition) -> Bool {
+  (list, catalog) = (last_list(@path), catalog_edition(@path))
+  check_none_is_ahead(edition, list, catalog)
+  catalog < edition.number
+}
+
+// A list or a catalog that's ahead of the state's edition means that the state was lost or
+// restored, and going on would replace lists that readers have used.
+fn check_none_is_ahead(edition: Edition, list: Int, catalog: Int) {
+  if list > edition.number { fail Refusal.newer_list }
+  if catalog > edition.number { fail Refusal.foreign_catalog }
+}
+
+// ## Writing
 
 pub fn Folder.save(edit self, follower: Follower) {
   claim if succeeds { io.save_with returned _ and add_chunk.calls.size == 1 }
@@ -122,42 +138,7 @@ pub fn Folder.save(edit self, follower: Follower) {
     }
   }
 
-  @known.state = @write("{@path}/state", add => add(states.encode(follower)))
-}
-
-data CatalogHeader is Json { edition: Size }
-
-// Says whether the edition has yet to be published in full.
-pub fn Folder.is_behind(self, edition: Edition) -> Bool {
-  published = read_published(@path)
-  published.check_against(edition)
-  published.catalog < edition.number
-}
-
-// The editions whose files are here. Readers may have deleted any of the lists. With no
-// catalog.json, `catalog` is 0.
-data Published { lists: List<Int>, catalog: Size }
-
-fn read_published(path: Path) -> Published {
-  lists = list_numbers(path)
-  contents = io.read("{path}/catalog.json") catch io.Error { reason: :missing, .. } {
-    return Published { lists, catalog: 0 }
-  }
-
-  header = json.decode<CatalogHeader>(contents) catch _ { fail Refusal.foreign_catalog }
-  Published { lists, catalog: header.edition }
-}
-
-fn list_numbers(path: Path) -> List<Int> {
-  names = io.list_names("{path}/changes") catch io.Error { reason: :missing, .. } { return [] }
-  names.filter_map(name => name.strip_suffix(".json")?.parse_digits(10))
-}
-
-// A list or a catalog that's ahead of the state's edition means that the state was lost or
-// restored, and going on would replace lists that readers have used.
-fn Published.check_against(self, edition: Edition) {
-  if @lists.any(number => number > edition.number) { fail Refusal.newer_list }
-  if @catalog > edition.number { fail Refusal.foreign_catalog }
+  @write(:state, add => add(states.encode(follower)))
 }
 
 // The state comes first, so that a run that's stopped here is finished with the same edition. The
@@ -167,6 +148,8 @@ pub fn Folder.publish(edit self, follower: Follower) {
     last Folder.save(_, saved) returned _ and identical(saved, follower)
   }
 
+  // `write_changes` only fills a draft. The list is in place once its `io.save_with` has returned,
+  // and that's the second to do so, after the state's.
   claim before Edition.write_catalog(_, _) {
     Edition.write_changes returned _
       and io.save_with.calls.count(call => call.result is not none) == 2
@@ -174,7 +157,49 @@ pub fn Folder.publish(edit self, follower: Follower) {
 
   edition = follower.edition
   @save(follower)
-  _ = @write("{@path}/changes/{edition.number}.json", add => edition.write_changes(add))
-  @known.last_list = edition.number
-  @known.catalog = @write("{@path}/catalog.json", add => edition.write_catalog(add))
+  @write(:list(edition.number), add => edition.write_changes(add))
+  @write(:catalog, add => edition.write_catalog(add))
+}
+
+// Every file is written by this, which keeps `known` up to date. The first check keeps even a draft
+// out of someone else's folder. The second is for a change that came while the draft was filled.
+fn Folder.write(edit self, target: Target, fill: fn(fn([u8]) fails io.Error) fails io.Error) {
+  claim before io.save_with(_, _, _) { Folder.check_unchanged returned _ } except [fill]
+
+  @check_unchanged()
+  var checksum: Checksum = 0
+  io.save_with(target.path_in(@path), add => {
+    fill(chunk => add_chunk(chunk, edit checksum, add))
+    @check_unchanged()
+  })
+
+  match target {
+    :state => @known.state = checksum
+    :list(edition) => @known.last_list = edition
+    :catalog => @known.catalog = checksum
+  }
+}
+
+// This is a function so that the claims of `Folder.save` can say which bytes are written. A claim
+// can ask about a function's calls, but not about those of a closure such as `add`.
+fn add_chunk(chunk: [u8], edit checksum: Checksum, add: fn([u8]) fails io.Error) {
+  checksum = crc.crc64(checksum, chunk)
+  add(chunk)
+}
+
+// The order of these steps matters. Reading the files can take seconds, so the folder's identity is
+// looked up afterward, which catches a swap in that time. It's judged first, so that a folder which
+// was replaced isn't reported as one whose files have changed.
+fn Folder.check_unchanged(self) {
+  found = read_contents(@path)
+  locked = file_details.metadata_of(@lock.file)
+  at_path = io.stat(@path) else fail Refusal.replaced
+  if (at_path.device, at_path.inode) != (locked.device, locked.inode) { fail Refusal.replaced }
+
+  // Lists and the catalog may have been deleted, since writing them again replaces nothing.
+  if found.state != @known.state
+      or (found.catalog is not none and found.catalog != @known.catalog)
+      or found.last_list > @known.last_list {
+    fail Refusal.changed
+  }
 }
