@@ -163,7 +163,9 @@ pub spec fn Replica.is_shown_by(self, catalog: Catalog, published: Catalog) -> B
     and @has_no_leftover_variant(catalog.records)
     and @leaves_nothing_out(catalog)
     and @has_all_rooted(catalog, published)
-    and every key, record in catalog.records { @parent_of(key, published) == some(record.parent) }
+    and every key, record in catalog.records {
+      @parent_to_publish(key, published) == some(record.parent)
+    }
 }
 
 // Of the records that are gone, only a published category can be here, and it's just as it was.
@@ -235,9 +237,7 @@ pub spec fn Replica.leaves_nothing_out(self, catalog: Catalog) -> Bool {
 // Whether each category or product that has a way to the top level is in the catalog.
 pub spec fn Replica.has_all_rooted(self, catalog: Catalog, published: Catalog) -> Bool {
   every key: Key {
-    if key.kind is not :variant
-        and @current_parent(key, published) is not none
-        and @is_rooted(key, none, published) {
+    if key.kind is not :variant and @is_live(key, published) and @is_rooted(key, none, published) {
       catalog.records.has(key)
     }
   }

@@ -22,6 +22,8 @@ pub fn Replica.new(snapshot_version: VersionOrZero) -> Replica {
   Replica { snapshot_version, newest_version: snapshot_version }
 }
 
+// ## Taking in changes
+
 pub fn Replica.apply_snapshot_page(edit self, records: [Change]) {
   proved require every record in records { record.action is :put(_, _) }
   claim @has_merged(old self, records, 0)
@@ -29,7 +31,7 @@ pub fn Replica.apply_snapshot_page(edit self, records: [Change]) {
 
   for at, record in records {
     spec before = self
-    @apply_from_snapshot(record)
+    @merge(record)
     proof merges_add_up(old self, before, self, records[..at], record, 0)
   }
 }
@@ -52,18 +54,6 @@ pub fn Replica.apply_feed_page(edit self, changes: [Change]) {
     proof merges_add_up(old self, before, self, changes[..at], change, @snapshot_version)
     prove changes[..at] + [change] == changes[..at + 1]
   }
-}
-
-pub fn Replica.apply_from_snapshot(edit self, change: Change) {
-  claim every key: Key {
-    key == change.key or identical(@entries.get(key), (old @entries).get(key))
-  }
-
-  claim @has_merged(old self, [change], 0)
-  claim if (old self).has_only_originals() and change.action is :put(_, _) { @has_only_originals() }
-
-  @entries.get_or_insert(change.key, Entry.new()).apply(change.version, change.action)
-  @newest_version = max(@newest_version, change.version)
 }
 
 pub fn Replica.apply_from_feed(edit self, change: Change) {
@@ -91,7 +81,20 @@ pub fn Replica.apply_from_feed(edit self, change: Change) {
   if change.version <= @snapshot_version { return }
 
   if not @entries.has(change.key) { @entries[change.key] = Entry.missing_from_snapshot() }
-  @apply_from_snapshot(change)
+  @merge(change)
+}
+
+// Merges a change into its record's entry, whether it came from the snapshot or the feed.
+fn Replica.merge(edit self, change: Change) {
+  claim every key: Key {
+    key == change.key or identical(@entries.get(key), (old @entries).get(key))
+  }
+
+  claim @has_merged(old self, [change], 0)
+  claim if (old self).has_only_originals() and change.action is :put(_, _) { @has_only_originals() }
+
+  @entries.get_or_insert(change.key, Entry.new()).apply(change.version, change.action)
+  @newest_version = max(@newest_version, change.version)
 }
 
 // Whether any record has ever made a move. A deletion clears its place, but not
@@ -99,6 +102,8 @@ pub fn Replica.apply_from_feed(edit self, change: Change) {
 pub fn Replica.has_placed_anything(self) -> Bool {
   @entries.any((_, entry) => entry.place is not none or entry.outlasts_category)
 }
+
+// ## Making moves
 
 // Makes each record's newest move take effect, of those that can. The rest go on waiting.
 pub fn Replica.release_moves(edit self, published: Catalog) {
@@ -210,7 +215,7 @@ fn Replica.can_move(self, key: Key, place: Place, published: Catalog) -> Bool {
   // A move that's newer than its parent's deletion is meant for the next record with that id.
   parent = key.parent_key(place.parent else return true)
   deleted_as_of = max(@entries.get(parent)?.deleted_at else 0, @snapshot_version)
-  if place.version > deleted_as_of and @current_parent(parent, published) is none { return false }
+  if place.version > deleted_as_of and not @is_live(parent, published) { return false }
   @leads_to_top(parent, key, published)
 }
 
@@ -229,7 +234,7 @@ fn Replica.leads_to_top(self, start: Key, avoiding: Key, published: Catalog) -> 
 
     proof rooted_by_parent(self, ancestor, avoiding, published)
     if ancestor == avoiding { return false }
-    above = @parent_of(ancestor, published) else return false
+    above = @parent_to_publish(ancestor, published) else return false
     id = above else return true
     proof way_up_goes_on(self, passed, ancestor, id, published)
     spec passed = passed + [ancestor]
@@ -243,6 +248,8 @@ fn Replica.leads_to_top(self, start: Key, avoiding: Key, published: Catalog) -> 
 // Only a state that this program didn't save could lead here.
 pub fn found_a_loop() -> never { panic("a category is inside itself") }
 
+// ## Where each record is
+
 // This stays true if the parent's id is used again, so a new product doesn't get old variants.
 fn Replica.was_parent_deleted(self, key: Key, place: Place) -> Bool {
   @parent_deleted_at(key, place) > place.version
@@ -252,24 +259,35 @@ fn Replica.parent_deleted_at(self, key: Key, place: Place) -> VersionOrZero {
   @entries.get(key.parent_key(place.parent else return 0))?.deleted_at else 0
 }
 
-// Returns none if the record hasn't arrived, has no place yet, or was deleted by itself or with its
-// parent. The top level is `some(none)`.
-fn Replica.current_parent(self, key: Key, published: Catalog) -> Id?? {
-  @parent_by_entry(key, try @entries.get(key), published)
+// Where the record is if it's in the next catalog, with `some(none)` for the top level. A category
+// that isn't live stays where it was published, for as long as anything is in it. For any other
+// record that isn't live, this is none.
+fn Replica.parent_to_publish(self, key: Key, published: Catalog) -> Id?? {
+  if @entries.get(key) is some(entry) and @parent_if_live(key, entry, published) is some(parent) {
+    return some(parent)
+  }
+
+  if key.kind is :category { some((try published.records.get(key)).parent) } else { none }
 }
 
-fn Replica.parent_by_entry(self, key: Key, entry: Entry, published: Catalog) -> Id?? {
+// A record is live if it has arrived, has somewhere to be, and wasn't deleted by itself or with its
+// parent.
+fn Replica.is_live(self, key: Key, published: Catalog) -> Bool {
+  @entries.get(key) is some(entry) and @parent_if_live(key, entry, published) is not none
+}
+
+// This takes the record's entry, so that a loop over the entries doesn't look each one up again.
+fn Replica.parent_if_live(self, key: Key, entry: Entry, published: Catalog) -> Id?? {
   if not entry.exists() { return none }
-  place = entry.place else return @parent_before_rebuild(key, published)
-  if @was_parent_deleted(key, place) and goes_with_parent(key, entry, published) { return none }
-  some(place.parent)
-}
+  if entry.place is some(place) {
+    if @was_parent_deleted(key, place) and goes_with_parent(key, entry, published) { return none }
+    return some(place.parent)
+  }
 
-// A rebuild begins with no places, so until its first move is made, a record stays where it was
-// published. It doesn't if its id, or its product's, has been used again.
-fn Replica.parent_before_rebuild(self, key: Key, published: Catalog) -> Id?? {
+  // A rebuild begins with no places, so until its first move is made, a record stays where it was
+  // published. It doesn't if its id, or its product's, has been used again.
   record = try published.records.get(key)
-  if not @is_original(key) { return none }
+  if not entry.is_original() { return none }
   if key.kind is :variant and not @is_original(key.parent_key(try record.parent)) { return none }
   some(record.parent)
 }
@@ -284,16 +302,7 @@ fn goes_with_parent(key: Key, entry: Entry, published: Catalog) -> Bool {
   key.kind is :variant or not (entry.outlasts_category or published.records.has(key))
 }
 
-// Where the record is if it's in the next catalog.
-pub fn Replica.parent_of(self, key: Key, published: Catalog) -> Id?? {
-  parent = @current_parent(key, published) else return kept_parent(key, published)
-  some(parent)
-}
-
-// Where a category that has no current parent is kept, if anything is in it.
-fn kept_parent(key: Key, published: Catalog) -> Id?? {
-  if key.kind is :category { some((try published.records.get(key)).parent) } else { none }
-}
+// ## The next catalog, and what it holds back
 
 pub fn Replica.catalog(self, published: Catalog) -> Catalog {
   claim @is_shown_by(result, published)
@@ -320,7 +329,7 @@ pub fn Replica.catalog(self, published: Catalog) -> Catalog {
 fn Replica.candidates(self, published: Catalog) -> Map<Key, Record> {
   claim every key, record in result { @is_candidate(key, record, published) }
   claim every key: Key {
-    if @current_parent(key, published) is not none { result.has(key) }
+    if @is_live(key, published) { result.has(key) }
   }
 
   claim every key, record in result {
@@ -333,14 +342,14 @@ fn Replica.candidates(self, published: Catalog) -> Map<Key, Record> {
   for key, entry in @entries {
     invariant every each, record in candidates { @is_candidate(each, record, published) }
     invariant every each: Key {
-      if @current_parent(each, published) is not none { _rest.has(each) or candidates.has(each) }
+      if @is_live(each, published) { _rest.has(each) or candidates.has(each) }
     }
 
     invariant every each, record in candidates {
       if each.kind is not :variant and record.parent is some(id) { occupied.has(id) }
     }
 
-    parent = @parent_by_entry(key, entry, published) else continue
+    parent = @parent_if_live(key, entry, published) else continue
     candidates[key] = Record { parent, fields: entry.fields_json() }
     if key.kind is not :variant and parent is some(id) { occupied.add(id) }
   }
@@ -348,7 +357,7 @@ fn Replica.candidates(self, published: Catalog) -> Map<Key, Record> {
   for id in occupied {
     invariant every each, record in candidates { @is_candidate(each, record, published) }
     invariant every each: Key {
-      if @current_parent(each, published) is not none { candidates.has(each) }
+      if @is_live(each, published) { candidates.has(each) }
     }
 
     invariant every each, record in candidates {
@@ -368,7 +377,7 @@ fn Replica.candidates(self, published: Catalog) -> Map<Key, Record> {
 fn Replica.keep_category(self, id: Id, published: Catalog, edit candidates: Map<Key, Record>) {
   proved require every key, record in candidates { @is_candidate(key, record, published) }
   proved require every key: Key {
-    if @current_parent(key, published) is not none { candidates.has(key) }
+    if @is_live(key, published) { candidates.has(key) }
   }
 
   claim every key, record in candidates { @is_candidate(key, record, published) }
@@ -407,7 +416,7 @@ pub fn Replica.held_back(self, catalog: Catalog) -> List<Key> {
   claim @names_what_waits(result, catalog)
 
   kept = catalog.records.filter_map((key, _) => {
-    if key.kind is :category and @current_parent(key, catalog) is none { key } else { none }
+    if key.kind is :category and not @is_live(key, catalog) { key } else { none }
   })
 
   waiting = @entries.filter_map((key, entry) => {

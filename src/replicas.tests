@@ -76,7 +76,7 @@ test "a move to a deleted category that's being created again waits for it" {
 
 test "a late change doesn't bring back a product that was deleted before the snapshot" {
   var shop = Shop { replica: Replica.new(10) }
-  shop.replica.apply_from_snapshot(put(2, "p1"))
+  shop.replica.merge(put(2, "p1"))
   expect shop.after([put(10, "p2"), put(11, "p3")]) == "p1 p3"
 }
 
@@ -167,7 +167,7 @@ test "a deleted product isn't kept for a new one with its id that has to wait" {
 
 fn Shop.rebuild(edit self, version: Version, records: [Change]) {
   @replica = Replica.new(version)
-  for record in records { @replica.apply_from_snapshot(record) }
+  for record in records { @replica.merge(record) }
 }
 
 test "in a rebuild, what's below a held category stays with it, and its fields don't wait" {

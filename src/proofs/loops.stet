@@ -5,7 +5,7 @@ part of replicas
 // would bring it back there without a move.
 spec fn Replica.link(self, id: Id, published: Catalog) -> Id? {
   key = Key { kind: :category, id }
-  if @parent_of(key, published) is some(parent) { return parent }
+  if @parent_to_publish(key, published) is some(parent) { return parent }
   place = @entry(key).place else return none
   if @was_parent_deleted(key, place) and not @entry(key).outlasts_category {
     none
@@ -172,7 +172,7 @@ pub proof fn an_edition_keeps_it_sound(
 ) {
   require after.has_only_moved(before), after.has_current_places(catalog.records, published)
   require every key, record in catalog.records {
-    after.parent_of(key, published) == some(record.parent)
+    after.parent_to_publish(key, published) == some(record.parent)
   }
 
   claim if before.is_sound(published) and after.has_no_loops(published) { after.is_sound(catalog) }
@@ -240,7 +240,7 @@ spec fn Replica.is_way_up(self, passed: [Key], next: Key, published: Catalog) ->
 }
 
 proof fn way_up_goes_on(replica: Replica, passed: [Key], next: Key, above: Id, published: Catalog) {
-  require replica.parent_of(next, published) == some(some(above))
+  require replica.parent_to_publish(next, published) == some(some(above))
   claim if replica.has_no_loops(published) and replica.is_way_up(passed, next, published) {
     replica.is_way_up(passed + [next], next.parent_key(above), published)
   }

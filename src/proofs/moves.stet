@@ -13,7 +13,7 @@ spec fn Replica.is_rooted_within(
   decreases levels
 
   if levels <= 0 or key == avoiding { return false }
-  parent = @parent_of(key, published) else return false
+  parent = @parent_to_publish(key, published) else return false
   id = parent else return true
   @is_rooted_within(key.parent_key(id), avoiding, published, levels - 1)
 }
@@ -38,14 +38,14 @@ proof fn rooted_in_so_many(
 
 proof fn rooted_by_parent(replica: Replica, key: Key, avoiding: Key?, published: Catalog) {
   claim replica.is_rooted(key, avoiding, published)
-    == (key != avoiding and match replica.parent_of(key, published) {
+    == (key != avoiding and match replica.parent_to_publish(key, published) {
       none => false
       some(none) => true
       some(some(id)) => replica.is_rooted(key.parent_key(id), avoiding, published)
     })
 
   rooted_in_so_many(replica, key, avoiding, published, Levels { count: 1 })
-  if key != avoiding and replica.parent_of(key, published) is some(some(id)) {
+  if key != avoiding and replica.parent_to_publish(key, published) is some(some(id)) {
     spec parent = key.parent_key(id)
     prove every levels: Levels {
       if replica.is_rooted_within(key, avoiding, published, levels.count) {
@@ -70,7 +70,7 @@ spec fn Replica.may_move(self, key: Key, place: Place, published: Catalog) -> Bo
   parent = key.parent_key(id)
   if key.kind is :variant and @entry(parent).deleted_at > place.version { return true }
   @is_rooted(parent, key, published)
-    and (@current_parent(parent, published) is not none
+    and (@is_live(parent, published)
       or place.version <= max(@entry(parent).deleted_at, @snapshot_version))
 }
 
@@ -109,7 +109,7 @@ proof fn way_is_kept(
   require key.kind is not :variant, now_avoiding is none or now_avoiding == avoiding
   require every other: Key {
     if (other == key or other.kind is :category) and other != avoiding {
-      after.parent_of(other, published) == before.parent_of(other, published)
+      after.parent_to_publish(other, published) == before.parent_to_publish(other, published)
     }
   }
 
@@ -120,7 +120,7 @@ proof fn way_is_kept(
   decreases levels
 
   rooted_by_parent(after, key, now_avoiding, published)
-  if levels > 0 and before.parent_of(key, published) is some(some(id)) {
+  if levels > 0 and before.parent_to_publish(key, published) is some(some(id)) {
     way_is_kept(before, after, key.parent_key(id), avoiding, now_avoiding, published, levels - 1)
   }
 }
@@ -136,7 +136,7 @@ proof fn stays_rooted(
   require key.kind is not :variant, now_avoiding is none or now_avoiding == avoiding
   require every other: Key {
     if (other == key or other.kind is :category) and other != avoiding {
-      after.parent_of(other, published) == before.parent_of(other, published)
+      after.parent_to_publish(other, published) == before.parent_to_publish(other, published)
     }
   }
 
@@ -165,7 +165,8 @@ proof fn way_is_rerouted(
   require key.kind is not :variant,
     moved.kind is :variant or after.is_rooted(moved, none, published)
   require every other: Key {
-    other == moved or after.parent_of(other, published) == before.parent_of(other, published)
+    other == moved
+      or after.parent_to_publish(other, published) == before.parent_to_publish(other, published)
   }
 
   claim if before.is_rooted_within(key, none, published, levels) {
@@ -175,7 +176,7 @@ proof fn way_is_rerouted(
   decreases levels
 
   rooted_by_parent(after, key, none, published)
-  if levels > 0 and before.parent_of(key, published) is some(some(id)) {
+  if levels > 0 and before.parent_to_publish(key, published) is some(some(id)) {
     way_is_rerouted(before, after, moved, key.parent_key(id), published, levels - 1)
   }
 }
@@ -200,7 +201,7 @@ proof fn a_move_cuts_nothing_off(
 
   prove every other: Key {
     if other != moved {
-      after.parent_of(other, published) == before.parent_of(other, published)
+      after.parent_to_publish(other, published) == before.parent_to_publish(other, published)
     }
   }
 
@@ -249,7 +250,7 @@ proof fn stays_settled(before: Replica, after: Replica, kind: Kind, published: C
 // Whether each category in the catalog is where the replica would put it.
 spec fn Replica.has_same_tree(self, catalog: Catalog, published: Catalog) -> Bool {
   every key, record in catalog.records {
-    key.kind is not :category or @parent_of(key, published) == some(record.parent)
+    key.kind is not :category or @parent_to_publish(key, published) == some(record.parent)
   }
 }
 
@@ -263,7 +264,7 @@ proof fn listed_is_rooted(
 ) {
   require replica.has_same_tree(catalog, published), key.kind is not :variant
   require catalog.records.get(key) is some(record)
-    and replica.parent_of(key, published) == some(record.parent)
+    and replica.parent_to_publish(key, published) == some(record.parent)
   require catalog.records.position(key) is some(at) and at < levels
   claim replica.is_rooted(key, avoiding, published)
     or (avoiding is some(ancestor)
@@ -278,7 +279,7 @@ proof fn listed_is_rooted(
 
 proof fn stuck_moves_are_blocked(replica: Replica, catalog: Catalog, published: Catalog) {
   require every key, record in catalog.records {
-    replica.parent_of(key, published) == some(record.parent)
+    replica.parent_to_publish(key, published) == some(record.parent)
   }
 
   claim if replica.has_made_every_move(published) { replica.holds_only_blocked_moves(catalog) }
@@ -303,7 +304,7 @@ proof fn rooted_is_listed(
   levels: Int,
 ) {
   require every each, record in candidates {
-    replica.parent_of(each, published) == some(record.parent)
+    replica.parent_to_publish(each, published) == some(record.parent)
       and (catalog.records.has(each) or not catalog.has_room_for(each, record.parent))
       and if each.kind is not :variant and record.parent is some(id) {
         replica.has_category(candidates, id, published)
@@ -311,7 +312,7 @@ proof fn rooted_is_listed(
   }
 
   require every each: Key {
-    if replica.current_parent(each, published) is not none { candidates.has(each) }
+    if replica.is_live(each, published) { candidates.has(each) }
   }
 
   require key.kind is not :variant, candidates.has(key)
@@ -342,6 +343,6 @@ pub proof fn what_stands_is_kept(
   } by {
     prove before.has_same_tree(published, published)
     listed_is_rooted(before, published, key, none, published, published.records.size)
-    prove after.current_parent(key, published) is not none
+    prove after.is_live(key, published)
   }
 }

@@ -15,7 +15,7 @@ proof fn merges_add_up(
 
 // The record as it would be published.
 spec fn Replica.is_candidate(self, key: Key, record: Record, published: Catalog) -> Bool {
-  @parent_of(key, published) == some(record.parent)
+  @parent_to_publish(key, published) == some(record.parent)
     and if @entries.get(key) is some(entry) and entry.exists() {
       record.fields == entry.fields_json()
     } else {
@@ -36,7 +36,7 @@ spec fn Replica.has_category(
 
 pub proof fn a_listed_product_stands(replica: Replica, published: Catalog, catalog: Catalog) {
   require every key, record in catalog.records {
-    replica.parent_of(key, published) == some(record.parent)
+    replica.parent_to_publish(key, published) == some(record.parent)
   }
 
   claim every key, _ in catalog.records { key.kind is not :product or replica.stands(key) }
