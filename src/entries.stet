@@ -18,7 +18,8 @@ pub type Entry {
   fields: Map<Text, Field> = Map(),
   pub readonly place: Place? = none,
   pub readonly held_moves: List<Place> = [],
-  // Whether `place` holds if the category there is deleted. The first release's places didn't.
+  // Whether `place` holds if the category there is deleted. Every move sets this, except those that
+  // the first release made (see first_release.stet).
   pub readonly outlasts_category: Bool = false,
   // Whether the feed was the first to mention the record.
   was_missing_from_snapshot: Bool = false,

@@ -73,7 +73,7 @@ pub Follower is Bytes {
   }
 }
 
-// What releases saved before rebuilds were limited.
+// What releases saved before rebuilds were limited, up to the layout 0007 in saved/.
 data FollowerV1 {
   progress: Progress = :unstarted,
   replica: Replica = Replica.new(0),

@@ -214,7 +214,7 @@ pub spec fn Replica.has_no_leftover_variant(self, records: Map<Key, Record>) -> 
 }
 
 // Whether a record exists at this place, and hasn't gone with its parent. Only a variant does that,
-// and what the first release removed along with a category.
+// and what the first release removed along with a category (see first_release.stet).
 pub spec fn Replica.is_live_at(self, key: Key, place: Place) -> Bool {
   entry = @entry(key)
   if not entry.exists() or entry.place != place { return false }

@@ -1,7 +1,7 @@
 // Everything that has been received from the supplier since a snapshot began, and the rules for
 // which of it can be published. In those, `published` is the full catalog of the previous edition.
 // Nothing here depends on which categories are chosen.
-part replica_rules, proofs/replicas, proofs/moves, proofs/loops
+part first_release, replica_rules, proofs/replicas, proofs/moves, proofs/loops
 
 import bytes { Bytes }
 import ./catalogs { Catalog, Record }
@@ -95,12 +95,6 @@ fn Replica.merge(edit self, change: Change) {
 
   @entries.get_or_insert(change.key, Entry.new()).apply(change.version, change.action)
   @newest_version = max(@newest_version, change.version)
-}
-
-// Whether any record has ever made a move. A deletion clears its place, but not
-// `outlasts_category`.
-pub fn Replica.has_placed_anything(self) -> Bool {
-  @entries.any((_, entry) => entry.place is not none or entry.outlasts_category)
 }
 
 // ## Making moves
@@ -280,7 +274,7 @@ fn Replica.is_live(self, key: Key, published: Catalog) -> Bool {
 fn Replica.parent_if_live(self, key: Key, entry: Entry, published: Catalog) -> Id?? {
   if not entry.exists() { return none }
   if entry.place is some(place) {
-    if @was_parent_deleted(key, place) and goes_with_parent(key, entry, published) { return none }
+    if @has_gone_with_parent(key, entry, place, published) { return none }
     return some(place.parent)
   }
 
@@ -292,14 +286,20 @@ fn Replica.parent_if_live(self, key: Key, entry: Entry, published: Catalog) -> I
   some(record.parent)
 }
 
-fn Replica.is_original(self, key: Key) -> Bool {
-  @entries.get(key) is some(entry) and entry.is_original()
+// A variant goes with its product, but what's in a deleted category stays there.
+fn Replica.has_gone_with_parent(
+  self,
+  key: Key,
+  entry: Entry,
+  place: Place,
+  published: Catalog,
+) -> Bool {
+  @was_parent_deleted(key, place)
+    and (key.kind is :variant or was_left_out_by_first_release(key, entry, published))
 }
 
-// A variant goes with its product. What the first release removed with a category stays out too,
-// until it moves, since that release didn't check such a place for loops.
-fn goes_with_parent(key: Key, entry: Entry, published: Catalog) -> Bool {
-  key.kind is :variant or not (entry.outlasts_category or published.records.has(key))
+fn Replica.is_original(self, key: Key) -> Bool {
+  @entries.get(key) is some(entry) and entry.is_original()
 }
 
 // ## The next catalog, and what it holds back
@@ -432,12 +432,11 @@ fn Replica.is_stranded(self, key: Key, entry: Entry, catalog: Catalog) -> Bool {
   place = entry.place else return false
   if catalog.records.has(key) { return false }
   if not entry.exists() { return true }
-  if @was_parent_deleted(key, place) and goes_with_parent(key, entry, catalog) {
+  if @has_gone_with_parent(key, entry, place, catalog) {
     return entry.was_edited_after(@parent_deleted_at(key, place))
   }
 
-  // The first release left out all that was below a deleted category, with nothing waiting.
-  entry.outlasts_category
+  not was_left_out_by_first_release(key, entry, catalog)
 }
 
 fn Replica.with_held_changes(self) -> List<Key> {

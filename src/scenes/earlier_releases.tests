@@ -82,8 +82,8 @@ test "categories are listed with no supplier settings, and from an earlier relea
 }
 
 // ## No place that outlasts its category (0001)
-// The first release saved these. Each folder began with c1, p1 in it, v1 in that, and c2, at
-// versions 1 to 4.
+// The first release saved these (see src/first_release.stet). Each folder began with c1, p1 in it,
+// v1 in that, and c2, at versions 1 to 4.
 
 // Edition 2 came after a delete of c1 (8) and a put of c1 in c2 (9), and removed p1 and v1.
 const reused_id_state: [u8] = embed "old_states/reused_id"
