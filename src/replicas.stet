@@ -128,7 +128,7 @@ fn Replica.release_moves_of(edit self, kind: Kind, published: Catalog) {
 
   // Of two moves that would make a loop, only the first is made. Sorting keeps that choice from
   // depending on how the changes were split into pages.
-  var waiting = in_order(@with_held_changes().filter(key => key.kind == kind))
+  var waiting = in_order(@with_held_changes(kind))
 
   // Categories nest, so one move can clear the way for others.
   loop {
@@ -439,8 +439,12 @@ fn Replica.is_stranded(self, key: Key, entry: Entry, catalog: Catalog) -> Bool {
   not was_left_out_by_first_release(key, entry, catalog)
 }
 
-fn Replica.with_held_changes(self) -> List<Key> {
-  @entries.filter_map((key, entry) => if entry.has_held_changes() { key } else { none })
+fn Replica.with_held_changes(self, kind: Kind) -> List<Key> {
+  @entries.filter_map((key, entry) => if key.kind == kind and entry.has_held_changes() {
+    key
+  } else {
+    none
+  })
 }
 
 // Each key once, in order of kind and id.
