@@ -2,7 +2,8 @@
 
     python3 test/supplier.py PORT
 
-serves a small catalog for ten minutes, and edits it once a second.
+serves a small catalog for ten minutes. It makes an edit each time that its feed has been read, so
+README.md's example always prints the same.
 """
 import http.server
 import json
@@ -141,9 +142,13 @@ class Supplier:
         threading.Thread(target=server.serve_forever, daemon=True).start()
 
 
+class Sample(Supplier):
+    def feed_page(self, start):
+        page = super().feed_page(start)
+        self.edit(1)
+        return page
+
+
 if __name__ == "__main__":
-    sample = Supplier(5)
-    sample.serve(int(sys.argv[1]))
-    for _ in range(600):
-        time.sleep(1)
-        sample.edit(1)
+    Sample(1).serve(int(sys.argv[1]))
+    time.sleep(600)
