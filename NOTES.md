@@ -41,6 +41,7 @@ The *full catalog* is what would be published with no choice of categories. Wher
 - `--accept-removals` counts only in the run that ends the rebuild, and `--accept-older-snapshot` only in the run that begins the snapshot. Neither does the other's job, or begins a rebuild.
 - The catalog's version is the newest that the last edition had seen, in its snapshot or the feed since. The refusal of an older snapshot gives both versions.
 - A refusal that suggests an option also says to keep the run's other options.
+- In a new folder, `--rebuild` is just a first run.
 - A run begins at most one snapshot. If that expires, the run fails, and the next takes another, with or without `--rebuild`.
 
 ### The supplier's replies
