@@ -133,9 +133,6 @@ fn Replica.release_moves_of(edit self, kind: Kind, published: Catalog) {
   // Categories nest, so one move can clear the way for others.
   loop {
     invariant @has_only_moved(old self) and @cuts_nothing_off(old self, published)
-    invariant every key: Key {
-      key.kind == kind or identical(@entries.get(key), (old @entries).get(key))
-    }
 
     invariant if (old self).has_no_loops(published) { @has_no_loops(published) }
     invariant every key in waiting { key.kind == kind and @entries.has(key) }

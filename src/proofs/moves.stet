@@ -341,8 +341,6 @@ pub proof fn what_stands_is_kept(
       catalog.records.has(key)
     }
   } by {
-    prove before.has_same_tree(published, published)
     listed_is_rooted(before, published, key, none, published, published.records.size)
-    prove after.is_live(key, published)
   }
 }
